@@ -1,0 +1,3 @@
+// Compares two batches of records, and says which of their fields have drifted.
+
+pub module
