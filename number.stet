@@ -1,0 +1,56 @@
+// Puts every kind of number on one integer line, so that they're all binned by the same exact code.
+// Going through F64 would merge neighboring ids or timestamps above 2^53.
+
+// An integer that's in the same order as the number that it stands for.
+pub type Key = i128
+
+// What a key stands for.
+pub type Scale = whole | decimal(places: Places) | float32 | float64
+
+pub type Places = Int where 0 <= it <= 18
+
+// A value of a numeric field, which prints as the field's own type does.
+pub type Number { internal scale: Scale, internal key: Key }
+
+Number is Equal
+
+Number is Shown {
+  fn text(self) -> Text {
+    match @scale {
+      :whole => "{@key}"
+      :decimal(places) => decimal_text(@key, places)
+      :float32 => "{F32(float_of(@key))}"
+      :float64 => "{float_of(@key)}"
+    }
+  }
+}
+
+// The value as a float, which may be rounded.
+pub fn Number.to_float(self) -> F64 {
+  match @scale {
+    :whole => F64(@key)
+    :decimal(places) => F64(@key) / F64(10.pow(places))
+    :float32 | :float64 => float_of(@key)
+  }
+}
+
+// Both zeros get the same key, since no edge may fall between them. A NaN has no place in the
+// order, so it has no key.
+pub fn float_key(value: F64) -> Key? {
+  if value.is_nan() { return none }
+  magnitude = i128(value.abs().bits())
+  if value < 0.0 { -magnitude } else { magnitude }
+}
+
+fn float_of(key: Key) -> F64 {
+  magnitude = F64.from_bits(u64(key.abs()))
+  if key < 0 { -magnitude } else { magnitude }
+}
+
+fn decimal_text(units: Key, places: Places) -> Text {
+  if places == 0 { return "{units}" }
+  digits = "{units.abs()}".pad_start(places + 1, '0')
+  point = digits.size - places
+  sign = if units < 0 { "-" } else { "" }
+  "{sign}{digits[..point]}.{digits[point..]}"
+}

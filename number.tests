@@ -1,0 +1,32 @@
+type Usd = Decimal(2)
+
+test "floats' keys are in the order of the floats" (a: F64, b: F64) {
+  expect (float_key(a) is none) == a.is_nan()
+  if float_key(a) is some(first) and float_key(b) is some(second) {
+    expect (first < second) == (a < b)
+    expect (first == second) == (a == b)
+  }
+}
+
+test "a float comes back from its key" {
+  value = each(0.0, 0.1, -2.5, 5e-324, F64.max_value(), F64.infinity(), -F64.infinity())
+  number = Number { scale: :float64, key: float_key(value) else panic("it isn't a NaN") }
+  expect number.to_float() == value
+  expect "{number}" == "{value}"
+}
+
+expect float_key(-0.0) == float_key(0.0)
+
+test "an F32 prints without the digits that widening adds" {
+  key = float_key(F64(F32(0.1))) else panic("it isn't a NaN")
+  expect "{Number { scale: :float32, key }}" == "0.1"
+}
+
+test "a decimal prints as its own type does" (price: Usd) {
+  expect "{Number { scale: :decimal(2), key: price.units }}" == "{price}"
+}
+
+expect "{Number { scale: :decimal(0), key: -12 }}" == "-12"
+expect Number { scale: :decimal(2), key: -1250 }.to_float() == -12.5
+expect Number { scale: :whole, key: 7 }.to_float() == 7.0
+expect "{Number { scale: :whole, key: u64.max_value() }}" == "18446744073709551615"
