@@ -31,6 +31,22 @@ pub spec fn is_occupied(bin: Bin) -> Bool {
   }
 }
 
+// The edges of the bins of numbers are strictly increasing, so no two of those bins overlap.
+pub spec fn has_rising_edges(bins: [Bin]) -> Bool {
+  (every bin in bins {
+    if bin.kind is :numbers(some(above), some(up_to)) { above.key < up_to.key }
+  })
+    and every j in 0..bins.size {
+      every i in 0..j { is_below(bins[i].kind, bins[j].kind) }
+    }
+}
+
+spec fn is_below(first: BinKind, second: BinKind) -> Bool {
+  if first is :numbers(_, up_to) and second is :numbers(above, _) {
+    up_to is some(end) and above is some(start) and end.key <= start.key
+  }
+}
+
 // Returns a bin for the other, missing or violating records, if either batch has any.
 pub fn catch_all(take kind: BinKind, reference: Size, current: Size) -> List<Bin> {
   if reference == 0 and current == 0 { [] } else { [Bin { kind, reference, current }] }

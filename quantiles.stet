@@ -1,0 +1,103 @@
+// Bins numbers at the reference batch's quantiles.
+
+import ./bins { Bin }
+import ./number { Key, Number, Scale }
+
+pub type BinCount = Int where it >= 1
+
+// Returns the bins of numbers, from lowest to highest.
+pub fn number_bins(
+  reference: [Key],
+  current: [Key],
+  scale: Scale,
+  max_bins: BinCount,
+) -> List<Bin> {
+  proved require not reference.is_empty()
+
+  claim 1 <= result.size <= max_bins
+  claim result.sum(bin => bin.reference) == reference.size
+  claim result.sum(bin => bin.current) == current.size
+  claim every bin in result {
+    bin.kind is :numbers(_, _) and bin.reference >= 1 and bin.current >= 0
+  }
+
+  claim bins.has_rising_edges(result)
+  claim every bin in result {
+    bin.reference == reference.count(key => holds(bin.kind, key))
+      and bin.current == current.count(key => holds(bin.kind, key))
+  }
+
+  edges = quantile_edges(reference.sorted(), max_bins)
+  in_reference = count_between(edges, reference)
+  in_current = count_between(edges, current)
+  List.filled_by(edges.size + 1, at => Bin {
+    kind: :numbers(
+      above: if at > 0 { Number { scale, key: edges[at - 1] } } else { none },
+      up_to: if at < edges.size { Number { scale, key: edges[at] } } else { none },
+    ),
+    reference: in_reference[at],
+    current: in_current[at],
+  })
+}
+
+// Whether a bin's own limits say that it holds a number.
+spec fn holds(kind: bins.BinKind, key: Key) -> Bool {
+  kind is :numbers(above, up_to)
+    and (if above is some(edge) { edge.key < key })
+    and (if up_to is some(edge) { key <= edge.key })
+}
+
+spec fn is_rising(edges: [Key]) -> Bool {
+  every j in 0..edges.size {
+    every i in 0..j { edges[i] < edges[j] }
+  }
+}
+
+// Returns the nearest-rank quantiles, with those that tie merged. Each is a reference value, so the
+// bin that it ends isn't empty.
+fn quantile_edges(sorted: [Key], max_bins: BinCount) -> List<Key> {
+  proved require not sorted.is_empty() and sorted.is_sorted()
+
+  claim result.size < max_bins
+  claim is_rising(result)
+  claim every edge in result { sorted.has(edge) and edge < sorted[sorted.size - 1] }
+
+  // An edge at the largest value would leave the last bin empty, so it moves down to the value
+  // before. Dropping it would leave a field that's nearly always at its maximum with a single bin.
+  largest = sorted[sorted.size - 1]
+  below_largest = sorted.partition_point(key => key < largest)
+  if below_largest == 0 { return [] }
+
+  // With a bin for each value every rank is an edge, so asking for more changes nothing.
+  bin_count = min(max_bins, sorted.size)
+  var edges = List<Key>()
+  for step in 1..bin_count {
+    invariant edges.size < step and is_rising(edges)
+    invariant every edge in edges { sorted.has(edge) and edge < largest }
+
+    rank = Int((i128(step) * sorted.size + bin_count - 1) / bin_count)
+    edge = sorted[min(rank, below_largest) - 1]
+    if edges.last() is some(last) and edge <= last { continue }
+    edges.push(edge)
+  }
+
+  edges
+}
+
+// Counts the keys in each of the intervals that the edges make.
+fn count_between(edges: [Key], keys: [Key]) -> List<Int> {
+  proved require is_rising(edges)
+
+  claim result.size == edges.size + 1 and result.sum() == keys.size
+  claim every at in 0..result.size { result[at] == keys.count(key => is_between(edges, at, key)) }
+
+  var counts = List.filled(edges.size + 1, 0)
+  for key in keys { counts[edges.partition_point(edge => edge < key)] += 1 }
+  counts
+}
+
+spec fn is_between(edges: [Key], at: Int, key: Key) -> Bool {
+  0 <= at <= edges.size
+    and (at == 0 or edges[at - 1] < key)
+    and (at == edges.size or key <= edges[at])
+}

@@ -1,0 +1,30 @@
+fn counting_to(last: Int) -> List<Key> { List.filled_by(last, at => i128(at + 1)) }
+
+fn repeated(key: Key, count: Int) -> List<Key> { List.filled(count, key) }
+
+expect quantile_edges(counting_to(100), 4) == [25, 50, 75]
+expect quantile_edges(counting_to(10), 3) == [4, 7]
+expect quantile_edges(counting_to(10), 1).is_empty()
+expect quantile_edges(counting_to(3), Int.max_value()) == [1, 2]
+
+test "tied quantiles are merged" {
+  expect quantile_edges(repeated(0, 75) + counting_to(25), 10) == [0, 5, 15]
+}
+
+test "a constant has no edges" {
+  expect quantile_edges(repeated(7, each(1, 50)), 10).is_empty()
+}
+
+test "a few values on either side of a common one get their own bin" {
+  expect quantile_edges(repeated(0, 97) + counting_to(3), 10) == [0]
+  expect quantile_edges(counting_to(3) + repeated(100, 97), 10) == [3]
+}
+
+test "a value on an edge is in the lower bin, and the outer bins have no limit" {
+  found = number_bins([4, 1, 3, 2], [-99, 2, 2, 3, 99], :whole, 2)
+  edge = Number { scale: :whole, key: 2 }
+  expect found == [
+    Bin { kind: :numbers(none, edge), reference: 2, current: 3 },
+    Bin { kind: :numbers(edge, none), reference: 2, current: 2 },
+  ]
+}
