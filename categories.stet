@@ -1,0 +1,102 @@
+// Bins categories by how common they are in the reference batch.
+
+import ./bins { Bin }
+
+pub type Share = F64 where 0.0 <= it <= 1.0
+
+data Counts { reference: Int = 0, current: Int = 0 }
+
+// Returns a bin for each common category, from most common to least, and then one for the rest. A
+// category is rare if it's in less than `rare_below` of the reference's `batch_size` records.
+pub fn category_bins(
+  reference: [Str],
+  current: [Str],
+  batch_size: bins.BatchSize,
+  rare_below: Share,
+) -> List<Bin> {
+  claim result.sum(bin => bin.reference) == reference.size
+  claim result.sum(bin => bin.current) == current.size
+  claim every bin in result {
+    bins.is_occupied(bin) and (bin.kind is :other or counts_its_name(bin, reference, current))
+  }
+
+  claim if reference == current {
+    every bin in result { bin.reference == bin.current }
+  }
+
+  all = count_names(reference, current).entry_list().map(entry => Bin {
+    kind: :category(entry.key),
+    reference: entry.value.reference,
+    current: entry.value.current,
+  })
+
+  prove every bin in all { counts_its_name(bin, reference, current) }
+
+  var common = List<Bin>(), rare = Counts {}
+  for at, bin in all {
+    invariant common.sum(kept => kept.reference) + rare.reference
+      == all[..at].sum(seen => seen.reference)
+    invariant common.sum(kept => kept.current) + rare.current == all[..at].sum(seen => seen.current)
+    invariant every kept in common {
+      kept.reference >= 1 and counts_its_name(kept, reference, current)
+    }
+
+    invariant if reference == current { rare.reference == rare.current }
+
+    if is_common(bin.reference, batch_size, rare_below) {
+      common.push(bin)
+    } else {
+      rare.reference += bin.reference
+      rare.current += bin.current
+    }
+  }
+
+  // Ties go by name, so that the order of the records doesn't show in the report.
+  common.sort_by(bin => (-bin.reference, name_of(bin)))
+  common + bins.catch_all(:other, rare.reference, rare.current)
+}
+
+spec fn counts_its_name(bin: Bin, reference: [Str], current: [Str]) -> Bool {
+  bin.kind is :category(name)
+    and bin.reference == reference.count_of(name)
+    and bin.current == current.count_of(name)
+}
+
+fn is_common(count: Int, batch_size: bins.BatchSize, rare_below: Share) -> Bool {
+  count >= 1 and F64(count) / F64(batch_size) >= rare_below
+}
+
+fn name_of(bin: Bin) -> Str {
+  if bin.kind is :category(name) { name } else { "" }
+}
+
+fn count_names(reference: [Str], current: [Str]) -> Map<Str, Counts> {
+  claim result.values().sum(counts => counts.reference) == reference.size
+  claim result.values().sum(counts => counts.current) == current.size
+  claim every name, counts in result {
+    counts.reference == reference.count_of(name) and counts.current == current.count_of(name)
+  }
+
+  var names = Map<Str, Counts>()
+  for at, name in reference {
+    invariant every other: Str {
+      counts_of(names, other).reference == reference[..at].count_of(other)
+        and counts_of(names, other).current == 0
+    }
+
+    names.get_or_insert(name, Counts {}).reference += 1
+  }
+
+  for at, name in current {
+    invariant every other: Str {
+      counts_of(names, other).reference == reference.count_of(other)
+        and counts_of(names, other).current == current[..at].count_of(other)
+    }
+
+    names.get_or_insert(name, Counts {}).current += 1
+  }
+
+  names
+}
+
+spec fn counts_of(names: Map<Str, Counts>, name: Str) -> Counts { names.get(name) else Counts {} }
