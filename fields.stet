@@ -1,0 +1,94 @@
+// One field's profile, made from the values that the two batches have for it.
+
+import ./batches { Batches }
+import ./bins { Bin, Sizes }
+import ./categories { Share }
+import ./number { Key, Number, Scale }
+import ./quantiles { BinCount }
+
+pub type Field {
+  // Such as `age`, `address.city`, `tags.size` or `tags[0]`.
+  pub readonly path: Text,
+  // The population stability index. By custom, under 0.1 is stable and over 0.25 is a large shift.
+  pub readonly psi: F64,
+  // The numbers or categories come first, and then other, violations and missing.
+  pub readonly bins: List<Bin>,
+  pub readonly sizes: Sizes,
+  // How many of the current batch's binned numbers are below or above all of the reference's. The
+  // index can't tell those from the rest of the outer bins.
+  pub readonly beyond_reference: Int,
+}
+  claim @bins.sum(bin => bin.reference) == @sizes.reference
+  claim @bins.sum(bin => bin.current) == @sizes.current
+  claim every bin in @bins { bins.is_occupied(bin) }
+  claim bins.has_rising_edges(@bins)
+
+Field is Equal
+
+// The numbers at which one bin ends and the next begins, in increasing order.
+pub fn Field.edges(self) -> List<Number> {
+  @bins.filter_map(bin => if bin.kind is :numbers(_, up_to) { up_to } else { none })
+}
+
+// What one of the field's bins adds to its index.
+pub fn Field.term(self, bin: Bin) -> F64 { bins.index_term(bin, @sizes) }
+
+// Each record gives at most one value, and the records that give none are the missing ones.
+internal fn of_numbers(
+  path: Str,
+  keys: Batches<Key>,
+  scale: Scale,
+  sizes: Sizes,
+  max_bins: BinCount,
+) -> Field {
+  require keys.reference.size <= sizes.reference, keys.current.size <= sizes.current
+
+  claim result.sizes == sizes
+  claim if is_unchanged(keys, sizes) { result.psi == 0.0 }
+
+  present = if keys.reference.is_empty() {
+    bins.catch_all(:other, 0, keys.current.size)
+  } else {
+    quantiles.number_bins(keys.reference, keys.current, scale, max_bins)
+  }
+
+  all = present + missing_bin(keys, sizes)
+  psi = bins.stability_index(all, sizes)
+  Field { path, psi, bins: all, sizes, beyond_reference: count_beyond_reference(keys) }
+}
+
+internal fn of_categories(
+  path: Str,
+  names: Batches<Str>,
+  sizes: Sizes,
+  rare_below: Share,
+) -> Field {
+  require names.reference.size <= sizes.reference, names.current.size <= sizes.current
+
+  claim result.sizes == sizes
+  claim if is_unchanged(names, sizes) { result.psi == 0.0 }
+
+  present = categories.category_bins(names.reference, names.current, sizes.reference, rare_below)
+  all = present + missing_bin(names, sizes)
+  Field { path, psi: bins.stability_index(all, sizes), bins: all, sizes, beyond_reference: 0 }
+}
+
+spec fn is_unchanged<T: Equal>(values: Batches<T>, sizes: Sizes) -> Bool {
+  sizes.reference == sizes.current and values.reference == values.current
+}
+
+fn missing_bin<T>(present: Batches<T>, sizes: Sizes) -> List<Bin> {
+  require present.reference.size <= sizes.reference, present.current.size <= sizes.current
+
+  bins.catch_all(
+    :missing,
+    sizes.reference - present.reference.size,
+    sizes.current - present.current.size,
+  )
+}
+
+fn count_beyond_reference(keys: Batches<Key>) -> Int {
+  smallest = keys.reference.min() else return 0
+  largest = keys.reference.max() else return 0
+  keys.current.count(key => key < smallest or key > largest)
+}
