@@ -54,3 +54,57 @@ fn decimal_text(units: Key, places: Places) -> Text {
   sign = if units < 0 { "-" } else { "" }
   "{sign}{digits[..point]}.{digits[point..]}"
 }
+
+// A type that's binned as a number. Decimals are too, without a line.
+pub trait Numeric {
+  const scale: Scale = :whole
+
+  // Returns none for a value that counts as missing.
+  key(self) -> Key?
+}
+
+Int is Numeric {
+  fn key(self) -> Key? { i128(self) }
+}
+
+i8 is Numeric {
+  fn key(self) -> Key? { i128(self) }
+}
+
+i16 is Numeric {
+  fn key(self) -> Key? { i128(self) }
+}
+
+i32 is Numeric {
+  fn key(self) -> Key? { i128(self) }
+}
+
+i128 is Numeric {
+  fn key(self) -> Key? { self }
+}
+
+u8 is Numeric {
+  fn key(self) -> Key? { i128(self) }
+}
+
+u16 is Numeric {
+  fn key(self) -> Key? { i128(self) }
+}
+
+u32 is Numeric {
+  fn key(self) -> Key? { i128(self) }
+}
+
+u64 is Numeric {
+  fn key(self) -> Key? { i128(self) }
+}
+
+F32 is Numeric {
+  scale = :float32
+  fn key(self) -> Key? { float_key(self) }
+}
+
+F64 is Numeric {
+  scale = :float64
+  fn key(self) -> Key? { float_key(self) }
+}

@@ -1,3 +1,79 @@
 // Compares two batches of records, and says which of their fields have drifted.
 
 pub module
+
+import ./bins
+import ./categories
+import ./columns
+import ./fields
+import ./number
+import ./quantiles
+
+pub trait Profiled = columns.Profiled
+
+pub type Field = fields.Field
+pub type Bin = bins.Bin
+pub type BinKind = bins.BinKind
+pub type Number = number.Number
+pub type Sizes = bins.Sizes
+pub type BatchSize = bins.BatchSize
+pub type BinCount = quantiles.BinCount
+pub type Share = categories.Share
+
+pub data Options {
+  // How many quantile bins a numeric field gets, before tied edges are merged.
+  max_bins: BinCount = 10,
+  // A category is pooled into the other bin if its share of the reference batch is less than this.
+  rare_below: Share = 0.01,
+}
+
+// An empty batch has no shares to compare.
+pub type Problem = empty_reference | empty_current
+
+Problem is Shown {
+  fn text(self) -> Text {
+    match self {
+      :empty_reference => "the reference batch is empty"
+      :empty_current => "the current batch is empty"
+    }
+  }
+}
+
+pub type Report {
+  // The most drifted come first, and those that tie are in the order of their paths.
+  pub readonly fields: List<Field>,
+  pub readonly sizes: Sizes,
+}
+  claim every field in @fields { field.sizes == @sizes }
+
+Report is Equal
+
+pub fn Report.field(self, path: Str) -> read Field? {
+  @fields.first_where(field => field.path == path)
+}
+
+// Profiles every field of the current batch against the reference batch.
+pub fn profile<R: Profiled>(reference: [R], current: [R], options: Options = Options {}) -> Report
+    fails Problem {
+  claim if succeeds {
+    result.sizes.reference == reference.size and result.sizes.current == current.size
+  }
+
+  if reference.is_empty() { fail :empty_reference }
+  if current.is_empty() { fail :empty_current }
+
+  sizes = Sizes { reference: reference.size, current: current.size }
+  var found = List<Field>()
+  columns.each_column(reference, current, (place, values) => {
+    invariant every field in found { field.sizes == sizes }
+
+    found.push(match values {
+      :numbers(scale, keys) => fields.of_numbers(place.path, keys, scale, sizes, options.max_bins)
+      :texts(names) | :labels(names) =>
+        fields.of_categories(place.path, names, sizes, options.rare_below)
+    })
+  })
+
+  found.sort_by(field => (-field.psi, field.path[..]))
+  Report { fields: found, sizes }
+}

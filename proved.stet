@@ -1,0 +1,10 @@
+// Generic code is proved for the types that it's given, so this gives `profile` a record with each
+// kind of field.
+
+import ./stability { Options, Report }
+
+pub data Sample { whole: Int, optional: F64?, name: Text, pair: (Bool, Size) }
+
+pub fn profile_samples(reference: [Sample], current: [Sample], options: Options) -> Report {
+  stability.profile(reference, current, options)
+}

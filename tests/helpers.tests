@@ -1,0 +1,20 @@
+import stability { Report }
+
+pub fn paths(report: Report) -> List<Text> { report.fields.map(field => field.path).sorted() }
+
+// A field's bins on one line, each as what it holds and its two counts.
+pub fn bins_of(report: Report, path: Str) -> Text {
+  field = report.field(path) else panic("there's no field {path}")
+  field.bins.map(bin => "{label(bin.kind)} {bin.reference}/{bin.current}").join(", ")
+}
+
+fn label(kind: stability.BinKind) -> Text {
+  match kind {
+    :numbers(_, some(up_to)) => "to {up_to}"
+    :numbers(_, none) => "rest"
+    :category(name) => "'{name}'"
+    :other => "other"
+    :missing => "missing"
+    :violations => "violations"
+  }
+}
