@@ -21,6 +21,11 @@ fn Place.field(self, name: Str) -> Place {
   Place { path: if @path.is_empty() { name } else { "{@path}.{name}" } }
 }
 
+// A part that has no name, such as a tuple's, goes by its position.
+fn Place.part(self, name: Str, index: Int) -> Place {
+  if name.is_empty() { @field("{index}") } else { @field(name) }
+}
+
 // A type whose fields can be profiled. A `data` record or a variant needs no line for it.
 pub trait Profiled reads {
   else "A record's line for Profiled can lend its private fields with `may read`, or `skip` one."
@@ -53,6 +58,13 @@ Bool is Profiled {
   }
 }
 
+Char is Profiled {
+  fn columns(values: Batches<read Self>, place: Place, visit: fn(Place, Values)) {
+    printed = values.map(character => "{character}")
+    visit(place, :labels(printed.map(text => text[..])))
+  }
+}
+
 Optional<T: Profiled> is Profiled {
   fn columns(values: Batches<read Self>, place: Place, visit: fn(Place, Values)) {
     present = values.filter_map<read T>(value => if value is some(inner) { inner } else { none })
@@ -80,8 +92,33 @@ every record of Profiled is Profiled {
     if Self.facts.nests and values.is_empty() { return }
 
     for part<F> in Self {
-      name = if Self.facts.is_tuple { "{part.index}" } else { part.name }
-      F.columns(values.map<read F>(record => record[part]), place.field(name), visit)
+      inner = place.part(part.name, part.index)
+      F.columns(values.map<read F>(record => record[part]), inner, visit)
+    }
+  }
+}
+
+// The case is a category, and each value that a case holds is a field that the other cases lack.
+every variant of Profiled is Profiled {
+  fn columns(values: Batches<read Self>, place: Place, visit: fn(Place, Values)) {
+    if Self.facts.nests and values.is_empty() { return }
+
+    visit(place, :labels(values.map(value => case_name(value))))
+    for case in Self {
+      in_case = place.field(case.name)
+      for part<F> in case {
+        is_lone = case.size == 1 and part.name.is_empty()
+        inner = if is_lone { in_case } else { in_case.part(part.name, part.index) }
+        held =
+          values.filter_map<read F>(value => if value is case(parts) { parts[part] } else { none })
+        F.columns(held, inner, visit)
+      }
+    }
+  }
+
+  fn case_name(value: Self) -> Str {
+    match value {
+      for case(_) => case.name
     }
   }
 }

@@ -3,7 +3,9 @@
 
 import ./stability { Options, Report }
 
-pub data Sample { whole: Int, optional: F64?, name: Text, pair: (Bool, Size) }
+pub type Choice = plain | holding(Char)
+
+pub data Sample { whole: Int, optional: F64?, name: Text, pair: (Bool, Size), choice: Choice }
 
 pub fn profile_samples(reference: [Sample], current: [Sample], options: Options) -> Report {
   stability.profile(reference, current, options)

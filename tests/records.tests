@@ -21,6 +21,7 @@ expect bins_for<Age>([30, 40], [30]) == "to 30 1/1, rest 1/0"
 expect bins_for<F32>([0.1, 0.2], [0.1]) == "to 0.1 1/1, rest 1/0"
 expect bins_for<Usd>([0.05, 9], [0.06]) == "to 0.05 1/0, rest 1/1"
 expect bins_for<Bool>([true, false, true], [false]) == "'true' 2/0, 'false' 1/1"
+expect bins_for<Char>(['é'], ['é']) == "'é' 1/1"
 expect bins_for<Text>(["a", ""], [""]) == "'' 1/1, 'a' 1/0"
 expect bins_for<Str>(["a"], ["b"]) == "'a' 1/0, other 0/1"
 expect bins_for<Code>([Code("a")], [Code("a")]) == "'a' 1/1"
