@@ -3,12 +3,12 @@
 // A column has at most one value from each record, and leaves out the records that have none. So
 // the work is in proportion to the data, however sparse a field is.
 
-import type_parts { Optional }
+import type_parts { Array, Optional, Slice }
 import ./batches { Batches }
-import ./number { Key, Numeric, Scale }
+import ./number { Numeric, Scale }
 
 pub type Values =
-  | numbers(Scale, Batches<Key>)
+  | numbers(Scale, Batches<number.Key>)
   // Raw text, as the records have it.
   | texts(Batches<Str>)
   // Categories that the type itself names, such as a variant's cases.
@@ -26,6 +26,8 @@ fn Place.part(self, name: Str, index: Int) -> Place {
   if name.is_empty() { @field("{index}") } else { @field(name) }
 }
 
+fn Place.item(self, key: Str) -> Place { Place { path: "{@path}[{key}]" } }
+
 // A type whose fields can be profiled. A `data` record or a variant needs no line for it.
 pub trait Profiled reads {
   else "A record's line for Profiled can lend its private fields with `may read`, or `skip` one."
@@ -34,7 +36,7 @@ pub trait Profiled reads {
 }
 
 internal fn each_column<R: Profiled>(reference: [R], current: [R], visit: fn(Place, Values)) {
-  var records = Batches<read R> { reference: [], current: [] }
+  var records = Batches<read R> {}
   for record in reference { records.reference.push(record) }
   for record in current { records.current.push(record) }
   R.columns(records, Place {}, visit)
@@ -69,6 +71,83 @@ Optional<T: Profiled> is Profiled {
   fn columns(values: Batches<read Self>, place: Place, visit: fn(Place, Values)) {
     present = values.filter_map<read T>(value => if value is some(inner) { inner } else { none })
     T.columns(present, place, visit)
+  }
+}
+
+List<T: Profiled> is Profiled {
+  fn columns(values: Batches<read Self>, place: Place, visit: fn(Place, Values)) {
+    list_columns(values.map(list => list[..]), place, visit)
+  }
+}
+
+Slice<T: Profiled> is Profiled {
+  fn columns(values: Batches<read Self>, place: Place, visit: fn(Place, Values)) {
+    list_columns(values.map(list => list[..]), place, visit)
+  }
+}
+
+// Pooling a list's items would put one record in several bins, so each position is a field.
+fn list_columns<T: Profiled>(lists: Batches<[T]>, place: Place, visit: fn(Place, Values)) {
+  size_column(lists.map(list => list.size), place, visit)
+
+  var longer = copy lists, at = 0
+  loop {
+    longer.retain(list => list.size > at)
+    if longer.is_empty() { return }
+    T.columns(longer.map<read T>(list => list[at]), place.item("{at}"), visit)
+    at += 1
+  }
+}
+
+fn size_column(sizes: Batches<Int>, place: Place, visit: fn(Place, Values)) {
+  visit(place.field("size"), :numbers(:whole, sizes.map(size => i128(size))))
+}
+
+Array<T: Profiled, n> is Profiled {
+  fn columns(values: Batches<read Self>, place: Place, visit: fn(Place, Values)) {
+    for at in 0..n {
+      T.columns(values.map<read T>(array => array[at]), place.item("{at}"), visit)
+    }
+  }
+}
+
+// Each key is a field, which is missing in the maps that lack it.
+Map<K: Key + Copy + Shown, V: Profiled> is Profiled {
+  fn columns(values: Batches<read Self>, place: Place, visit: fn(Place, Values)) {
+    size_column(values.map(map => map.size), place, visit)
+
+    var by_key = Map<K, Batches<read V>>()
+    for map in values.reference {
+      for key, value in map { by_key.get_or_insert(key, Batches {}).reference.push(value) }
+    }
+
+    for map in values.current {
+      for key, value in map { by_key.get_or_insert(key, Batches {}).current.push(value) }
+    }
+
+    for key, held in by_key { V.columns(held, place.item("{key}"), visit) }
+  }
+}
+
+// Each member is a field, which is either present or missing.
+Set<K: Key + Copy + Shown> is Profiled {
+  fn columns(values: Batches<read Self>, place: Place, visit: fn(Place, Values)) {
+    size_column(values.map(set => set.size), place, visit)
+
+    var by_member = Map<K, Batches<Str>>()
+    for set in values.reference {
+      for member in set {
+        by_member.get_or_insert(member, Batches {}).reference.push("present")
+      }
+    }
+
+    for set in values.current {
+      for member in set {
+        by_member.get_or_insert(member, Batches {}).current.push("present")
+      }
+    }
+
+    for member, marks in by_member { visit(place.item("{member}"), :labels(marks)) }
   }
 }
 

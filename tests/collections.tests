@@ -1,0 +1,50 @@
+import stability { profile }
+import ./helpers { bins_of, paths }
+
+data Post { tags: List<Text> }
+
+test "a list has a field for its size, and one for each position" {
+  reference = [Post { tags: [] }, Post { tags: ["a"] }, Post { tags: ["a", "b"] }]
+  report = profile(reference, [Post { tags: ["b", "b", "c"] }])
+  expect paths(report) == ["tags.size", "tags[0]", "tags[1]", "tags[2]"]
+  expect bins_of(report, "tags.size") == "to 0 1/0, to 1 1/0, rest 1/1"
+  expect bins_of(report, "tags[0]") == "'a' 2/0, other 0/1, missing 1/0"
+  expect bins_of(report, "tags[1]") == "'b' 1/1, missing 2/0"
+  expect bins_of(report, "tags[2]") == "other 0/1, missing 3/0"
+}
+
+data Survey { answers: List<Int>? }
+
+test "an empty list isn't a missing one" {
+  report = profile([Survey { answers: some([]) }], [Survey { answers: none }])
+  expect bins_of(report, "answers.size") == "rest 1/0, missing 0/1"
+}
+
+data Tree { name: Text, children: List<Tree> }
+
+test "records in lists are named by their paths" {
+  batch = [Tree { name: "root", children: [Tree { name: "leaf", children: [] }] }]
+  expect paths(profile(batch, batch))
+    == ["children.size", "children[0].children.size", "children[0].name", "name"]
+}
+
+data Reading { axes: [Int; 2], recent: [Int] }
+
+test "an array has no field for its size, and a slice has" {
+  recent = [7]
+  batch = [Reading { axes: [1, 2], recent }]
+  expect paths(profile(batch, batch)) == ["axes[0]", "axes[1]", "recent.size", "recent[0]"]
+}
+
+data Student { marks: Map<Text, Int>, clubs: Set<Text> }
+
+test "each key of a map and each member of a set is a field" {
+  ann = Student { marks: Map.of_pairs([("art", 4), ("math", 5)]), clubs: Set.of(["chess"]) }
+  bo = Student { marks: Map.of_pairs([("math", 3)]), clubs: Set.of(["choir"]) }
+  report = profile([ann, ann], [ann, bo])
+  expect paths(report)
+    == ["clubs.size", "clubs[chess]", "clubs[choir]", "marks.size", "marks[art]", "marks[math]"]
+  expect bins_of(report, "marks[art]") == "rest 2/1, missing 0/1"
+  expect bins_of(report, "clubs[chess]") == "'present' 2/1, missing 0/1"
+  expect bins_of(report, "clubs[choir]") == "other 0/1, missing 2/1"
+}
