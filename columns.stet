@@ -210,3 +210,19 @@ every wrapper of Profiled is Profiled {
     }
   }
 }
+
+// A type that hides its fields, such as a Deque, is profiled as what a format would write for it.
+
+every FromText is Profiled {
+  fn columns(values: Batches<read Self>, place: Place, visit: fn(Place, Values)) {
+    printed = values.map(value => "{value}")
+    visit(place, :texts(printed.map(text => text[..])))
+  }
+}
+
+every StandIn of Profiled is Profiled {
+  fn columns(values: Batches<read Self>, place: Place, visit: fn(Place, Values)) {
+    stand_ins = values.map(value => value.stand_in())
+    Self.As.columns(stand_ins.map<read Self.As>(stand_in => stand_in), place, visit)
+  }
+}

@@ -1,11 +1,13 @@
 // Puts every kind of number on one integer line, so that they're all binned by the same exact code.
 // Going through F64 would merge neighboring ids or timestamps above 2^53.
 
+import time
+
 // An integer that's in the same order as the number that it stands for.
 pub type Key = i128
 
 // What a key stands for.
-pub type Scale = whole | decimal(places: Places) | float32 | float64
+pub type Scale = whole | decimal(places: Places) | float32 | float64 | duration | moment | date
 
 pub type Places = Int where 0 <= it <= 18
 
@@ -21,14 +23,19 @@ Number is Shown {
       :decimal(places) => decimal_text(@key, places)
       :float32 => "{F32(float_of(@key))}"
       :float64 => "{float_of(@key)}"
+      :duration => "{Int(@key) * 1us}"
+      :moment => "{Moment.epoch() + Int(@key) * 1us}"
+      :date => "{time.Date.from_day_number(Int(@key))}"
     }
   }
 }
 
-// The value as a float, which may be rounded.
+// The value as a float, which may be rounded. A Duration is in seconds, a Moment in seconds since
+// 1970, and a Date in days since 1970.
 pub fn Number.to_float(self) -> F64 {
   match @scale {
-    :whole => F64(@key)
+    :whole | :date => F64(@key)
+    :duration | :moment => F64(@key) / 1e6
     :decimal(places) => F64(@key) / F64(10.pow(places))
     :float32 | :float64 => float_of(@key)
   }
@@ -107,4 +114,24 @@ F32 is Numeric {
 F64 is Numeric {
   scale = :float64
   fn key(self) -> Key? { float_key(self) }
+}
+
+Duration is Numeric {
+  scale = :duration
+  fn key(self) -> Key? { i128(@micros()) }
+}
+
+Moment is Numeric {
+  scale = :moment
+  fn key(self) -> Key? { i128(@micros()) }
+}
+
+time.Timestamp is Numeric {
+  scale = :moment
+  fn key(self) -> Key? { i128(@moment().micros()) }
+}
+
+time.Date is Numeric {
+  scale = :date
+  fn key(self) -> Key? { i128(@day_number()) }
 }

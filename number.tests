@@ -30,3 +30,11 @@ expect "{Number { scale: :decimal(0), key: -12 }}" == "-12"
 expect Number { scale: :decimal(2), key: -1250 }.to_float() == -12.5
 expect Number { scale: :whole, key: 7 }.to_float() == 7.0
 expect "{Number { scale: :whole, key: u64.max_value() }}" == "18446744073709551615"
+expect Number { scale: :duration, key: 1_500_000 }.to_float() == 1.5
+expect Number { scale: :date, key: 3 }.to_float() == 3.0
+expect "{Number { scale: :date, key: 0 }}" == "1970-01-01"
+
+test "any Moment or Duration prints as itself" (moment: Moment, length: Duration) {
+  expect "{Number { scale: :moment, key: moment.micros() }}" == "{moment}"
+  expect "{Number { scale: :duration, key: length.micros() }}" == "{length}"
+}

@@ -48,3 +48,12 @@ test "each key of a map and each member of a set is a field" {
   expect bins_of(report, "clubs[chess]") == "'present' 2/1, missing 0/1"
   expect bins_of(report, "clubs[choir]") == "other 0/1, missing 2/1"
 }
+
+data Session { clicks: Deque<Int> }
+
+test "a collection that hides its fields is profiled as its stand-in" {
+  var clicks = Deque<Int>()
+  clicks.push_back(3)
+  batch = [Session { clicks }]
+  expect paths(profile(batch, batch)) == ["clicks.size", "clicks[0]"]
+}

@@ -1,4 +1,5 @@
 import stability { Options, Profiled, profile }
+import time
 import ./helpers { bins_of, paths }
 
 data One<T> { x: T }
@@ -37,6 +38,34 @@ test "integers that are the same as floats are told apart" {
 test "a NaN is missing, the zeros are one value, and infinity is a number" {
   found = bins_for([-0.0, 0.0, F64.infinity(), F64.nan()], [-F64.infinity(), F64.nan()])
   expect found == "to 0 2/1, rest 1/0, missing 1/1"
+}
+
+test "times and dates are numbers" {
+  expect bins_for([1.5s, 2m], [0s]) == "to 1.5s 1/1, rest 1/0"
+
+  noon = time.parse("2026-03-01T12:00:00Z") else panic("it's a valid time")
+  later = noon + 24h
+  expect bins_for([noon, later], [later]) == "to 2026-03-01T12:00:00.000Z 1/0, rest 1/1"
+  expect bins_for([time.date(noon), time.date(later)], [time.date(noon)])
+    == "to 2026-03-01 1/1, rest 1/0"
+
+  stamps = [time.Timestamp.of(noon), time.Timestamp.of(later)]
+  expect bins_for(stamps, stamps) == "to 2026-03-01T12:00:00.000Z 1/1, rest 1/1"
+}
+
+type Postcode { digits: Text }
+
+Postcode is Shown {
+  fn text(self) -> Text { "NO-{@digits}" }
+}
+
+Postcode is FromText {
+  fn read(text: Str) -> Postcode? { Postcode { digits: try text.strip_prefix("NO-") } }
+}
+
+test "a type that hides its fields and is written as text is a category" {
+  oslo = Postcode { digits: "0150" }
+  expect bins_for([oslo], [oslo]) == "'NO-0150' 1/1"
 }
 
 data Address { city: Text, position: (F64, F64) }
