@@ -9,7 +9,7 @@ import ./number { Numeric, Scale }
 
 pub type Values =
   | numbers(Scale, Batches<number.Key>)
-  // Raw text, as the records have it.
+  // Raw text, for the caller's normalizer to map to categories.
   | texts(Batches<Str>)
   // Categories that the type itself names, such as a variant's cases.
   | labels(Batches<Str>)

@@ -73,6 +73,33 @@ internal fn of_categories(
   Field { path, psi: bins.stability_index(all, sizes), bins: all, sizes, beyond_reference: 0 }
 }
 
+internal fn of_texts(
+  path: Str,
+  raw: Batches<Str>,
+  sizes: Sizes,
+  rare_below: Share,
+  normalize: readonly fn(path: Str, raw: Str) -> Text?,
+) -> Field {
+  require raw.reference.size <= sizes.reference, raw.current.size <= sizes.current
+
+  claim result.sizes == sizes
+  claim if is_unchanged(raw, sizes) { result.psi == 0.0 }
+
+  // Asking once for each text saves work, and keeps equal texts in one category even if the
+  // normalizer's answers vary.
+  var category_of = Map<Str, Text?>()
+  for text in raw.reference {
+    _ = category_of.get_or_insert_by(text, () => normalize(path, text))
+  }
+
+  for text in raw.current {
+    _ = category_of.get_or_insert_by(text, () => normalize(path, text))
+  }
+
+  names = raw.filter_map<Str>(text => if category_of[text] is some(name) { name[..] } else { none })
+  of_categories(path, names, sizes, rare_below)
+}
+
 spec fn is_unchanged<T: Equal>(values: Batches<T>, sizes: Sizes) -> Bool {
   sizes.reference == sizes.current and values.reference == values.current
 }

@@ -53,8 +53,15 @@ pub fn Report.field(self, path: Str) -> read Field? {
 }
 
 // Profiles every field of the current batch against the reference batch.
-pub fn profile<R: Profiled>(reference: [R], current: [R], options: Options = Options {}) -> Report
-    fails Problem {
+//
+// `normalize` gets a text field's path and a raw value, and returns the value's category, or none
+// to count it as missing. It's called once for each different value of a field.
+pub fn profile<R: Profiled>(
+  reference: [R],
+  current: [R],
+  options: Options = Options {},
+  normalize: readonly fn(path: Str, raw: Str) -> Text? = as_written,
+) -> Report fails Problem {
   claim if succeeds {
     result.sizes.reference == reference.size and result.sizes.current == current.size
   }
@@ -69,11 +76,14 @@ pub fn profile<R: Profiled>(reference: [R], current: [R], options: Options = Opt
 
     found.push(match values {
       :numbers(scale, keys) => fields.of_numbers(place.path, keys, scale, sizes, options.max_bins)
-      :texts(names) | :labels(names) =>
-        fields.of_categories(place.path, names, sizes, options.rare_below)
+      :texts(raw) => fields.of_texts(place.path, raw, sizes, options.rare_below, normalize)
+      :labels(names) => fields.of_categories(place.path, names, sizes, options.rare_below)
     })
   })
 
   found.sort_by(field => (-field.psi, field.path[..]))
   Report { fields: found, sizes }
 }
+
+// The default normalizer, which makes each text its own category.
+pub fn as_written(_path: Str, raw: Str) -> Text? { raw }
