@@ -6,6 +6,8 @@
 import type_parts { Array, Optional, Slice }
 import ./batches { Batches }
 import ./number { Numeric, Scale }
+import ./places { Place }
+import ./ranges
 
 pub type Values =
   | numbers(Scale, Batches<number.Key>)
@@ -13,20 +15,6 @@ pub type Values =
   | texts(Batches<Str>)
   // Categories that the type itself names, such as a variant's cases.
   | labels(Batches<Str>)
-
-// Where in a record a value is.
-pub data Place { path: Text = "" }
-
-fn Place.field(self, name: Str) -> Place {
-  Place { path: if @path.is_empty() { name } else { "{@path}.{name}" } }
-}
-
-// A part that has no name, such as a tuple's, goes by its position.
-fn Place.part(self, name: Str, index: Int) -> Place {
-  if name.is_empty() { @field("{index}") } else { @field(name) }
-}
-
-fn Place.item(self, key: Str) -> Place { Place { path: "{@path}[{key}]" } }
 
 // A type whose fields can be profiled. A `data` record or a variant needs no line for it.
 pub trait Profiled reads {
@@ -100,7 +88,7 @@ fn list_columns<T: Profiled>(lists: Batches<[T]>, place: Place, visit: fn(Place,
 }
 
 fn size_column(sizes: Batches<Int>, place: Place, visit: fn(Place, Values)) {
-  visit(place.field("size"), :numbers(:whole, sizes.map(size => i128(size))))
+  visit(place.size(), :numbers(:whole, sizes.map(size => i128(size))))
 }
 
 Array<T: Profiled, n> is Profiled {
@@ -171,7 +159,8 @@ every record of Profiled is Profiled {
     if Self.facts.nests and values.is_empty() { return }
 
     for part<F> in Self {
-      inner = place.part(part.name, part.index)
+      enforced = ranges.in_rules(Self.facts.rules, part.name)
+      inner = place.part(part.name, part.index).within(enforced)
       F.columns(values.map<read F>(record => record[part]), inner, visit)
     }
   }
@@ -205,8 +194,9 @@ every variant of Profiled is Profiled {
 // A refined or distinct type, a Box or a Frozen is profiled as what it holds.
 every wrapper of Profiled is Profiled {
   fn columns(values: Batches<read Self>, place: Place, visit: fn(Place, Values)) {
+    inner = place.within(ranges.in_rules(Self.facts.rules, ""))
     for part<F> in Self {
-      F.columns(values.map<read F>(wrapper => wrapper[part]), place, visit)
+      F.columns(values.map<read F>(wrapper => wrapper[part]), inner, visit)
     }
   }
 }

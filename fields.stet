@@ -4,7 +4,9 @@ import ./batches { Batches }
 import ./bins { Bin, Sizes }
 import ./categories { Share }
 import ./number { Key, Number, Scale }
+import ./places { Place }
 import ./quantiles { BinCount }
+import ./ranges { Range }
 
 pub type Field {
   // Such as `age`, `address.city`, `tags.size` or `tags[0]`.
@@ -14,6 +16,8 @@ pub type Field {
   // The numbers or categories come first, and then other, violations and missing.
   pub readonly bins: List<Bin>,
   pub readonly sizes: Sizes,
+  // Every range that the record's type declares for the field.
+  pub readonly ranges: List<Range>,
   // How many of the current batch's binned numbers are below or above all of the reference's. The
   // index can't tell those from the rest of the outer bins.
   pub readonly beyond_reference: Int,
@@ -35,7 +39,7 @@ pub fn Field.term(self, bin: Bin) -> F64 { bins.index_term(bin, @sizes) }
 
 // Each record gives at most one value, and the records that give none are the missing ones.
 internal fn of_numbers(
-  path: Str,
+  place: Place,
   keys: Batches<Key>,
   scale: Scale,
   sizes: Sizes,
@@ -54,11 +58,18 @@ internal fn of_numbers(
 
   all = present + missing_bin(keys, sizes)
   psi = bins.stability_index(all, sizes)
-  Field { path, psi, bins: all, sizes, beyond_reference: count_beyond_reference(keys) }
+  Field {
+    path: place.path,
+    ranges: place.enforced,
+    psi,
+    bins: all,
+    sizes,
+    beyond_reference: count_beyond_reference(keys),
+  }
 }
 
 internal fn of_categories(
-  path: Str,
+  place: Place,
   names: Batches<Str>,
   sizes: Sizes,
   rare_below: Share,
@@ -70,11 +81,18 @@ internal fn of_categories(
 
   present = categories.category_bins(names.reference, names.current, sizes.reference, rare_below)
   all = present + missing_bin(names, sizes)
-  Field { path, psi: bins.stability_index(all, sizes), bins: all, sizes, beyond_reference: 0 }
+  Field {
+    path: place.path,
+    ranges: place.enforced,
+    psi: bins.stability_index(all, sizes),
+    bins: all,
+    sizes,
+    beyond_reference: 0,
+  }
 }
 
 internal fn of_texts(
-  path: Str,
+  place: Place,
   raw: Batches<Str>,
   sizes: Sizes,
   rare_below: Share,
@@ -89,15 +107,15 @@ internal fn of_texts(
   // normalizer's answers vary.
   var category_of = Map<Str, Text?>()
   for text in raw.reference {
-    _ = category_of.get_or_insert_by(text, () => normalize(path, text))
+    _ = category_of.get_or_insert_by(text, () => normalize(place.path, text))
   }
 
   for text in raw.current {
-    _ = category_of.get_or_insert_by(text, () => normalize(path, text))
+    _ = category_of.get_or_insert_by(text, () => normalize(place.path, text))
   }
 
   names = raw.filter_map<Str>(text => if category_of[text] is some(name) { name[..] } else { none })
-  of_categories(path, names, sizes, rare_below)
+  of_categories(place, names, sizes, rare_below)
 }
 
 spec fn is_unchanged<T: Equal>(values: Batches<T>, sizes: Sizes) -> Bool {

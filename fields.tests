@@ -1,6 +1,6 @@
 fn numbers(reference: List<Key>, current: List<Key>, size: bins.BatchSize) -> Field {
   sizes = Sizes { reference: size, current: size }
-  of_numbers("x", Batches { reference, current }, :whole, sizes, 2)
+  of_numbers(Place { path: "x" }, Batches { reference, current }, :whole, sizes, 2)
 }
 
 fn counts(field: Field) -> List<(Int, Int)> { field.bins.map(bin => (bin.reference, bin.current)) }
@@ -33,7 +33,7 @@ test "a constant that moves is counted as beyond the reference" {
 
 test "a category's share is of the whole batch, missing records included" {
   names = Batches<Str> { reference: ["a", "a", "b"], current: ["b"] }
-  field = of_categories("x", names, Sizes { reference: 10, current: 1 }, 0.2)
+  field = of_categories(Place { path: "x" }, names, Sizes { reference: 10, current: 1 }, 0.2)
   expect field.bins.map(bin => bin.kind) == [:category("a"), :other, :missing]
   expect counts(field) == [(2, 0), (1, 1), (7, 0)]
 }

@@ -8,6 +8,7 @@ import ./columns
 import ./fields
 import ./number
 import ./quantiles
+import ./ranges
 
 pub trait Profiled = columns.Profiled
 
@@ -15,6 +16,8 @@ pub type Field = fields.Field
 pub type Bin = bins.Bin
 pub type BinKind = bins.BinKind
 pub type Number = number.Number
+pub type Range = ranges.Range
+pub type End = ranges.End
 pub type Sizes = bins.Sizes
 pub type BatchSize = bins.BatchSize
 pub type BinCount = quantiles.BinCount
@@ -75,9 +78,9 @@ pub fn profile<R: Profiled>(
     invariant every field in found { field.sizes == sizes }
 
     found.push(match values {
-      :numbers(scale, keys) => fields.of_numbers(place.path, keys, scale, sizes, options.max_bins)
-      :texts(raw) => fields.of_texts(place.path, raw, sizes, options.rare_below, normalize)
-      :labels(names) => fields.of_categories(place.path, names, sizes, options.rare_below)
+      :numbers(scale, keys) => fields.of_numbers(place, keys, scale, sizes, options.max_bins)
+      :texts(raw) => fields.of_texts(place, raw, sizes, options.rare_below, normalize)
+      :labels(names) => fields.of_categories(place, names, sizes, options.rare_below)
     })
   })
 

@@ -1,0 +1,44 @@
+import stability { Report, profile }
+
+fn ranges_of(report: Report, path: Str) -> Text {
+  field = report.field(path) else panic("there's no field {path}")
+  field.ranges.map(range => "{range}").join(", ")
+}
+
+type Age = Int where 0 <= it <= 150
+type Adult = Age where it >= 18
+type Tag = Text where it.char_count() <= 8
+type Tags = List<Tag> where it.size <= 3
+
+data Member {
+  age: Adult? = none,
+  rate: F64 where 0.0 < it < 1.0 = 0.5,
+  tags: Tags = ["new"],
+  visits: Int = 1,
+  spent: Int = 0,
+} where visits > 0, spent >= visits - 1
+
+test "the ranges in a field's type and in its record's where are reported" {
+  report = profile([Member {}], [Member {}])
+  expect ranges_of(report, "age") == "value >= 18, 0 <= value <= 150"
+  expect ranges_of(report, "rate") == "0.0 < value < 1.0"
+  expect ranges_of(report, "visits") == "value >= 1"
+  expect ranges_of(report, "spent") == ""
+}
+
+test "a list's range is on its size, and its items have their own" {
+  report = profile([Member {}], [Member {}])
+  expect ranges_of(report, "tags.size") == "items <= 3"
+  expect ranges_of(report, "tags[0]") == "characters <= 8"
+}
+
+data Point { x: Int, y: Int }
+type RightHalf = Point where it.x >= 0
+
+// type_parts only gives a range for a condition on `it`, or on a field of the record itself.
+test "a refined record is profiled, though its condition isn't a range" {
+  batch: List<RightHalf> = [Point { x: 1, y: 1 }]
+  report = profile(batch, batch)
+  expect ranges_of(report, "x") == ""
+  expect ranges_of(report, "y") == ""
+}
