@@ -20,6 +20,8 @@ pub type Values =
 pub trait Profiled reads {
   else "A record's line for Profiled can lend its private fields with `may read`, or `skip` one."
 
+  note ranges.Expected
+
   internal columns(values: Batches<read Self>, place: Place, visit: fn(Place, Values))
 }
 
@@ -160,7 +162,7 @@ every record of Profiled is Profiled {
 
     for part<F> in Self {
       enforced = ranges.in_rules(Self.facts.rules, part.name)
-      inner = place.part(part.name, part.index).within(enforced)
+      inner = place.part(part.name, part.index).within(enforced).expecting(part.note)
       F.columns(values.map<read F>(record => record[part]), inner, visit)
     }
   }
@@ -173,10 +175,10 @@ every variant of Profiled is Profiled {
 
     visit(place, :labels(values.map(value => case_name(value))))
     for case in Self {
-      in_case = place.field(case.name)
+      in_case = place.field(case.name).expecting(case.note)
       for part<F> in case {
         is_lone = case.size == 1 and part.name.is_empty()
-        inner = if is_lone { in_case } else { in_case.part(part.name, part.index) }
+        inner = if is_lone { copy in_case } else { in_case.part(part.name, part.index) }
         held =
           values.filter_map<read F>(value => if value is case(parts) { parts[part] } else { none })
         F.columns(held, inner, visit)

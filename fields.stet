@@ -6,7 +6,7 @@ import ./categories { Share }
 import ./number { Key, Number, Scale }
 import ./places { Place }
 import ./quantiles { BinCount }
-import ./ranges { Range }
+import ./ranges { Allowed, Range }
 
 pub type Field {
   // Such as `age`, `address.city`, `tags.size` or `tags[0]`.
@@ -34,6 +34,11 @@ pub fn Field.edges(self) -> List<Number> {
   @bins.filter_map(bin => if bin.kind is :numbers(_, up_to) { up_to } else { none })
 }
 
+// How many of the current batch's records are outside the field's declared range.
+pub fn Field.violations(self) -> Int {
+  @bins.sum(bin => if bin.kind is :violations { bin.current } else { 0 })
+}
+
 // What one of the field's bins adds to its index.
 pub fn Field.term(self, bin: Bin) -> F64 { bins.index_term(bin, @sizes) }
 
@@ -42,6 +47,7 @@ internal fn of_numbers(
   place: Place,
   keys: Batches<Key>,
   scale: Scale,
+  allowed: Allowed,
   sizes: Sizes,
   max_bins: BinCount,
 ) -> Field {
@@ -49,22 +55,45 @@ internal fn of_numbers(
 
   claim result.sizes == sizes
   claim if is_unchanged(keys, sizes) { result.psi == 0.0 }
-
-  present = if keys.reference.is_empty() {
-    bins.catch_all(:other, 0, keys.current.size)
-  } else {
-    quantiles.number_bins(keys.reference, keys.current, scale, max_bins)
+  claim every bin in result.bins {
+    bin.reference == belonging(bin.kind, keys.reference, sizes.reference, allowed)
+      and bin.current == belonging(bin.kind, keys.current, sizes.current, allowed)
   }
 
-  all = present + missing_bin(keys, sizes)
+  // Violations are set aside first, so that they can't move the edges either.
+  valid = keys.filter(key => allowed.has(key))
+  binned = if valid.reference.is_empty() {
+    bins.catch_all(:other, 0, valid.current.size)
+  } else {
+    quantiles.number_bins(valid.reference, valid.current, scale, max_bins)
+  }
+
+  violations = bins.catch_all(
+    :violations,
+    keys.reference.size - valid.reference.size,
+    keys.current.size - valid.current.size,
+  )
+  all = binned + violations + missing_bin(keys, sizes)
   psi = bins.stability_index(all, sizes)
   Field {
     path: place.path,
-    ranges: place.enforced,
+    ranges: place.ranges(),
     psi,
     bins: all,
     sizes,
-    beyond_reference: count_beyond_reference(keys),
+    beyond_reference: count_beyond_reference(valid),
+  }
+}
+
+// How many of a batch's records belong in a bin of a numeric field.
+spec fn belonging(kind: bins.BinKind, keys: [Key], size: Int, allowed: Allowed) -> Int {
+  valid = keys.filter(key => allowed.low <= key <= allowed.high)
+  match kind {
+    :numbers(_, _) => valid.count(key => quantiles.holds(kind, key))
+    :category(_) => 0
+    :other => valid.size
+    :violations => keys.size - valid.size
+    :missing => size - keys.size
   }
 }
 
@@ -83,7 +112,7 @@ internal fn of_categories(
   all = present + missing_bin(names, sizes)
   Field {
     path: place.path,
-    ranges: place.enforced,
+    ranges: place.ranges(),
     psi: bins.stability_index(all, sizes),
     bins: all,
     sizes,

@@ -1,6 +1,6 @@
 fn numbers(reference: List<Key>, current: List<Key>, size: bins.BatchSize) -> Field {
   sizes = Sizes { reference: size, current: size }
-  of_numbers(Place { path: "x" }, Batches { reference, current }, :whole, sizes, 2)
+  of_numbers(Place { path: "x" }, Batches { reference, current }, :whole, Allowed {}, sizes, 2)
 }
 
 fn counts(field: Field) -> List<(Int, Int)> { field.bins.map(bin => (bin.reference, bin.current)) }

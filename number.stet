@@ -41,6 +41,28 @@ pub fn Number.to_float(self) -> F64 {
   }
 }
 
+// Returns the key of a number that's written out, or none if the scale has no such value.
+pub fn Scale.read(self, text: Str) -> Key? {
+  match self {
+    :whole => read_decimal(text, 0)
+    :decimal(places) => read_decimal(text, places)
+    :float32 | :float64 if text == "Infinity" => float_key(F64.infinity())
+    :float32 | :float64 if text == "-Infinity" => float_key(-F64.infinity())
+    :float32 => float_key(try text.to_f32())
+    :float64 => float_key(try text.to_float())
+    :duration => (try time.parse_duration(text)).key()
+    :moment => (try time.parse(text)).key()
+    :date => (try time.Date.parse(text)).key()
+  }
+}
+
+fn read_decimal(text: Str, places: Places) -> Key? {
+  (whole, after_point) = text.cut('.')
+  fraction = (after_point else "").trim_end_chars("0")
+  if whole.is_empty() or fraction.size > places { return none }
+  i128.parse("{whole}{fraction.pad_end(places, '0')}") catch _ { none }
+}
+
 // Both zeros get the same key, since no edge may fall between them. A NaN has no place in the
 // order, so it has no key.
 pub fn float_key(value: F64) -> Key? {
@@ -56,7 +78,7 @@ fn float_of(key: Key) -> F64 {
 
 fn decimal_text(units: Key, places: Places) -> Text {
   if places == 0 { return "{units}" }
-  digits = "{units.abs()}".pad_start(places + 1, '0')
+  digits = "{units}".trim_prefix("-").pad_start(places + 1, '0')
   point = digits.size - places
   sign = if units < 0 { "-" } else { "" }
   "{sign}{digits[..point]}.{digits[point..]}"

@@ -38,3 +38,27 @@ test "any Moment or Duration prints as itself" (moment: Moment, length: Duration
   expect "{Number { scale: :moment, key: moment.micros() }}" == "{moment}"
   expect "{Number { scale: :duration, key: length.micros() }}" == "{length}"
 }
+
+test "a number that's written out is read back exactly" (
+  key: Key,
+  places: Places,
+  value: F64,
+  length: Duration,
+) {
+  expect Scale.whole.read("{key}") == key
+  expect Scale.decimal(places).read(decimal_text(key, places)) == key
+  expect Scale.float64.read("{value}") == float_key(value)
+  expect Scale.duration.read("{length}") == length.key()
+}
+
+expect Scale.moment.read("{Moment.epoch() + 1_234_567us}") == 1_234_567
+expect Scale.float32.read("{F32.infinity()}") == float_key(F64.infinity())
+expect Scale.float64.read("{-F64.infinity()}") == float_key(-F64.infinity())
+expect decimal_text(i128.min_value(), 1) == "-17014118346046923173168730371588410572.8"
+expect Scale.date.read("1970-01-03") == 2
+expect Scale.whole.read("10.00") == 10
+expect Scale.whole.read("10.5") is none
+expect Scale.decimal(2).read("-0.5") == -50
+expect Scale.decimal(2).read("0.005") is none
+expect Scale.decimal(2).read("") is none
+expect Scale.decimal(2).read("5s") is none

@@ -1,15 +1,17 @@
 // Where in a record a value is, and what the types around it declare about it.
 
-import ./ranges { Range }
+import ./ranges { Expected, Range }
 
 pub data Place {
   path: Text = "",
   // The ranges from `where` conditions. No value can be outside them.
   enforced: List<Range> = [],
+  // The range from the nearest note in a line for Profiled. It holds for every number inside.
+  expected: Expected? = none,
 }
 
 pub fn Place.field(self, name: Str) -> Place {
-  Place { path: if @path.is_empty() { name } else { "{@path}.{name}" } }
+  Place { path: if @path.is_empty() { name } else { "{@path}.{name}" }, expected: @expected }
 }
 
 // A part that has no name, such as a tuple's, goes by its position.
@@ -17,11 +19,19 @@ pub fn Place.part(self, name: Str, index: Int) -> Place {
   if name.is_empty() { @field("{index}") } else { @field(name) }
 }
 
-pub fn Place.item(self, key: Str) -> Place { Place { path: "{@path}[{key}]" } }
+pub fn Place.item(self, key: Str) -> Place { Place { path: "{@path}[{key}]", expected: @expected } }
 
-// A collection's own ranges are limits on its size.
-pub fn Place.size(self) -> Place { @field("size").within(@enforced) }
+// A collection's own ranges are limits on its size, but what's expected of it is about its items.
+pub fn Place.size(self) -> Place { Place { path: @field("size").path, enforced: @enforced } }
 
 pub fn Place.within(self, enforced: [Range]) -> Place {
   Place { ..self, enforced: @enforced + enforced }
+}
+
+pub fn Place.expecting(self, note: Expected?) -> Place {
+  Place { ..self, expected: note else @expected }
+}
+
+pub fn Place.ranges(self) -> List<Range> {
+  if @expected is some(expected) { @enforced + [expected.range()] } else { @enforced }
 }

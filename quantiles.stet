@@ -41,7 +41,7 @@ pub fn number_bins(
 }
 
 // Whether a bin's own limits say that it holds a number.
-spec fn holds(kind: bins.BinKind, key: Key) -> Bool {
+pub spec fn holds(kind: bins.BinKind, key: Key) -> Bool {
   kind is :numbers(above, up_to)
     and (if above is some(edge) { edge.key < key })
     and (if up_to is some(edge) { key <= edge.key })

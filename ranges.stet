@@ -1,6 +1,7 @@
 // The ranges that a type declares for its fields.
 
 import type_parts
+import ./number { Key, Scale }
 
 // One end of a range. If it's open, its own value is outside the range.
 pub data End { value: Text, is_open: Bool = false }
@@ -34,3 +35,26 @@ pub fn in_rules(rules: [type_parts.Rule], part: Str) -> List<Range> {
 }
 
 fn end_of(end: type_parts.End) -> End { End { value: end.words, is_open: end.is_open } }
+
+// The range that a field's numbers should be in, for a type that has to be able to hold others too.
+// Its ends are kept as text, so that `between(0, 100)` suits an Int, a float or a Decimal alike.
+pub type Expected { low: Text?, high: Text? }
+
+internal fn Expected.new(take low: Text?, take high: Text?) -> Expected { Expected { low, high } }
+
+internal fn Expected.range(self) -> Range {
+  Range { low: @low.map(value => End { value }), high: @high.map(value => End { value }) }
+}
+
+// Returns none if an end isn't a value on the scale, or if the ends are the wrong way around.
+internal fn Expected.keys(self, scale: Scale) -> Allowed? {
+  var allowed = Allowed {}
+  if @low is some(text) { allowed.low = try scale.read(text) }
+  if @high is some(text) { allowed.high = try scale.read(text) }
+  if allowed.low > allowed.high { none } else { allowed }
+}
+
+// The keys that aren't violations.
+pub data Allowed { low: Key = i128.min_value(), high: Key = i128.max_value() }
+
+pub fn Allowed.has(self, key: Key) -> Bool { @low <= key <= @high }

@@ -7,6 +7,7 @@ import ./categories
 import ./columns
 import ./fields
 import ./number
+import ./places
 import ./quantiles
 import ./ranges
 
@@ -17,6 +18,7 @@ pub type Bin = bins.Bin
 pub type BinKind = bins.BinKind
 pub type Number = number.Number
 pub type Range = ranges.Range
+pub type Expected = ranges.Expected
 pub type End = ranges.End
 pub type Sizes = bins.Sizes
 pub type BatchSize = bins.BatchSize
@@ -30,14 +32,26 @@ pub data Options {
   rare_below: Share = 0.01,
 }
 
-// An empty batch has no shares to compare.
-pub type Problem = empty_reference | empty_current
+// These declare a field's range in its record's line, as in `age as stability.between(18, 120)`.
+// Each includes its ends, and a number outside it is a violation.
+pub fn between<N: Shown>(low: N, high: N) -> Expected { Expected("{low}", "{high}") }
+pub fn at_least<N: Shown>(low: N) -> Expected { Expected("{low}", none) }
+pub fn at_most<N: Shown>(high: N) -> Expected { Expected(none, "{high}") }
+
+pub type Problem =
+  // An empty batch has no shares to compare.
+  | empty_reference
+  | empty_current
+  // A range is declared for a field that isn't a number, its ends aren't values of the field's
+  // kind, or they're the wrong way around. Ignoring it would hide the field's violations.
+  | unsuitable_range(path: Text)
 
 Problem is Shown {
   fn text(self) -> Text {
     match self {
       :empty_reference => "the reference batch is empty"
       :empty_current => "the current batch is empty"
+      :unsuitable_range(path) => "the range that's declared for {path} doesn't suit that field"
     }
   }
 }
@@ -73,19 +87,44 @@ pub fn profile<R: Profiled>(
   if current.is_empty() { fail :empty_current }
 
   sizes = Sizes { reference: reference.size, current: current.size }
-  var found = List<Field>()
+  var found = List<Field>(), misfit: Text? = none
   columns.each_column(reference, current, (place, values) => {
     invariant every field in found { field.sizes == sizes }
 
-    found.push(match values {
-      :numbers(scale, keys) => fields.of_numbers(place, keys, scale, sizes, options.max_bins)
-      :texts(raw) => fields.of_texts(place, raw, sizes, options.rare_below, normalize)
-      :labels(names) => fields.of_categories(place, names, sizes, options.rare_below)
-    })
+    match profile_column(place, values, sizes, options, normalize) {
+      some(field) => found.push(field)
+      none => misfit = place.path
+    }
   })
+
+  if misfit is some(path) { fail :unsuitable_range(path) }
 
   found.sort_by(field => (-field.psi, field.path[..]))
   Report { fields: found, sizes }
+}
+
+// Returns none if the column has an expected range that doesn't suit it.
+fn profile_column(
+  place: places.Place,
+  values: columns.Values,
+  sizes: Sizes,
+  options: Options,
+  normalize: readonly fn(path: Str, raw: Str) -> Text?,
+) -> Field? {
+  match values {
+    :numbers(scale, keys) => {
+      allowed = if place.expected is some(expected) {
+        try expected.keys(scale)
+      } else {
+        ranges.Allowed {}
+      }
+
+      fields.of_numbers(place, keys, scale, allowed, sizes, options.max_bins)
+    }
+    :texts(_) | :labels(_) if place.expected is not none => none
+    :texts(raw) => fields.of_texts(place, raw, sizes, options.rare_below, normalize)
+    :labels(names) => fields.of_categories(place, names, sizes, options.rare_below)
+  }
 }
 
 // The default normalizer, which makes each text its own category.

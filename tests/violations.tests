@@ -1,0 +1,72 @@
+import stability { Options, Profiled, at_least, at_most, between, profile }
+import ./helpers { bins_of }
+
+data Patient { age: Int? }
+Patient is Profiled { age as between(0, 120) }
+
+fn patients(ages: List<Int?>) -> List<Patient> { ages.map(age => Patient { age }) }
+
+test "a number outside its range is a violation, and one on an end isn't" {
+  report = profile(patients([20, 60]), patients([-1, 0, 120, 121, 999, none]))
+  expect bins_of(report, "age") == "to 20 1/1, rest 1/1, violations 0/3, missing 0/1"
+
+  age = try report.field("age")
+  expect age.violations() == 3 and age.beyond_reference == 2
+  expect age.ranges.map(range => "{range}") == ["0 <= value <= 120"]
+}
+
+test "the reference's violations don't move the edges" {
+  batch = patients([10, 20, 999, 999, 999])
+  report = profile(batch, batch, Options { max_bins: 2 })
+  expect bins_of(report, "age") == "to 10 1/1, rest 1/1, violations 3/3"
+  expect report.fields[0].psi == 0.0
+}
+
+test "a reference that has only violations gives no edges" {
+  expect bins_of(profile(patients([-1]), patients([5])), "age") == "other 0/1, violations 1/0"
+}
+
+type Usd = Decimal(2)
+type Fee = waived | charged(Int)
+Fee is Profiled { charged as at_least(1) }
+
+data Sale {
+  price: Usd = 1,
+  rate: F32 = 0.1,
+  wait: Duration = 90m,
+  marks: List<Int> = [5],
+  fee: Fee = :charged(1),
+}
+
+Sale is Profiled {
+  price as at_least(1)
+  rate as at_most(0.1)
+  wait as between(0s, 90m)
+  marks as between(2, 5)
+}
+
+test "an end is read as a value of the field's own kind" {
+  bad = Sale { price: 0.99, rate: 0.10000001, wait: 90m + 1us, marks: [6], fee: :charged(0) }
+  report = profile([Sale {}], [Sale {}, bad])
+  for path in ["price", "rate", "wait", "marks[0]", "fee.charged"] {
+    expect bins_of(report, path) == "rest 1/1, violations 0/1"
+  }
+
+  // A list's range is for its items.
+  expect bins_of(report, "marks.size") == "rest 1/2"
+}
+
+data Named { name: Text }
+Named is Profiled { name as between(1, 5) }
+
+data Halved { count: Int }
+Halved is Profiled { count as at_most(2.5) }
+
+data Backward { count: Int }
+Backward is Profiled { count as between(5, 1) }
+
+test "a range that doesn't suit its field is refused" {
+  expect profile([Named { name: "a" }], [Named { name: "a" }]) fails :unsuitable_range("name")
+  expect profile([Halved { count: 1 }], [Halved { count: 1 }]) fails :unsuitable_range("count")
+  expect profile([Backward { count: 1 }], [Backward { count: 1 }]) fails :unsuitable_range("count")
+}
