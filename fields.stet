@@ -5,6 +5,7 @@ import ./bins { Bin, Sizes }
 import ./categories { Share }
 import ./number { Key, Number, Scale }
 import ./places { Place }
+import ./printing
 import ./quantiles { BinCount }
 import ./ranges { Allowed, Range }
 
@@ -28,6 +29,11 @@ pub type Field {
   claim bins.has_rising_edges(@bins)
 
 Field is Equal
+
+// A table of the field's bins.
+Field is Shown {
+  fn text(self) -> Text { printing.breakdown(self) }
+}
 
 // The numbers at which one bin ends and the next begins, in increasing order.
 pub fn Field.edges(self) -> List<Number> {

@@ -8,6 +8,7 @@ import ./columns
 import ./fields
 import ./number
 import ./places
+import ./printing
 import ./quantiles
 import ./ranges
 
@@ -64,6 +65,11 @@ pub type Report {
   claim every field in @fields { field.sizes == @sizes }
 
 Report is Equal
+
+// A table of the fields and their scores.
+Report is Shown {
+  fn text(self) -> Text { printing.ranking(@fields) }
+}
 
 pub fn Report.field(self, path: Str) -> read Field? {
   @fields.first_where(field => field.path == path)

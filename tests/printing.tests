@@ -1,0 +1,48 @@
+import stability { Profiled, profile }
+
+data Visit { age: Int?, city: Text, pets: Int = 0 }
+Visit is Profiled { age as stability.between(0, 120) }
+
+const before = [
+  Visit { age: 20, city: "Oslo" },
+  Visit { age: 30, city: "Oslo" },
+  Visit { age: 40, city: "other" },
+]
+
+const after = [Visit { age: 999, city: "Oslo", pets: 1 }, Visit { age: none, city: "Rome" }]
+
+test "a report prints as a ranking, with what the scores leave out" {
+  expect "{profile(before, after)}" == """
+    field     psi  notes
+    age    1.0790  1 violation; 1 newly missing
+    city   0.5297  1 never seen before
+    pets   0.0000  1 beyond the reference
+    """
+}
+
+test "a field prints as its bins" {
+  report = profile(before, after)
+  expect "{try report.field("age")}" == """
+    age  psi 1.0790  0 <= value <= 120
+    bin         reference         current           term
+    <= 20               1  33.3%        0   0.0%  0.1155
+    (20, 30]            1  33.3%        0   0.0%  0.1155
+    > 30                1  33.3%        0   0.0%  0.1155
+    violations          0   0.0%        1  50.0%  0.3662
+    missing             0   0.0%        1  50.0%  0.3662
+    """
+  expect "{try report.field("city")}" == """
+    city  psi 0.5297
+    bin      reference         current           term
+    "Oslo"           2  66.7%        1  50.0%  0.0479
+    "other"          1  33.3%        0   0.0%  0.1155
+    other            0   0.0%        1  50.0%  0.3662
+    """
+}
+
+test "the data can't send escapes to a terminal" {
+  batch = [Map.of_pairs([("\u{1b}[2J", "\u{1b}[2J")])]
+  report = profile(batch, batch)
+  expect not "{report}".contains("\u{1b}")
+  expect report.fields.all(field => not "{field}".contains("\u{1b}"))
+}
