@@ -1,0 +1,42 @@
+// Profiles inputs that would be slow or crash if the work weren't in proportion to the data.
+
+import stability { profile }
+
+data Event { id: Text, amount: F64, items: List<Int> }
+data Chain { weight: Int, next: Box<Chain>? }
+
+const batch_size = 500_000
+const longest_list = 50_000
+const depth = 2000
+
+fn events(shift: F64) -> List<Event> {
+  List.filled_by(batch_size, at => Event {
+    id: "event {at}",
+    amount: F64(at * 7919 % batch_size) + shift,
+    items: List.filled(if at == 0 { longest_list } else { 2 }, at),
+  })
+}
+
+fn check_wide() {
+  report = profile(events(0.0), events(F64(batch_size / 2)))
+  if report.fields.size != longest_list + 3 { panic("a field was lost") }
+
+  first = report.fields[0]
+  if first.path != "amount" or first.bins.any(bin => bin.reference != batch_size / 10) {
+    panic("the amounts weren't binned by deciles")
+  }
+
+  if report.fields[1].psi != 0.0 { panic("a field that didn't change has drifted") }
+}
+
+fn check_deep() {
+  var chain = Chain { weight: 0, next: none }
+  for weight in 1..depth { chain = Chain { weight, next: Box.of(chain) } }
+  batch = [chain]
+  if profile(batch, batch).fields.size != depth { panic("a level was lost") }
+}
+
+fn main() {
+  check_wide()
+  check_deep()
+}
