@@ -57,12 +57,13 @@ Problem is Shown {
   }
 }
 
+// The `where` isn't a claim, since callers would have to prove that for their own records, and the
+// prover can't follow the walk through a type that contains itself.
 pub type Report {
   // The most drifted come first, and those that tie are in the order of their paths.
   pub readonly fields: List<Field>,
   pub readonly sizes: Sizes,
-}
-  claim every field in @fields { field.sizes == @sizes }
+} where every field in fields { field.sizes == sizes }
 
 Report is Equal
 
@@ -85,6 +86,7 @@ pub fn profile<R: Profiled>(
   options: Options = Options {},
   normalize: readonly fn(path: Str, raw: Str) -> Text? = as_written,
 ) -> Report fails Problem {
+  claim if reference.is_empty() or current.is_empty() { fails }
   claim if succeeds {
     result.sizes.reference == reference.size and result.sizes.current == current.size
   }
@@ -95,8 +97,6 @@ pub fn profile<R: Profiled>(
   sizes = Sizes { reference: reference.size, current: current.size }
   var found = List<Field>(), misfit: Text? = none
   columns.each_column(reference, current, (place, values) => {
-    invariant every field in found { field.sizes == sizes }
-
     match profile_column(place, values, sizes, options, normalize) {
       some(field) => found.push(field)
       none => misfit = place.path
