@@ -78,14 +78,13 @@ Slice<T: Profiled> is Profiled {
 
 // Pooling a list's items would put one record in several bins, so each position is a field.
 fn list_columns<T: Profiled>(lists: Batches<[T]>, place: Place, visit: fn(Place, Values)) {
-  size_column(lists.map(list => list.size), place, visit)
+  sizes = lists.map(list => list.size)
+  size_column(sizes, place, visit)
 
-  var longer = copy lists, at = 0
-  loop {
+  var longer = copy lists
+  for at in 0..max(sizes.reference.max() else 0, sizes.current.max() else 0) {
     longer.retain(list => list.size > at)
-    if longer.is_empty() { return }
     T.columns(longer.map<read T>(list => list[at]), place.item("{at}"), visit)
-    at += 1
   }
 }
 
