@@ -13,6 +13,7 @@ type Tags = List<Tag> where it.size <= 3
 data Member {
   age: Adult? = none,
   rate: F64 where 0.0 < it < 1.0 = 0.5,
+  weight: F64 where it > 0.0 = 1.0,
   tags: Tags = ["new"],
   visits: Int = 1,
   spent: Int = 0,
@@ -22,6 +23,7 @@ test "the ranges in a field's type and in its record's where are reported" {
   report = profile([Member {}], [Member {}])
   expect ranges_of(report, "age") == "value >= 18, 0 <= value <= 150"
   expect ranges_of(report, "rate") == "0.0 < value < 1.0"
+  expect ranges_of(report, "weight") == "value > 0.0"
   expect ranges_of(report, "visits") == "value >= 1"
   expect ranges_of(report, "spent") == ""
 }

@@ -18,6 +18,11 @@ type Age = Int where 0 <= it <= 150
 type Code = distinct Text
 
 expect bins_for<i8>([-128, 127], [0]) == "to -128 1/0, rest 1/1"
+expect bins_for<i16>([-9, 9], [0]) == "to -9 1/0, rest 1/1"
+expect bins_for<i32>([-9, 9], [0]) == "to -9 1/0, rest 1/1"
+expect bins_for<u8>([1, 255], [0]) == "to 1 1/1, rest 1/0"
+expect bins_for<u16>([1, 9], [0]) == "to 1 1/1, rest 1/0"
+expect bins_for<u32>([1, 9], [0]) == "to 1 1/1, rest 1/0"
 expect bins_for<Age>([30, 40], [30]) == "to 30 1/1, rest 1/0"
 expect bins_for<F32>([0.1, 0.2], [0.1]) == "to 0.1 1/1, rest 1/0"
 expect bins_for<Usd>([0.05, 9], [0.06]) == "to 0.05 1/0, rest 1/1"
@@ -112,6 +117,7 @@ test "the options set the number of bins and what's rare" {
 test "an empty batch is refused" {
   expect profile([], [ann]) fails :empty_reference
   expect profile([ann], []) fails :empty_current
+  expect "{stability.Problem.empty_current}" == "the current batch is empty"
 }
 
 type Account { id: Int = 0, balance: Int }

@@ -70,3 +70,16 @@ test "a range that doesn't suit its field is refused" {
   expect profile([Halved { count: 1 }], [Halved { count: 1 }]) fails :unsuitable_range("count")
   expect profile([Backward { count: 1 }], [Backward { count: 1 }]) fails :unsuitable_range("count")
 }
+
+data Limits { low: Int, high: Int }
+Limits is Profiled { high as at_most(50) }
+
+data Sensor { limits: Limits }
+Sensor is Profiled { limits as between(0, 10) }
+
+test "a range covers the numbers inside a field, unless they have their own" {
+  batch = [Sensor { limits: Limits { low: 20, high: 20 } }]
+  report = profile(batch, batch)
+  expect bins_of(report, "limits.low") == "violations 1/1"
+  expect bins_of(report, "limits.high") == "rest 1/1"
+}
