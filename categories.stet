@@ -56,7 +56,7 @@ pub fn category_bins(
   common + bins.catch_all(:other, rare.reference, rare.current)
 }
 
-spec fn counts_its_name(bin: Bin, reference: [Str], current: [Str]) -> Bool {
+pub spec fn counts_its_name(bin: Bin, reference: [Str], current: [Str]) -> Bool {
   bin.kind is :category(name)
     and bin.reference == reference.count_of(name)
     and bin.current == current.count_of(name)

@@ -113,6 +113,15 @@ internal fn of_categories(
 
   claim result.sizes == sizes
   claim if is_unchanged(names, sizes) { result.psi == 0.0 }
+  claim every bin in result.bins {
+    match bin.kind {
+      :category(_) => categories.counts_its_name(bin, names.reference, names.current)
+      :missing => bin.reference == sizes.reference - names.reference.size
+        and bin.current == sizes.current - names.current.size
+      :other => true
+      :numbers(_, _) | :violations => false
+    }
+  }
 
   present = categories.category_bins(names.reference, names.current, sizes.reference, rare_below)
   all = present + missing_bin(names, sizes)
