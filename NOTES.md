@@ -26,3 +26,30 @@
 4. A field that's the same in both batches scores zero.
 5. A missing value or a violation is never counted as an ordinary value.
 6. The report has every field, under its path, with the most drifted first.
+
+## Other rules
+
+- A side of a bin that has no records counts as half a record of the larger batch.
+- Edges are nearest-rank quantiles of the reference's numbers, without its violations. A number on
+  an edge is in the lower bin.
+- A quantile at the reference's largest value moves down to the value before, so that the last bin
+  isn't empty.
+- A NaN is missing, -0.0 is 0.0, and an infinity is an ordinary number. An empty text is a category,
+  and an empty list has a size of 0 and isn't missing.
+- The other, missing and violations bins are left out when neither batch has a record for them.
+- A category that the reference never had is in the other bin. So are the current batch's numbers,
+  if the reference had none to make edges from.
+- Fields that tie are ranked by path, and categories that tie by name, so the order of the records
+  never changes a report.
+- A list has a field for each position that either batch uses, with no limit, so the order of its
+  items matters. A type that contains itself is followed as deep as the data goes, and its paths
+  then take memory by the square of that depth.
+- A range in a line includes its ends, and covers every number inside its field, apart from a
+  collection's size and what has a range of its own. It's refused if it covers anything else, if its
+  ends are the wrong way around, or if the field's kind of number can't express one, such as 2.5 for
+  an Int.
+- A `where` condition is only reported if it puts constant bounds on one field or value.
+- The normalizer is asked once for each different text of a field. It doesn't see a variant's cases,
+  a Bool, a Char, a Map's keys or a Set's members.
+- A type that hides its fields is profiled as its text if it's FromText, and else as its stand-in.
+- A Timestamp is binned to the microsecond.
