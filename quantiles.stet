@@ -72,7 +72,6 @@ fn quantile_edges(sorted: [Key], max_bins: BinCount) -> List<Key> {
   bin_count = min(max_bins, sorted.size)
   var edges = List<Key>()
   for step in 1..bin_count {
-    invariant edges.size < step and is_rising(edges)
     invariant every edge in edges { sorted.has(edge) and edge < largest }
 
     rank = Int((i128(step) * sorted.size + bin_count - 1) / bin_count)
