@@ -83,7 +83,7 @@ These hold for each field, given the values that were read from the records for 
 - Its edges are strictly increasing. Each bin of numbers counts just the numbers between its edges,
   and each category's bin just that category. Violations and missing values are counted apart.
 - Each bin of numbers and each category's bin holds a reference record. The other, missing and
-  violations bins may hold only current records (NOTES.md says why). No index term divides by zero.
+  violations bins may hold only current records (NOTES.md says why).
 - It scores zero if the two batches have the same values in the same order.
 
 It's checked on every call that a field has no more values than its batch has records, and that it's
@@ -91,4 +91,5 @@ measured against the real batches' sizes.
 
 The rest is only tested, partly against a slow model: reading the values, paths and ranges from a
 record, putting each kind of number in order, applying the normalizer, which quantiles become edges,
-which categories are rare, the index's value, the ranking and the printing.
+which categories are rare, the index's value and that it's always finite, the ranking and the
+printing.
