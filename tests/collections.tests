@@ -36,6 +36,13 @@ test "an array has no field for its size, and a slice has" {
   expect paths(profile(batch, batch)) == ["axes[0]", "axes[1]", "recent.size", "recent[0]"]
 }
 
+test "each position of an array has its own items" {
+  report = profile([[1, 10, 100], [2, 20, 200]], [[1, 20, 100], [1, 20, 200]])
+  expect bins_of(report, "[0]") == "to 1 1/2, rest 1/0"
+  expect bins_of(report, "[1]") == "to 10 1/0, rest 1/2"
+  expect bins_of(report, "[2]") == "to 100 1/1, rest 1/1"
+}
+
 data Student { marks: Map<Text, Int>, clubs: Set<Text> }
 
 test "each key of a map and each member of a set is a field" {
@@ -47,6 +54,19 @@ test "each key of a map and each member of a set is a field" {
   expect bins_of(report, "marks[art]") == "rest 2/1, missing 0/1"
   expect bins_of(report, "clubs[chess]") == "'present' 2/1, missing 0/1"
   expect bins_of(report, "clubs[choir]") == "other 0/1, missing 2/1"
+}
+
+fn student(subjects: Size, clubs: Size) -> Student {
+  Student {
+    marks: Map.of_pairs(List.filled_by(subjects, at => ("subject {at}", at))),
+    clubs: Set.of(List.filled_by(clubs, at => "club {at}")),
+  }
+}
+
+test "a map's size and a set's count all that they hold" {
+  report = profile([student(0, 3), student(2, 40), student(30, 41)], [student(30, 4)])
+  expect bins_of(report, "marks.size") == "to 0 1/0, to 2 1/0, rest 1/1"
+  expect bins_of(report, "clubs.size") == "to 3 1/0, to 40 1/1, rest 1/0"
 }
 
 data Session { clicks: Deque<Int> }

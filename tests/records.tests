@@ -114,6 +114,13 @@ test "the options set the number of bins and what's rare" {
   expect bins_of(coarse, "1") == "'a' 9/9, other 1/1"
 }
 
+expect Options {} == Options { max_bins: 10, rare_below: 0.01 }
+
+test "by default, a category is rare if it's in under one record in a hundred" {
+  batch: List<Text> = List.filled(981, "usual") + List.filled(10, "few") + List.filled(9, "fewer")
+  expect bins_for(batch, batch) == "'usual' 981/981, 'few' 10/10, other 9/9"
+}
+
 test "an empty batch is refused" {
   expect profile([], [ann]) fails :empty_reference
   expect profile([ann], []) fails :empty_current

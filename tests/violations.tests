@@ -22,6 +22,12 @@ test "the reference's violations don't move the edges" {
   expect report.fields[0].psi == 0.0
 }
 
+test "only the current batch's violations are reported as the field's" {
+  broken = patients([10, 999, 999, 999])
+  expect profile(broken, patients([10, -1])).fields[0].violations() == 1
+  expect profile(broken, patients([10])).fields[0].violations() == 0
+}
+
 test "a reference that has only violations gives no edges" {
   expect bins_of(profile(patients([-1]), patients([5])), "age") == "other 0/1, violations 1/0"
 }
@@ -69,6 +75,32 @@ test "a range that doesn't suit its field is refused" {
   expect profile([Named { name: "a" }], [Named { name: "a" }]) fails :unsuitable_range("name")
   expect profile([Halved { count: 1 }], [Halved { count: 1 }]) fails :unsuitable_range("count")
   expect profile([Backward { count: 1 }], [Backward { count: 1 }]) fails :unsuitable_range("count")
+}
+
+data Flagged { is_new: Bool }
+Flagged is Profiled { is_new as between(0, 1) }
+
+data Graded { grade: Char }
+Graded is Profiled { grade as between('a', 'f') }
+
+// The range would cover the name of the case as well as the number that it holds.
+data Billed { fee: Fee }
+Billed is Profiled { fee as at_most(100) }
+
+type Answer = skipped | given(Bool)
+Answer is Profiled { given as at_most(1) }
+
+data Tagged { tags: Set<Int> }
+Tagged is Profiled { tags as at_most(9) }
+
+fn profile_one<R: Profiled + Copy>(record: R) -> stability.Report { profile([record], [record]) }
+
+test "a range is refused for a Bool, a Char, a variant's case or a Set's members" {
+  expect profile_one(Flagged { is_new: true }) fails :unsuitable_range("is_new")
+  expect profile_one(Graded { grade: 'b' }) fails :unsuitable_range("grade")
+  expect profile_one(Billed { fee: :charged(5) }) fails :unsuitable_range("fee")
+  expect profile_one(each(Answer.skipped, :given(true))) fails :unsuitable_range("given")
+  expect profile_one(Tagged { tags: Set.of([3]) }) fails :unsuitable_range("tags[3]")
 }
 
 data Limits { low: Int, high: Int }
