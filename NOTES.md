@@ -45,9 +45,9 @@
   items matters. A type that contains itself is followed as deep as the data goes, and its paths
   then take memory by the square of that depth.
 - A range in a line includes its ends, and covers every number inside its field, apart from a
-  collection's size and what has a range of its own. It's refused if it covers anything else, if its
-  ends are the wrong way around, or if the field's kind of number can't express one, such as 2.5 for
-  an Int.
+  collection's size and what has a range of its own. It's refused if it covers anything else, if it's
+  on a case that holds nothing, if its ends are the wrong way around, or if the field's kind of
+  number can't express one, such as 2.5 for an Int.
 - A `where` condition is only reported if it puts constant bounds on one field or value.
 - The normalizer is asked once for each different text of a field. It doesn't see a variant's cases,
   a Bool, a Char, a Map's keys or a Set's members.

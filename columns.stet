@@ -175,6 +175,10 @@ every variant of Profiled is Profiled {
     visit(place, :labels(values.map(value => case_name(value))))
     for case in Self {
       in_case = place.field(case.name).expecting(case.note)
+
+      // A case that holds nothing has no column, so a range on it would be dropped and not refused.
+      if case.size == 0 and case.note is not none { visit(in_case, :labels(Batches {})) }
+
       for part<F> in case {
         is_lone = case.size == 1 and part.name.is_empty()
         inner = if is_lone { copy in_case } else { in_case.part(part.name, part.index) }

@@ -103,6 +103,13 @@ test "a range is refused for a Bool, a Char, a variant's case or a Set's members
   expect profile_one(Tagged { tags: Set.of([3]) }) fails :unsuitable_range("tags[3]")
 }
 
+type Discount = nothing | percent(Int)
+Discount is Profiled { nothing as at_most(100) }
+
+test "a range is refused for a case that holds nothing" {
+  expect profile_one(each(Discount.nothing, :percent(500))) fails :unsuitable_range("nothing")
+}
+
 data Limits { low: Int, high: Int }
 Limits is Profiled { high as at_most(50) }
 
