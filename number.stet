@@ -56,11 +56,16 @@ pub fn Scale.read(self, text: Str) -> Key? {
   }
 }
 
+// A range's end may be a very small or large float, which prints as in `2.5e-7`.
 fn read_decimal(text: Str, places: Places) -> Key? {
-  (whole, after_point) = text.cut('.')
+  (digits, after_e) = text.cut('e')
+  exponent = try i16.of(try (after_e else "0").to_int())
+  shift = places + Int(exponent)
+
+  (whole, after_point) = digits.cut('.')
   fraction = (after_point else "").trim_end_chars("0")
-  if whole.is_empty() or fraction.size > places { return none }
-  i128.parse("{whole}{fraction.pad_end(places, '0')}") catch _ { none }
+  if whole.is_empty() or fraction.size > shift { return none }
+  i128.parse("{whole}{fraction.pad_end(shift, '0')}") catch _ { none }
 }
 
 // Both zeros get the same key, since no edge may fall between them. A NaN has no place in the

@@ -62,3 +62,8 @@ expect Scale.decimal(2).read("-0.5") == -50
 expect Scale.decimal(2).read("0.005") is none
 expect Scale.decimal(2).read("") is none
 expect Scale.decimal(2).read("5s") is none
+expect Scale.decimal(8).read("-1e-7") == -10
+expect Scale.decimal(6).read("1e-7") is none
+expect Scale.whole.read("1e+39") is none
+expect Scale.whole.read("1e9223372036854775807") is none
+expect Scale.whole.read("1e") is none

@@ -62,6 +62,21 @@ test "an end is read as a value of the field's own kind" {
   expect bins_of(report, "marks.size") == "rest 1/2"
 }
 
+type Bitcoin = Decimal(8)
+data Transfer { amount: Bitcoin, wei: i128 }
+
+Transfer is Profiled {
+  amount as at_least(0.00000025)
+  wei as at_most(1.5e21)
+}
+
+test "an end can be a float that prints with an exponent" {
+  on_the_ends = Transfer { amount: 0.00000025, wei: 1_500_000_000_000_000_000_000 }
+  beyond = Transfer { amount: 0.00000024, wei: on_the_ends.wei + 1 }
+  report = profile([on_the_ends], [on_the_ends, beyond])
+  expect bins_of(report, each("amount", "wei")) == "rest 1/1, violations 0/1"
+}
+
 data Named { name: Text }
 Named is Profiled { name as between(1, 5) }
 
