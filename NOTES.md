@@ -44,6 +44,8 @@
 - A list has a field for each position that either batch uses, with no limit, so the order of its
   items matters. A type that contains itself is followed as deep as the data goes, and its paths
   then take memory by the square of that depth.
+- In a path, each `]` of a Map's key or a Set's member is doubled, so the key `a]` gives
+  `marks[a]]]`. Two fields only share a path if a type of the caller's prints two keys alike.
 - A range in a line includes its ends, and covers every number inside its field, apart from a
   collection's size and what has a range of its own. It's refused if it covers anything else, if it's
   on a case that holds nothing, if its ends are the wrong way around, or if the field's kind of

@@ -19,7 +19,11 @@ pub fn Place.part(self, name: Str, index: Int) -> Place {
   if name.is_empty() { @field("{index}") } else { @field(name) }
 }
 
-pub fn Place.item(self, key: Str) -> Place { Place { path: "{@path}[{key}]", expected: @expected } }
+// A key comes from the data, so its own closing brackets are doubled. Otherwise it could spell the
+// path of another field.
+pub fn Place.item(self, key: Str) -> Place {
+  Place { path: "{@path}[{key.replace("]", "]]")}]", expected: @expected }
+}
 
 // A collection's own ranges are limits on its size, but what's expected of it is about its items.
 pub fn Place.size(self) -> Place { Place { path: @field("size").path, enforced: @enforced } }

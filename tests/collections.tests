@@ -69,6 +69,27 @@ test "a map's size and a set's count all that they hold" {
   expect bins_of(report, "clubs.size") == "to 3 1/0, to 40 1/1, rest 1/0"
 }
 
+fn nested(outer: Str, inner: Str, value: Int) -> Map<Text, Map<Text, Int>> {
+  Map.of_pairs([(Text(outer), Map.of_pairs([(Text(inner), value)]))])
+}
+
+test "a bracket in a key is doubled, so that it can't give two fields one path" {
+  report = profile([nested("a][b", "c", 1)], [nested("a", "b][c", 2)])
+  expect bins_of(report, "[a]][b][c]") == "rest 1/0, missing 0/1"
+  expect bins_of(report, "[a][b]][c]") == "other 0/1, missing 1/0"
+}
+
+test "every field has a path of its own, whatever punctuation its keys have" {
+  marks: List<Text> = ["", "[", "]", "][", "].", ".size", "a"]
+  keys = marks.flat_map(first => marks.map(second => first + second))
+  batch = keys.flat_map(outer => keys.map(inner => nested(outer, inner, 0)))
+  found = paths(profile(batch, batch))
+
+  // There's a size for the outer map and for each inner one, and a field for each pair of keys.
+  key_count = Set.of(keys).size
+  expect Set.of(found).size == 1 + key_count + key_count * key_count
+}
+
 data Session { clicks: Deque<Int> }
 
 test "a collection that hides its fields is profiled as its stand-in" {
