@@ -20,6 +20,18 @@ pub fn category_bins(
     bins.is_occupied(bin) and (bin.kind is :other or counts_its_name(bin, reference, current))
   }
 
+  // A common category has just one bin, and the other bin has just the records of the rest.
+  claim result.all_distinct(bin => bin.kind)
+  claim every name: Str {
+    has_own_bin(result, name) == deserves_a_bin(name, reference, batch_size, rare_below)
+  }
+
+  claim every bin in result {
+    if bin.kind is :other {
+      bin.reference == pooled(result, reference) and bin.current == pooled(result, current)
+    }
+  }
+
   claim if reference == current {
     every bin in result { bin.reference == bin.current }
   }
@@ -31,6 +43,10 @@ pub fn category_bins(
   })
 
   prove every bin in all { counts_its_name(bin, reference, current) }
+  prove all.all_distinct(bin => bin.kind)
+  prove every name: Str {
+    if reference.count_of(name) >= 1 { has_own_bin(all, name) }
+  }
 
   var common = List<Bin>(), rare = Counts {}
   for at, bin in all {
@@ -41,6 +57,11 @@ pub fn category_bins(
       kept.reference >= 1 and counts_its_name(kept, reference, current)
     }
 
+    invariant identical(
+      common,
+      all[..at].filter(seen => is_common(seen.reference, batch_size, rare_below)),
+    )
+    invariant common.all_distinct(kept => kept.kind)
     invariant if reference == current { rare.reference == rare.current }
 
     if is_common(bin.reference, batch_size, rare_below) {
@@ -51,9 +72,65 @@ pub fn category_bins(
     }
   }
 
+  prove every name: Str {
+    has_own_bin(common, name) == deserves_a_bin(name, reference, batch_size, rare_below)
+  }
+
   // Ties go by name, so that the order of the records doesn't show in the report.
   common.sort_by(bin => (-bin.reference, name_of(bin)))
-  common + bins.catch_all(:other, rare.reference, rare.current)
+  prove common.all_distinct(kept => kept.kind)
+  prove every name: Str {
+    has_own_bin(common, name) == deserves_a_bin(name, reference, batch_size, rare_below)
+  }
+
+  proof the_rest_are_pooled(common, reference, current)
+  spec named = common
+  found = common + bins.catch_all(:other, rare.reference, rare.current)
+  prove every name: Str { has_own_bin(found, name) == has_own_bin(named, name) }
+  prove pooled(found, reference) == pooled(named, reference)
+  prove pooled(found, current) == pooled(named, current)
+  found
+}
+
+pub spec fn has_own_bin(among: [Bin], name: Str) -> Bool {
+  any bin in among { bin.kind is :category(own) and own == name }
+}
+
+// Whether a category is in the reference, and isn't rare there.
+pub spec fn deserves_a_bin(
+  name: Str,
+  reference: [Str],
+  batch_size: bins.BatchSize,
+  rare_below: Share,
+) -> Bool {
+  count = reference.count_of(name)
+  count >= 1 and F64(count) / F64(batch_size) >= rare_below
+}
+
+// How many of a batch's values have no bin of their own.
+pub spec fn pooled(among: [Bin], names: [Str]) -> Int {
+  names.count(name => not has_own_bin(among, name))
+}
+
+// The named bins leave over just the records that have no bin of their own.
+proof fn the_rest_are_pooled(named: [Bin], reference: [Str], current: [Str]) {
+  require named.all_distinct(bin => bin.kind)
+  require every bin in named { counts_its_name(bin, reference, current) }
+
+  claim named.sum(bin => bin.reference) + pooled(named, reference) == reference.size
+  claim named.sum(bin => bin.current) + pooled(named, current) == current.size
+
+  if named.last() is some(last) and last.kind is :category(own) {
+    before = named[..named.size - 1]
+    the_rest_are_pooled(before, reference, current)
+    prove not has_own_bin(before, own)
+    prove every name: Str {
+      has_own_bin(named, name) == (has_own_bin(before, name) or name == own)
+    }
+
+    prove pooled(before, reference) == pooled(named, reference) + reference.count_of(own)
+    prove pooled(before, current) == pooled(named, current) + current.count_of(own)
+  }
 }
 
 pub spec fn counts_its_name(bin: Bin, reference: [Str], current: [Str]) -> Bool {
@@ -73,6 +150,10 @@ fn name_of(bin: Bin) -> Str {
 fn count_names(reference: [Str], current: [Str]) -> Map<Str, Counts> {
   claim result.values().sum(counts => counts.reference) == reference.size
   claim result.values().sum(counts => counts.current) == current.size
+  claim every name: Str {
+    if reference.count_of(name) >= 1 { result.has(name) }
+  }
+
   claim every name, counts in result {
     counts.reference == reference.count_of(name) and counts.current == current.count_of(name)
   }

@@ -118,13 +118,28 @@ internal fn of_categories(
       :category(_) => categories.counts_its_name(bin, names.reference, names.current)
       :missing => bin.reference == sizes.reference - names.reference.size
         and bin.current == sizes.current - names.current.size
-      :other => true
+      :other => bin.reference == categories.pooled(result.bins, names.reference)
+        and bin.current == categories.pooled(result.bins, names.current)
       :numbers(_, _) | :violations => false
     }
   }
 
+  claim result.bins.all_distinct(bin => bin.kind)
+  claim every name: Str {
+    categories.has_own_bin(result.bins, name)
+      == categories.deserves_a_bin(name, names.reference, sizes.reference, rare_below)
+  }
+
   present = categories.category_bins(names.reference, names.current, sizes.reference, rare_below)
+  spec without_missing = present
   all = present + missing_bin(names, sizes)
+  prove every name: Str {
+    categories.has_own_bin(all, name) == categories.has_own_bin(without_missing, name)
+  }
+
+  prove categories.pooled(all, names.reference)
+    == categories.pooled(without_missing, names.reference)
+  prove categories.pooled(all, names.current) == categories.pooled(without_missing, names.current)
   Field {
     path: place.path,
     ranges: place.ranges(),
