@@ -47,6 +47,15 @@ spec fn is_below(first: BinKind, second: BinKind) -> Bool {
   }
 }
 
+internal proof fn just_one(bins: [Bin], at: Int, takes: fn(Bin) -> Bool) {
+  require 0 <= at < bins.size
+  require every i, bin in bins { takes(bin) == (i == at) }
+
+  claim bins.count(takes) == 1
+
+  count_differs_at(bins, at, takes, _ => false)
+}
+
 // Returns a bin for the other, missing or violating records, if either batch has any.
 pub fn catch_all(take kind: BinKind, reference: Size, current: Size) -> List<Bin> {
   if reference == 0 and current == 0 { [] } else { [Bin { kind, reference, current }] }

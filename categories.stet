@@ -32,6 +32,10 @@ pub fn category_bins(
     }
   }
 
+  claim if pooled(result, reference) + pooled(result, current) >= 1 {
+    any bin in result { bin.kind is :other }
+  }
+
   claim if reference == current {
     every bin in result { bin.reference == bin.current }
   }

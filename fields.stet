@@ -66,6 +66,10 @@ internal fn of_numbers(
       and bin.current == belonging(bin.kind, keys.current, sizes.current, allowed)
   }
 
+  claim every key in keys.reference + keys.current {
+    result.bins.count(bin => takes_number(bin.kind, key, allowed)) == 1
+  }
+
   // Violations are set aside first, so that they can't move the edges either.
   valid = keys.filter(key => allowed.has(key))
   binned = if valid.reference.is_empty() {
@@ -79,7 +83,27 @@ internal fn of_numbers(
     keys.reference.size - valid.reference.size,
     keys.current.size - valid.current.size,
   )
-  all = binned + violations + missing_bin(keys, sizes)
+  missing = missing_bin(keys, sizes)
+  prove every key in keys.reference + keys.current {
+    binned.count(bin => takes_number(bin.kind, key, allowed)) == Int(allowed.has(key))
+  } by {
+    cases allowed.has(key)
+    prove if allowed.has(key) { valid.reference.has(key) or valid.current.has(key) }
+    prove if allowed.has(key) and not valid.reference.is_empty() {
+      binned.count(bin => takes_number(bin.kind, key, allowed))
+        == binned.count(bin => quantiles.holds(bin.kind, key))
+    }
+  }
+
+  prove every key in keys.reference + keys.current {
+    violations.count(bin => takes_number(bin.kind, key, allowed)) == Int(not allowed.has(key))
+  }
+
+  prove every key: Key {
+    missing.count(bin => takes_number(bin.kind, key, allowed)) == 0
+  }
+
+  all = binned + violations + missing
   psi = bins.stability_index(all, sizes)
   Field {
     path: place.path,
@@ -100,6 +124,14 @@ spec fn belonging(kind: bins.BinKind, keys: [Key], size: Int, allowed: Allowed) 
     :other => valid.size
     :violations => keys.size - valid.size
     :missing => size - keys.size
+  }
+}
+
+spec fn takes_number(kind: bins.BinKind, key: Key, allowed: Allowed) -> Bool {
+  if allowed.low <= key <= allowed.high {
+    quantiles.holds(kind, key) or kind is :other
+  } else {
+    kind is :violations
   }
 }
 
@@ -130,6 +162,10 @@ internal fn of_categories(
       == categories.deserves_a_bin(name, names.reference, sizes.reference, rare_below)
   }
 
+  claim every name in names.reference + names.current {
+    result.bins.count(bin => takes_name(bin.kind, name, result.bins)) == 1
+  }
+
   present = categories.category_bins(names.reference, names.current, sizes.reference, rare_below)
   spec without_missing = present
   all = present + missing_bin(names, sizes)
@@ -140,6 +176,18 @@ internal fn of_categories(
   prove categories.pooled(all, names.reference)
     == categories.pooled(without_missing, names.reference)
   prove categories.pooled(all, names.current) == categories.pooled(without_missing, names.current)
+  prove every name in names.reference + names.current {
+    all.count(bin => takes_name(bin.kind, name, all)) == 1
+  } by {
+    prove if not categories.has_own_bin(all, name) {
+      categories.pooled(all, names.reference) + categories.pooled(all, names.current) >= 1
+    }
+
+    prove any bin in all { takes_name(bin.kind, name, all) }
+    spec at = all.find_where(bin => takes_name(bin.kind, name, all)) else 0
+    bins.just_one(all, at, bin => takes_name(bin.kind, name, all))
+  }
+
   Field {
     path: place.path,
     ranges: place.ranges(),
@@ -147,6 +195,14 @@ internal fn of_categories(
     bins: all,
     sizes,
     beyond_reference: 0,
+  }
+}
+
+spec fn takes_name(kind: bins.BinKind, name: Str, among: [Bin]) -> Bool {
+  match kind {
+    :category(own) => own == name
+    :other => not categories.has_own_bin(among, name)
+    :numbers(_, _) | :missing | :violations => false
   }
 }
 

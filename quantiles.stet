@@ -27,10 +27,12 @@ pub fn number_bins(
       and bin.current == current.count(key => holds(bin.kind, key))
   }
 
+  claim every key: Key { result.count(bin => holds(bin.kind, key)) == 1 }
+
   edges = quantile_edges(reference.sorted(), max_bins)
   in_reference = count_between(edges, reference)
   in_current = count_between(edges, current)
-  List.filled_by(edges.size + 1, at => Bin {
+  found = List.filled_by(edges.size + 1, at => Bin {
     kind: :numbers(
       above: if at > 0 { Number { scale, key: edges[at - 1] } } else { none },
       up_to: if at < edges.size { Number { scale, key: edges[at] } } else { none },
@@ -38,6 +40,14 @@ pub fn number_bins(
     reference: in_reference[at],
     current: in_current[at],
   })
+
+  prove every key: Key { found.count(bin => holds(bin.kind, key)) == 1 } by {
+    spec at = edges.find_where(edge => key <= edge) else edges.size
+    prove is_between(edges, at, key)
+    bins.just_one(found, at, bin => holds(bin.kind, key))
+  }
+
+  found
 }
 
 // Whether a bin's own limits say that it holds a number.
