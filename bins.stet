@@ -61,11 +61,26 @@ pub fn catch_all(take kind: BinKind, reference: Size, current: Size) -> List<Bin
   if reference == 0 and current == 0 { [] } else { [Bin { kind, reference, current }] }
 }
 
+// What the index has to be. The code never calls this, so a slip in one shows against the other.
+pub spec fn psi_of(bins: [Bin], sizes: Sizes) -> F64 { bins.sum(bin => term_of(bin, sizes)) }
+
+pub spec fn term_of(bin: Bin, sizes: Sizes) -> F64 {
+  if not has_moved(bin, sizes) { return 0.0 }
+  half_record = 0.5 / F64(max(sizes.reference, sizes.current))
+  before = if bin.reference <= 0 { half_record } else { F64(bin.reference) / F64(sizes.reference) }
+  after = if bin.current <= 0 { half_record } else { F64(bin.current) / F64(sizes.current) }
+  (after - before) * (after / before).ln()
+}
+
+// Whether a bin has a different share of each batch.
+pub spec fn has_moved(bin: Bin, sizes: Sizes) -> Bool {
+  bin.reference * sizes.current != bin.current * sizes.reference
+}
+
 // Returns the population stability index, which is the sum of the bins' terms.
 pub fn stability_index(bins: [Bin], sizes: Sizes) -> F64 {
-  claim if sizes.reference == sizes.current and bins.all(bin => bin.reference == bin.current) {
-    result == 0.0
-  }
+  claim identical(result, psi_of(bins, sizes))
+  claim if not bins.any(bin => has_moved(bin, sizes)) { result == 0.0 }
 
   var index = 0.0
   for bin in bins { index += index_term(bin, sizes) }
@@ -74,6 +89,8 @@ pub fn stability_index(bins: [Bin], sizes: Sizes) -> F64 {
 
 // Returns (c - r) * ln(c / r), where r and c are the bin's shares of the two batches.
 pub fn index_term(bin: Bin, sizes: Sizes) -> F64 {
+  claim identical(result, term_of(bin, sizes))
+
   // Equal shares are found without floats, so that rounding can't make them score.
   if i128(bin.reference) * sizes.current == i128(bin.current) * sizes.reference { return 0.0 }
 

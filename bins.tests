@@ -24,6 +24,14 @@ test "a term is finite and never negative" (sizes: Sizes, reference: Size, curre
   expect term.is_finite() and term >= 0.0
 }
 
+test "a shift of one record is never rounded away" {
+  size = each(2, 1000, 1_000_000, 1_000_000_000)
+  count = each(0, 1, size / 2, size - 1)
+  sizes = Sizes { reference: size, current: size }
+  expect index_term(counted(count, count + 1), sizes) > 0.0
+  expect index_term(counted(count + 1, count), sizes) > 0.0
+}
+
 test "the more records a new bin gets, the more it scores" {
   sizes = Sizes { reference: each(1, 10, 5000), current: 200 }
   for count in 0..200 {

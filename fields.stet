@@ -23,10 +23,14 @@ pub type Field {
   // index can't tell those from the rest of the outer bins.
   pub readonly beyond_reference: Int,
 }
+  // This is checked and not claimed, since the prover can't follow a logarithm.
+  where psi.is_finite() and psi >= 0.0
   claim @bins.sum(bin => bin.reference) == @sizes.reference
   claim @bins.sum(bin => bin.current) == @sizes.current
   claim every bin in @bins { bins.is_occupied(bin) }
   claim bins.has_rising_edges(@bins)
+  claim identical(@psi, bins.psi_of(@bins, @sizes))
+  claim if not @bins.any(bin => bins.has_moved(bin, @sizes)) { @psi == 0.0 }
 
 Field is Equal
 
@@ -46,7 +50,11 @@ pub fn Field.violations(self) -> Int {
 }
 
 // What one of the field's bins adds to its index.
-pub fn Field.term(self, bin: Bin) -> F64 { bins.index_term(bin, @sizes) }
+pub fn Field.term(self, bin: Bin) -> F64 {
+  claim identical(result, bins.term_of(bin, @sizes))
+
+  bins.index_term(bin, @sizes)
+}
 
 // Each record gives at most one value, and the records that give none are the missing ones.
 internal fn of_numbers(
