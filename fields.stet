@@ -238,11 +238,35 @@ internal fn of_texts(
   }
 
   names = raw.filter_map<Str>(text => if category_of[text] is some(name) { name[..] } else { none })
+  proof filter_map_keeps_permutation<Str>(
+    raw.reference,
+    raw.current,
+    text => if category_of.get(text) is some(some(name)) { name[..] } else { none },
+  )
   of_categories(place, names, sizes, rare_below)
 }
 
+proof fn filter_map_keeps_permutation<T: Exact>(a: [T], b: [T], convert: fn(T) -> T?) {
+  claim if is_permutation(a, b) { is_permutation(a.filter_map(convert), b.filter_map(convert)) }
+
+  prove every x in a.filter_map(convert) + b.filter_map(convert) {
+    if is_permutation(a, b) {
+      a.filter_map(convert).count_of(x) == b.filter_map(convert).count_of(x)
+    }
+  } by {
+    count_converted(a, convert, x)
+    count_converted(b, convert, x)
+  }
+}
+
+proof fn count_converted<T: Exact>(items: [T], convert: fn(T) -> T?, wanted: T) {
+  claim items.filter_map(convert).count_of(wanted)
+    == items.count(item => convert(item) is some(found) and identical(found, wanted))
+}
+
+// Whether the two batches have the same values, in any order.
 spec fn is_unchanged<T: Equal>(values: Batches<T>, sizes: Sizes) -> Bool {
-  sizes.reference == sizes.current and values.reference == values.current
+  sizes.reference == sizes.current and is_permutation(values.reference, values.current)
 }
 
 fn missing_bin<T>(present: Batches<T>, sizes: Sizes) -> List<Bin> {
