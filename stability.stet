@@ -64,6 +64,17 @@ pub type Report {
   pub readonly fields: List<Field>,
   pub readonly sizes: Sizes,
 } where every field in fields { field.sizes == sizes }
+  claim is_ranked(@fields)
+
+// No field comes after one that has drifted less, or that ties with it and has a later path.
+spec fn is_ranked(ranked: [Field]) -> Bool {
+  every j in 0..ranked.size {
+    every i in 0..j {
+      ranked[i].psi > ranked[j].psi
+        or (ranked[i].psi == ranked[j].psi and ranked[i].path <= ranked[j].path)
+    }
+  }
+}
 
 Report is Equal
 
@@ -86,7 +97,18 @@ pub fn profile<R: Profiled>(
   options: Options = Options {},
   normalize: readonly fn(path: Str, raw: Str) -> Text? = as_written,
 ) -> Report fails Problem {
-  claim if reference.is_empty() or current.is_empty() { fails }
+  claim if reference.is_empty() {
+    fails :empty_reference
+  } else if current.is_empty() {
+    fails :empty_current
+  } else {
+    // Only an unsuitable range is refused, and otherwise the report has each field that was found.
+    last survey returned surveyed and match surveyed.misfit {
+      some(path) => fails :unsuitable_range(path)
+      none => succeeds and is_permutation(result.fields, surveyed.fields)
+    }
+  }
+
   claim if succeeds {
     result.sizes.reference == reference.size and result.sizes.current == current.size
   }
@@ -95,18 +117,34 @@ pub fn profile<R: Profiled>(
   if current.is_empty() { fail :empty_current }
 
   sizes = Sizes { reference: reference.size, current: current.size }
-  var found = List<Field>(), misfit: Text? = none
+  var found = survey(reference, current, sizes, options, normalize)
+  if found.misfit is some(path) { fail :unsuitable_range(path) }
+
+  found.fields.sort_by(field => (-field.psi, field.path[..]))
+  Report { fields: take found.fields, sizes }
+}
+
+// The fields that have been profiled, and the path of one whose range doesn't suit it.
+data Survey { fields: List<Field> = [], misfit: Text? = none }
+
+// This has no claims, since callers would have to prove them for their own records, and the prover
+// can't follow the walk through a type that contains itself.
+fn survey<R: Profiled>(
+  reference: [R],
+  current: [R],
+  sizes: Sizes,
+  options: Options,
+  normalize: readonly fn(path: Str, raw: Str) -> Text?,
+) -> Survey {
+  var found = Survey {}
   columns.each_column(reference, current, (place, values) => {
     match profile_column(place, values, sizes, options, normalize) {
-      some(field) => found.push(field)
-      none => misfit = place.path
+      some(field) => found.fields.push(field)
+      none => found.misfit = place.path
     }
   })
 
-  if misfit is some(path) { fail :unsuitable_range(path) }
-
-  found.sort_by(field => (-field.psi, field.path[..]))
-  Report { fields: found, sizes }
+  found
 }
 
 // Returns none if the column has an expected range that doesn't suit it.
@@ -117,6 +155,9 @@ fn profile_column(
   options: Options,
   normalize: readonly fn(path: Str, raw: Str) -> Text?,
 ) -> Field? {
+  claim (result is not none) == suits(place.expected, values)
+  claim if result is some(field) { field.path == place.path and field.sizes == sizes }
+
   match values {
     :numbers(scale, keys) => {
       allowed = if place.expected is some(expected) {
@@ -131,6 +172,12 @@ fn profile_column(
     :texts(raw) => fields.of_texts(place, raw, sizes, options.rare_below, normalize)
     :labels(names) => fields.of_categories(place, names, sizes, options.rare_below)
   }
+}
+
+// A range suits only numbers, and only if its ends are values of their kind, in the right order.
+spec fn suits(declared: Expected?, values: columns.Values) -> Bool {
+  expected = declared else return true
+  values is :numbers(scale, _) and expected.keys(scale) is not none
 }
 
 // The default normalizer, which makes each text its own category.
