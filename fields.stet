@@ -78,6 +78,12 @@ internal fn of_numbers(
     result.bins.count(bin => takes_number(bin.kind, key, allowed)) == 1
   }
 
+  claim quantiles.splits_at_quantiles(
+    result.bins,
+    keys.reference.filter(key => allowed.low <= key <= allowed.high),
+    max_bins,
+  )
+
   // Violations are set aside first, so that they can't move the edges either.
   valid = keys.filter(key => allowed.has(key))
   binned = if valid.reference.is_empty() {

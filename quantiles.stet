@@ -29,6 +29,8 @@ pub fn number_bins(
 
   claim every key: Key { result.count(bin => holds(bin.kind, key)) == 1 }
 
+  claim splits_at_quantiles(result, reference, max_bins)
+
   edges = quantile_edges(reference.sorted(), max_bins)
   in_reference = count_between(edges, reference)
   in_current = count_between(edges, current)
@@ -47,7 +49,25 @@ pub fn number_bins(
     bins.just_one(found, at, bin => holds(bin.kind, key))
   }
 
+  prove every edge in edges { ends_a_bin(found, edge) } by {
+    spec at = edges.find(edge) else 0
+    prove found[at].kind is :numbers(_, some(up_to)) and up_to.key == edge
+  }
+
   found
+}
+
+// Each of the reference's quantiles is an edge, apart from its largest value.
+pub spec fn splits_at_quantiles(among: [Bin], reference: [Key], max_bins: BinCount) -> Bool {
+  sorted = reference.sorted()
+  sorted.is_empty() or every step in 1..max_bins {
+    quantile = nearest_rank(sorted, step, max_bins)
+    quantile == sorted[sorted.size - 1] or ends_a_bin(among, quantile)
+  }
+}
+
+spec fn ends_a_bin(among: [Bin], key: Key) -> Bool {
+  any bin in among { bin.kind is :numbers(_, some(up_to)) and up_to.key == key }
 }
 
 // Whether a bin's own limits say that it holds a number.
@@ -71,6 +91,17 @@ fn quantile_edges(sorted: [Key], max_bins: BinCount) -> List<Key> {
   claim result.size < max_bins
   claim is_rising(result)
   claim every edge in result { sorted.has(edge) and edge < sorted[sorted.size - 1] }
+  claim every step in 1..max_bins {
+    quantile = nearest_rank(sorted, step, max_bins)
+    quantile == sorted[sorted.size - 1] or result.has(quantile)
+  } by {
+    spec rank = (step * sorted.size + max_bins - 1) / max_bins
+    prove 1 <= rank <= sorted.size
+    prove nearest_rank(sorted, rank, sorted.size) == nearest_rank(sorted, step, max_bins)
+    cases max_bins <= sorted.size
+  }
+
+  claim if max_bins >= 2 and sorted[0] != sorted[sorted.size - 1] { not result.is_empty() }
 
   // An edge at the largest value would leave the last bin empty, so it moves down to the value
   // before. Dropping it would leave a field that's nearly always at its maximum with a single bin.
@@ -83,14 +114,30 @@ fn quantile_edges(sorted: [Key], max_bins: BinCount) -> List<Key> {
   var edges = List<Key>()
   for step in 1..bin_count {
     invariant every edge in edges { sorted.has(edge) and edge < largest }
+    invariant every edge in edges { edge <= nearest_rank(sorted, step, bin_count) }
+    invariant every done in 1..step {
+      nearest_rank(sorted, done, bin_count) == largest
+        or edges.has(nearest_rank(sorted, done, bin_count))
+    }
+
+    invariant step == 1 or not edges.is_empty()
 
     rank = Int((i128(step) * sorted.size + bin_count - 1) / bin_count)
     edge = sorted[min(rank, below_largest) - 1]
+    prove sorted[rank - 1] == nearest_rank(sorted, step, bin_count)
+    prove nearest_rank(sorted, step, bin_count) <= nearest_rank(sorted, step + 1, bin_count)
+    prove nearest_rank(sorted, step, bin_count) == largest
+      or edge == nearest_rank(sorted, step, bin_count)
     if edges.last() is some(last) and edge <= last { continue }
     edges.push(edge)
   }
 
   edges
+}
+
+// The first value by which `step` out of `steps` equal parts of the values have been passed.
+spec fn nearest_rank(sorted: [Key], step: Int, steps: BinCount) -> Key {
+  sorted.get((step * sorted.size + steps - 1) / steps - 1) else 0
 }
 
 // Counts the keys in each of the intervals that the edges make.
