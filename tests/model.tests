@@ -12,11 +12,78 @@ type Rows = List<Row> where 1 <= it.size <= 40
 type MaxBins = Int where 1 <= it <= 12
 type Percent = Int where 0 <= it <= 100
 
+type Choice = plain | single(Small) | pair(left: Small, right: Bool)
+
 data Inner { word: Word, marks: Few<Small> }
-data Row { score: Small?, inner: Inner? }
+
+// It has a field for each way that a type is taken apart.
+data Row {
+  score: Small?,
+  inner: Inner?,
+  text: Text?,
+  axes: [Small; 3],
+  tuple: (Small, Word),
+  choice: Choice,
+  counts: Map<Word, Small?>,
+  members: Set<Word>,
+}
+
 Row is Profiled { score as stability.between(0, 7) }
 
 data Settings { max_bins: MaxBins, rare_percent: Percent }
+
+type Cell = number(Int?) | name(Text?)
+
+// Texts fall into few categories, and one in four has none.
+fn normalized(raw: Str) -> Text? {
+  if raw.size % 4 == 3 { none } else { "kind {raw.size % 4}" }
+}
+
+// A record's value for each of its fields, written out by hand.
+fn cells(row: Row) -> Map<Text, Cell> {
+  var found = Map<Text, Cell>()
+  found["score"] = :number(row.score)
+  found["inner.word"] = :name(row.inner.map(inner => Text(inner.word.name)))
+  found["inner.marks.size"] = :number(row.inner?.marks.size)
+  if row.inner is some(inner) {
+    for at, mark in inner.marks { found["inner.marks[{at}]"] = :number(mark) }
+  }
+
+  found["text"] = :name(if row.text is some(raw) { normalized(raw) } else { none })
+  for at, axis in row.axes { found["axes[{at}]"] = :number(axis) }
+  found["tuple.0"] = :number(row.tuple.0)
+  found["tuple.1"] = :name(Text(row.tuple.1.name))
+
+  found["choice.single"] = :number(none)
+  found["choice.pair.left"] = :number(none)
+  found["choice.pair.right"] = :name(none)
+  match row.choice {
+    :plain => found["choice"] = :name("plain")
+    :single(value) => {
+      found["choice"] = :name("single")
+      found["choice.single"] = :number(value)
+    }
+    :pair(left, right) => {
+      found["choice"] = :name("pair")
+      found["choice.pair.left"] = :number(left)
+      found["choice.pair.right"] = :name("{right}")
+    }
+  }
+
+  found["counts.size"] = :number(row.counts.size)
+  for word, count in row.counts { found["counts[{word.name}]"] = :number(count) }
+  found["members.size"] = :number(row.members.size)
+  for word in row.members { found["members[{word.name}]"] = :name("present") }
+  found
+}
+
+fn numbers_at(batch: [Map<Text, Cell>], path: Str) -> List<Int?> {
+  batch.map(row => if row.get(path) is some(:number(value)) { value } else { none })
+}
+
+fn names_at(batch: [Map<Text, Cell>], path: Str) -> List<Text?> {
+  batch.map(row => if row.get(path) is some(:name(value)) { value } else { none })
+}
 
 // Each function below gives the name of the one bin that a value belongs in.
 
@@ -51,10 +118,10 @@ fn number_bin(value: Int?, reference: [Int?], range: (Int, Int), max_bins: Int) 
   }
 }
 
-fn category_bin(value: Word?, reference: [Word?], rare_percent: Int) -> Text {
-  word = value else return "missing"
-  count = reference.count(other => other == word)
-  if count == 0 or count * 100 < rare_percent * reference.size { "other" } else { "'{word.name}'" }
+fn category_bin(value: Text?, reference: [Text?], rare_percent: Int) -> Text {
+  name = value else return "missing"
+  count = reference.count(other => other == name)
+  if count == 0 or count * 100 < rare_percent * reference.size { "other" } else { "'{name}'" }
 }
 
 // Checks a field, given the bin of each record of each batch.
@@ -73,51 +140,94 @@ fn expect_field(report: Report, path: Str, reference: [Text], current: [Text]) {
 
   found = bins_of(report, path).split_text(", ").map(bin => Text(bin))
   expect found.sorted() == expected.sorted()
-  expect report.field(path) is some(field) and (field.psi - psi).abs() < 1e-9
+
+  field = report.field(path) else panic("its bins were just found")
+  expect (field.psi - psi).abs() < 1e-9
+  expect field.violations() == current.count(bin => bin == "violations")
+
+  places = field.bins.map(bin => place_in_order(bin))
+  expect places == places.sorted()
+}
+
+// Numbers go from low to high, and categories from common to rare. The catch-alls come after them.
+fn place_in_order(bin: stability.Bin) -> (Int, Int, Text) {
+  match bin.kind {
+    :numbers(_, some(up_to)) => (0, "{up_to}".to_int() else panic("it's whole"), "")
+    :numbers(_, none) => (1, 0, "")
+    :category(name) => (2, -bin.reference, name)
+    :other => (3, 0, "")
+    :violations => (4, 0, "")
+    :missing => (5, 0, "")
+  }
+}
+
+fn expect_numbers(report: Report, path: Str, reference: [Int?], current: [Int?], max_bins: Int) {
+  range = if path == "score" { (0, 7) } else { (Int.min_value(), Int.max_value()) }
+  expect_field(
+    report,
+    path,
+    reference.map(value => number_bin(value, reference, range, max_bins)),
+    current.map(value => number_bin(value, reference, range, max_bins)),
+  )
+
+  field = report.field(path) else panic("its bins were just found")
+  before = reference.filter_map(x => x).filter(x => range.0 <= x <= range.1)
+  after = current.filter_map(x => x).filter(x => range.0 <= x <= range.1)
+  expect field.edges().map(edge => "{edge}") == edges(before, max_bins).map(edge => "{edge}")
+  expect field.beyond_reference == after.count(
+    x => not before.is_empty() and (before.all(y => x < y) or before.all(y => x > y))
+  )
+}
+
+fn expect_names(
+  report: Report,
+  path: Str,
+  reference: [Text?],
+  current: [Text?],
+  rare_percent: Int,
+) {
+  expect_field(
+    report,
+    path,
+    reference.map(value => category_bin(value, reference, rare_percent)),
+    current.map(value => category_bin(value, reference, rare_percent)),
+  )
+  expect report.field(path)?.beyond_reference == 0
 }
 
 fn expect_agreement(reference: [Row], current: [Row], settings: Settings) {
   options = Options { max_bins: settings.max_bins, rare_below: F64(settings.rare_percent) / 100.0 }
-  report = profile(reference, current, options)
+  report = profile(reference, current, options, (_, raw) => normalized(raw))
+  before = reference.map(cells)
+  after = current.map(cells)
 
-  words = reference.map(row => row.inner?.word)
-  expect_field(
-    report,
-    "inner.word",
-    reference.map(row => category_bin(row.inner?.word, words, settings.rare_percent)),
-    current.map(row => category_bin(row.inner?.word, words, settings.rare_percent)),
-  )
-
-  var numeric: List<Text> = ["score", "inner.marks.size"]
-  for at in 0..3 {
-    path = "inner.marks[{at}]"
-    if (reference + current).any(row => number_at(row, path) is not none) { numeric.push(path) }
+  var is_numeric = Map<Text, Bool>()
+  for row in before + after {
+    for path, cell in row { is_numeric[path] = cell is :number(_) }
   }
 
-  for path in numeric {
-    range = if path == "score" { (0, 7) } else { (Int.min_value(), Int.max_value()) }
-    numbers = reference.map(row => number_at(row, path))
-    expect_field(
-      report,
-      path,
-      reference.map(row => number_bin(number_at(row, path), numbers, range, settings.max_bins)),
-      current.map(row => number_bin(number_at(row, path), numbers, range, settings.max_bins)),
-    )
+  expect paths(report) == is_numeric.keys().sorted()
+  for path, has_numbers in is_numeric {
+    if has_numbers {
+      expect_numbers(
+        report,
+        path,
+        numbers_at(before, path),
+        numbers_at(after, path),
+        settings.max_bins,
+      )
+    } else {
+      expect_names(
+        report,
+        path,
+        names_at(before, path),
+        names_at(after, path),
+        settings.rare_percent,
+      )
+    }
   }
 
-  expect paths(report) == (numeric + ["inner.word"]).sorted()
-  expect report.fields.map(field => -field.psi).is_sorted()
-}
-
-fn number_at(row: Row, path: Str) -> Int? {
-  if path == "score" { return row.score }
-  marks = (try row.inner).marks
-  match path {
-    "inner.marks.size" => marks.size
-    "inner.marks[0]" => marks.get(0)
-    "inner.marks[1]" => marks.get(1)
-    else => marks.get(2)
-  }
+  expect report.fields.map(field => (-field.psi, field.path)).is_sorted()
 }
 
 test "a report agrees with the model" (reference: Rows, current: Rows, settings: Settings) {
