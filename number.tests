@@ -28,6 +28,8 @@ test "a decimal prints as its own type does" (price: Usd) {
 
 expect "{Number { scale: :decimal(0), key: -12 }}" == "-12"
 expect Number { scale: :decimal(2), key: -1250 }.to_float() == -12.5
+expect Number { scale: :decimal(3), key: 1250 }.to_float() == 1.25
+expect Number { scale: :moment, key: 2_500_000 }.to_float() == 2.5
 expect Number { scale: :whole, key: 7 }.to_float() == 7.0
 expect "{Number { scale: :whole, key: u64.max_value() }}" == "18446744073709551615"
 expect Number { scale: :duration, key: 1_500_000 }.to_float() == 1.5
@@ -54,6 +56,8 @@ test "a number that's written out is read back exactly" (
 expect Scale.moment.read("{Moment.epoch() + 1_234_567us}") == 1_234_567
 expect Scale.float32.read("{F32.infinity()}") == float_key(F64.infinity())
 expect Scale.float64.read("{-F64.infinity()}") == float_key(-F64.infinity())
+expect Scale.float32.read("{-F32.infinity()}") == float_key(-F64.infinity())
+expect Scale.float64.read("{F64.infinity()}") == float_key(F64.infinity())
 expect decimal_text(i128.min_value(), 1) == "-17014118346046923173168730371588410572.8"
 expect Scale.date.read("1970-01-03") == 2
 expect Scale.whole.read("10.00") == 10
