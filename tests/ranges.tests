@@ -1,4 +1,4 @@
-import stability { Report, profile }
+import stability { Profiled, Report, profile }
 
 fn ranges_of(report: Report, path: Str) -> Text {
   field = report.field(path) else panic("there's no field {path}")
@@ -32,6 +32,37 @@ test "a list's range is on its size, and its items have their own" {
   report = profile([Member {}], [Member {}])
   expect ranges_of(report, "tags.size") == "items <= 3"
   expect ranges_of(report, "tags[0]") == "characters <= 8"
+}
+
+data Offer {
+  rate: F64 where 0.0 <= it < 1.0 = 0.5,
+  change: F64 where it < 0.0 = -1.0,
+  code: Text where it.size <= 4 = "a",
+  age: Age = 30,
+  floor: Int = 1,
+  ceiling: Int = 1,
+}
+
+Offer is Profiled {
+  age as stability.between(18, 65)
+  floor as stability.at_least(1)
+  ceiling as stability.at_most(9)
+}
+
+test "each end of a range is reported as it was declared" {
+  report = profile([Offer {}], [Offer {}])
+  expect ranges_of(report, "rate") == "0.0 <= value < 1.0"
+  expect ranges_of(report, "change") == "value < 0.0"
+  expect ranges_of(report, "code") == "bytes <= 4"
+  expect ranges_of(report, "floor") == "value >= 1"
+  expect ranges_of(report, "ceiling") == "value <= 9"
+}
+
+test "a field has both its type's range and its line's" {
+  report = profile([Offer {}], [Offer {}])
+  expect ranges_of(report, "age") == "0 <= value <= 150, 18 <= value <= 65"
+  expect "{try report.field("age")}".lines()[0]
+    == "age  psi 0.0000  0 <= value <= 150  18 <= value <= 65"
 }
 
 data Point { x: Int, y: Int }

@@ -62,6 +62,45 @@ test "an end is read as a value of the field's own kind" {
   expect bins_of(report, "marks.size") == "rest 1/2"
 }
 
+data Holders {
+  array: [Int; 1],
+  map: Map<Text, Int>,
+  queue: Deque<Int>,
+  boxed: Box<Int>,
+  tuple: (Int, Int),
+}
+
+Holders is Profiled {
+  array as at_most(0)
+  map as at_most(0)
+  queue as at_most(0)
+  boxed as at_most(0)
+  tuple as at_most(0)
+}
+
+fn holding(value: Int) -> Holders {
+  var queue = Deque<Int>()
+  queue.push_back(value)
+  map = Map.of_pairs([(Text("key"), value)])
+  Holders { array: [value], map, queue, boxed: Box.of(value), tuple: (0, value) }
+}
+
+test "a range reaches the numbers in each kind of container, and not their sizes" {
+  report = profile([holding(0)], [holding(0), holding(1)])
+  expect report.fields.filter(field => field.violations() == 1).map(field => field.path)
+    == ["array[0]", "boxed", "map[key]", "queue[0]", "tuple.1"]
+  expect bins_of(report, each("map.size", "queue.size")) == "rest 1/2"
+}
+
+data Versioned { version: Int }
+Versioned is Profiled { version as between(2, 2) }
+
+test "a range can have just one value" {
+  current = [1, 2, 3].map(version => Versioned { version })
+  expect bins_of(profile([Versioned { version: 2 }], current), "version")
+    == "rest 1/1, violations 0/2"
+}
+
 type Bitcoin = Decimal(8)
 data Transfer { amount: Bitcoin, wei: i128 }
 
@@ -83,12 +122,16 @@ Named is Profiled { name as between(1, 5) }
 data Halved { count: Int }
 Halved is Profiled { count as at_most(2.5) }
 
+data HalvedBelow { count: Int }
+HalvedBelow is Profiled { count as at_least(2.5) }
+
 data Backward { count: Int }
 Backward is Profiled { count as between(5, 1) }
 
 test "a range that doesn't suit its field is refused" {
   expect profile([Named { name: "a" }], [Named { name: "a" }]) fails :unsuitable_range("name")
   expect profile([Halved { count: 1 }], [Halved { count: 1 }]) fails :unsuitable_range("count")
+  expect profile_one(HalvedBelow { count: 3 }) fails :unsuitable_range("count")
   expect profile([Backward { count: 1 }], [Backward { count: 1 }]) fails :unsuitable_range("count")
 }
 
