@@ -36,6 +36,20 @@ test "an array has no field for its size, and a slice has" {
   expect paths(profile(batch, batch)) == ["axes[0]", "axes[1]", "recent.size", "recent[0]"]
 }
 
+test "a slice has a field for each of its items" {
+  before = [7, 8]
+  after = [7, 9, 10]
+  report =
+    profile([Reading { axes: [0, 0], recent: before }], [Reading { axes: [0, 0], recent: after }])
+  expect bins_of(report, "recent[1]") == "rest 1/1"
+  expect bins_of(report, "recent[2]") == "other 0/1, missing 1/0"
+}
+
+test "long lists are told apart by their sizes" {
+  batch = [List.filled(1000, true), List.filled(1001, true)]
+  expect bins_of(profile(batch, batch), "size") == "to 1000 1/1, rest 1/1"
+}
+
 test "each position of an array has its own items" {
   report = profile([[1, 10, 100], [2, 20, 200]], [[1, 20, 100], [1, 20, 200]])
   expect bins_of(report, "[0]") == "to 1 1/2, rest 1/0"

@@ -42,3 +42,43 @@ test "the same batch scores zero even if the normalizer's answers vary" {
   report = profile(batch, batch, normalize: (_, _) => "{Random.below(1000)}")
   expect report.fields.all(field => field.psi == 0.0)
 }
+
+test "with no normalizer, each spelling is a category" {
+  batch = signups(["no", "NO", " no "])
+  expect bins_of(profile(batch, batch), "country") == "' no ' 1/1, 'NO' 1/1, 'no' 1/1"
+}
+
+data Mixed { borrowed: Str, letter: Char, flag: Bool, names: Map<Text, Text>, tags: Set<Text> }
+
+test "the normalizer gets texts, and not Chars, Bools, keys or members" {
+  names = Map.of_pairs([(Text("key"), Text("value"))])
+  batch = [Mixed { borrowed: "text", letter: 'x', flag: true, names, tags: Set.of(["tag"]) }]
+  report = profile(batch, batch, normalize: (path, raw) => "{raw} at {path}")
+  expect bins_of(report, "borrowed") == "'text at borrowed' 1/1"
+  expect bins_of(report, "names[key]") == "'value at names[key]' 1/1"
+  expect bins_of(report, "letter") == "'x' 1/1"
+  expect bins_of(report, "flag") == "'true' 1/1"
+  expect bins_of(report, "tags[tag]") == "'present' 1/1"
+}
+
+port Atlas {
+  look_up(path: Str, raw: Str) readonly -> Text?
+}
+
+type PlainAtlas {}
+
+PlainAtlas is Atlas {
+  fn look_up(self, _path: Str, raw: Str) -> Text? {
+    if raw == "n/a" { none } else { raw }
+  }
+}
+
+test "the normalizer is asked once for each different text of a field" with Atlas = PlainAtlas {} {
+  _ = profile(
+    signups(["no", "n/a", "no", "n/a"]),
+    signups(["no", "Ad", "Ad", "n/a"]),
+    normalize: (path, raw) => Atlas.look_up(path, raw),
+  )
+  expect Atlas.look_up.calls.map(call => "{call.args.path} {call.args.raw}").sorted()
+    == ["country Ad", "country n/a", "country no", "referrer Ad"]
+}

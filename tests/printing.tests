@@ -20,6 +20,25 @@ test "a report prints as a ranking, with what the scores leave out" {
     """
 }
 
+test "the notes count the records" {
+  expect "{profile(before, after[..] + after)}".lines()[1..].map(line => line[15..])
+    == ["2 violations; 2 newly missing", "2 never seen before", "2 beyond the reference"]
+}
+
+test "a bin that the reference had too isn't noted as new" {
+  batch = [Visit { age: none, city: "Oslo" }, Visit { age: 20, city: "Rome" }]
+  expect "{profile(batch, batch, stability.Options { rare_below: 1.0 })}" == """
+    field     psi  notes
+    age    0.0000
+    city   0.0000
+    pets   0.0000
+    """
+}
+
+test "a bin with no edges prints as any number" {
+  expect "{try profile(before, after).field("pets")}".lines()[2].starts_with("any number ")
+}
+
 test "a field prints as its bins" {
   report = profile(before, after)
   expect "{try report.field("age")}" == """

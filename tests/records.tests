@@ -71,6 +71,9 @@ Postcode is FromText {
 test "a type that hides its fields and is written as text is a category" {
   oslo = Postcode { digits: "0150" }
   expect bins_for([oslo], [oslo]) == "'NO-0150' 1/1"
+
+  by_region = profile([oslo], [oslo], normalize: (_, raw) => Text(raw.first_bytes(5)))
+  expect bins_of(by_region, "") == "'NO-01' 1/1"
 }
 
 data Address { city: Text, position: (F64, F64) }
@@ -82,7 +85,7 @@ const bo = Person { age: 40, home: none }
 test "nested fields are named by their paths, even if no record has them" {
   report = profile([each(ann, bo)], [bo])
   expect paths(report) == ["age", "home.city", "home.position.0", "home.position.1"]
-  expect report.field("home") is none
+  expect report.field(each("home", "city", "")) is none
 }
 
 test "the fields of a record that's absent are missing" {
@@ -124,7 +127,14 @@ test "by default, a category is rare if it's in under one record in a hundred" {
 test "an empty batch is refused" {
   expect profile([], [ann]) fails :empty_reference
   expect profile([ann], []) fails :empty_current
+  expect profile<Person>([], []) fails :empty_reference
+}
+
+test "a refusal says what's wrong" {
+  expect "{stability.Problem.empty_reference}" == "the reference batch is empty"
   expect "{stability.Problem.empty_current}" == "the current batch is empty"
+  expect "{stability.Problem.unsuitable_range("age")}"
+    == "the range that's declared for age doesn't suit that field"
 }
 
 type Account { id: Int = 0, balance: Int }
@@ -143,6 +153,7 @@ data Chain { weight: Int, next: Box<Chain>? }
 
 test "a type that contains itself is followed as deep as either batch goes" {
   end = Chain { weight: 1, next: none }
-  report = profile([end], [Chain { weight: 1, next: Box.of(end) }])
-  expect paths(report) == ["next.weight", "weight"]
+  longer = Chain { weight: 1, next: Box.of(end) }
+  expect paths(profile([end], [longer])) == ["next.weight", "weight"]
+  expect paths(profile([longer], [end])) == ["next.weight", "weight"]
 }

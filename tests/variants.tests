@@ -25,3 +25,10 @@ test "a variant that contains itself is followed as deep as the data goes" {
   batch = [Formula.negated(:constant(1))]
   expect paths(profile(batch, batch)) == ["", "constant", "negated", "negated.constant"]
 }
+
+test "a variant is followed further if just one batch goes deeper" {
+  shallow = [Formula.constant(1)]
+  deep = [Formula.negated(:constant(1))]
+  expect bins_of(profile(shallow, deep), "negated.constant") == "other 0/1, missing 1/0"
+  expect bins_of(profile(deep, shallow), "negated.constant") == "rest 1/0, missing 0/1"
+}
