@@ -52,8 +52,6 @@ internal proof fn just_one(bins: [Bin], at: Int, takes: fn(Bin) -> Bool) {
   require every i, bin in bins { takes(bin) == (i == at) }
 
   claim bins.count(takes) == 1
-
-  count_differs_at(bins, at, takes, _ => false)
 }
 
 // Returns a bin for the other, missing or violating records, if either batch has any.

@@ -128,10 +128,8 @@ proof fn the_rest_are_pooled(named: [Bin], reference: [Str], current: [Str]) {
     before = named[..named.size - 1]
     the_rest_are_pooled(before, reference, current)
     prove not has_own_bin(before, own)
-    prove every name: Str {
-      has_own_bin(named, name) == (has_own_bin(before, name) or name == own)
-    }
 
+    // The last bin takes its category's records out of the pool, and no others.
     prove pooled(before, reference) == pooled(named, reference) + reference.count_of(own)
     prove pooled(before, current) == pooled(named, current) + current.count_of(own)
   }

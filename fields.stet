@@ -187,9 +187,6 @@ internal fn of_categories(
     categories.has_own_bin(all, name) == categories.has_own_bin(without_missing, name)
   }
 
-  prove categories.pooled(all, names.reference)
-    == categories.pooled(without_missing, names.reference)
-  prove categories.pooled(all, names.current) == categories.pooled(without_missing, names.current)
   prove every name in names.reference + names.current {
     all.count(bin => takes_name(bin.kind, name, all)) == 1
   } by {
@@ -197,7 +194,6 @@ internal fn of_categories(
       categories.pooled(all, names.reference) + categories.pooled(all, names.current) >= 1
     }
 
-    prove any bin in all { takes_name(bin.kind, name, all) }
     spec at = all.find_where(bin => takes_name(bin.kind, name, all)) else 0
     bins.just_one(all, at, bin => takes_name(bin.kind, name, all))
   }
@@ -260,6 +256,7 @@ proof fn filter_map_keeps_permutation<T: Exact>(a: [T], b: [T], convert: fn(T) -
       a.filter_map(convert).count_of(x) == b.filter_map(convert).count_of(x)
     }
   } by {
+    // Each side is then a count over its own list, and order doesn't change a count.
     count_converted(a, convert, x)
     count_converted(b, convert, x)
   }

@@ -45,14 +45,10 @@ pub fn number_bins(
 
   prove every key: Key { found.count(bin => holds(bin.kind, key)) == 1 } by {
     spec at = edges.find_where(edge => key <= edge) else edges.size
-    prove is_between(edges, at, key)
     bins.just_one(found, at, bin => holds(bin.kind, key))
   }
 
-  prove every edge in edges { ends_a_bin(found, edge) } by {
-    spec at = edges.find(edge) else 0
-    prove found[at].kind is :numbers(_, some(up_to)) and up_to.key == edge
-  }
+  prove every edge in edges { ends_a_bin(found, edge) }
 
   found
 }
@@ -98,7 +94,6 @@ fn quantile_edges(sorted: [Key], max_bins: BinCount) -> List<Key> {
     spec rank = (step * sorted.size + max_bins - 1) / max_bins
     prove 1 <= rank <= sorted.size
     prove nearest_rank(sorted, rank, sorted.size) == nearest_rank(sorted, step, max_bins)
-    cases max_bins <= sorted.size
   }
 
   claim if max_bins >= 2 and sorted[0] != sorted[sorted.size - 1] { not result.is_empty() }
@@ -113,6 +108,7 @@ fn quantile_edges(sorted: [Key], max_bins: BinCount) -> List<Key> {
   bin_count = min(max_bins, sorted.size)
   var edges = List<Key>()
   for step in 1..bin_count {
+    // This is why no bin is empty.
     invariant every edge in edges { sorted.has(edge) and edge < largest }
     invariant every edge in edges { edge <= nearest_rank(sorted, step, bin_count) }
     invariant every done in 1..step {
@@ -125,7 +121,6 @@ fn quantile_edges(sorted: [Key], max_bins: BinCount) -> List<Key> {
     rank = Int((i128(step) * sorted.size + bin_count - 1) / bin_count)
     edge = sorted[min(rank, below_largest) - 1]
     prove sorted[rank - 1] == nearest_rank(sorted, step, bin_count)
-    prove nearest_rank(sorted, step, bin_count) <= nearest_rank(sorted, step + 1, bin_count)
     prove nearest_rank(sorted, step, bin_count) == largest
       or edge == nearest_rank(sorted, step, bin_count)
     if edges.last() is some(last) and edge <= last { continue }
@@ -135,7 +130,7 @@ fn quantile_edges(sorted: [Key], max_bins: BinCount) -> List<Key> {
   edges
 }
 
-// The first value by which `step` out of `steps` equal parts of the values have been passed.
+// The quantile at `step / steps`: the smallest value with at least that share at or below it.
 spec fn nearest_rank(sorted: [Key], step: Int, steps: BinCount) -> Key {
   sorted.get((step * sorted.size + steps - 1) / steps - 1) else 0
 }
