@@ -26,6 +26,8 @@
 4. A field that's the same in both batches scores zero.
 5. A missing value or a violation is never counted as an ordinary value.
 6. The report has every field, under its path, with the most drifted first.
+7. A field's score is the index of the bins that it shows.
+8. A batch is only refused if it's empty, or for a range that doesn't suit its field.
 
 ## Other rules
 
@@ -50,6 +52,7 @@
   collection's size and what has a range of its own. It's refused if it covers anything else, if it's
   on a case that holds nothing, if its ends are the wrong way around, or if the field's kind of
   number can't express one, such as 2.5 for an Int.
+- A range on a list, a Map or a Set is only refused once a batch has an item for it to cover.
 - A `where` condition is only reported if it puts constant bounds on one field or value.
 - The normalizer is asked once for each different text of a field. It doesn't see a variant's cases,
   a Bool, a Char, a Map's keys or a Set's members.

@@ -77,19 +77,51 @@ Numbers outside that are counted in a violations bin.
 
 ## What's proved
 
-These hold for each field, given the values that were read from the records for it.
+These hold for each field, given the values that were read for it, its range and its options. For a
+text field, the values are the categories that the normalizer gave.
 
-- Its bins add up to the size of each batch.
-- Its edges are strictly increasing. Each bin of numbers counts just the numbers between its edges,
-  and each category's bin just that category. Violations and missing values are counted apart.
+- Its bins add up to the size of each batch, and each value is in exactly one of them. Violations
+  and missing values are counted apart.
+- Its edges are strictly increasing, and each bin of numbers counts just the numbers between its
+  edges. Each quantile of the reference is an edge, unless it's the largest value.
+- A category has a bin just if it's in the reference and isn't rare there, and it never has two.
+  That bin counts just that category, and the other bin counts just the categories that have none.
 - Each bin of numbers and each category's bin holds a reference record. The other, missing and
   violations bins may hold only current records (NOTES.md says why).
-- It scores zero if the two batches have the same values in the same order.
+- Its `psi` is the sum of (c - r) ln(c / r) over its bins, as floats work that out, where r and c
+  are a bin's shares of the two batches. An empty side counts as half a record of the larger batch.
+- It scores zero if the two batches have the same values, in any order, or if no bin's share has
+  changed.
 
-It's checked on every call that a field has no more values than its batch has records, and that it's
-measured against the real batches' sizes.
+These hold for `profile`, given what its walk over the record type found.
 
-The rest is only tested, partly against a slow model: reading the values, paths and ranges from a
-record, putting each kind of number in order, applying the normalizer, which quantiles become edges,
-which categories are rare, the index's value and that it's always finite, the ranking and the
-printing.
+- The report has just the fields that were found, with the most drifted first and ties in the order
+  of their paths.
+- It fails just if a batch is empty or the walk found a range that doesn't suit its field, and it
+  says which.
+
+The walk itself is proved for just one sample record, in proved.stet, which has a number, an
+optional, a Bool and a nested text, and no range or normalizer. Any two batches of those are
+accepted unless one is empty, the report has just the record's four fields under their paths, and
+identical batches score zero in all four.
+
+The claims on generic code are proved for the record types and normalizers in this package. To have
+one proved for yours, put a claim on your own function that calls `profile`.
+
+## What's checked on every call
+
+A field has no more values than its batch has records, it's measured against the real batches'
+sizes, and its score is finite and not negative. If a bug broke one of these, `profile` would panic.
+
+## What's only tested
+
+Much of this is compared with a slow model, in tests/model.tests.
+
+- The walk: reading each field's values, path and ranges from a record, and handing them on with the
+  options to be binned.
+- Putting each kind of number in order, reading a range's ends, and which ranges are unsuitable.
+- Applying the normalizer.
+- That there are no other edges, apart from the one that a quantile at the largest value moves to.
+- That a field scores above zero if a bin's share has changed.
+- The order of a field's bins, `edges()`, `violations()`, `beyond_reference`, the options' defaults
+  and the printing.
