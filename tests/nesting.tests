@@ -1,6 +1,6 @@
 // Profiles types that contain themselves, which can only be followed as deep as the data goes.
 
-import stability { profile }
+import stability { Profiled, profile }
 import ./helpers { paths }
 
 type Retries = distinct Box<Retries>?
@@ -9,4 +9,80 @@ data Job { size: Int, retries: Retries }
 test "a distinct type that contains itself doesn't keep the other fields from being profiled" {
   batch = [Job { size: 1, retries: Retries(none) }]
   expect paths(profile(batch, batch)) == ["size"]
+}
+
+// Below is a type for each way to contain itself, and a function that makes one of a given depth.
+
+type Depth = Int where 1 <= it <= 6
+
+data Record { weight: Int, next: Box<Record>? }
+type Variant = end | link(Variant)
+type Pair = distinct (Int, Frozen<Pair>?)
+type Lists = distinct List<Lists>
+type Forks = distinct [Box<Forks>?; 2]
+
+fn record(depth: Int) -> Record {
+  Record { weight: depth, next: if depth > 1 { Box.of(record(depth - 1)) } else { none } }
+}
+
+fn variant(depth: Int) -> Variant {
+  if depth > 1 { :link(variant(depth - 1)) } else { :end }
+}
+
+fn pair(depth: Int) -> Pair {
+  Pair((depth, if depth > 1 { Frozen.of(pair(depth - 1)) } else { none }))
+}
+
+fn lists(depth: Int) -> Lists {
+  Lists(if depth > 1 { [lists(depth - 1)] } else { [] })
+}
+
+fn retries(depth: Int) -> Retries {
+  Retries(if depth > 1 { Box.of(retries(depth - 1)) } else { none })
+}
+
+fn forks(depth: Int) -> Forks {
+  Forks([none, if depth > 1 { Box.of(forks(depth - 1)) } else { none }])
+}
+
+// These two hide their fields, and it's their stand-ins that contain them.
+type Countdown { depth: Int }
+type Numbered { depth: Int }
+
+Countdown is StandIn {
+  fn stand_in(self) -> Countdown? {
+    if @depth > 1 { Countdown { depth: @depth - 1 } } else { none }
+  }
+
+  fn from_stand_in(take _rest: Countdown?) -> Countdown? { none }
+}
+
+Numbered is StandIn {
+  fn stand_in(self) -> (Int, Numbered?) {
+    (@depth, if @depth > 1 { Numbered { depth: @depth - 1 } } else { none })
+  }
+
+  fn from_stand_in(take _parts: (Int, Numbered?)) -> Numbered? { none }
+}
+
+fn count_fields<T: Profiled>(make: fn(Int) -> T, reference: Depth, current: Depth) -> Int {
+  profile([make(reference)], [make(current)]).fields.size
+}
+
+test "each level has its field, however the type contains itself" (before: Depth, after: Depth) {
+  levels = max(before, after)
+  expect count_fields(record, before, after) == levels
+  expect count_fields(variant, before, after) == levels
+  expect count_fields(pair, before, after) == levels
+  expect count_fields(lists, before, after) == levels
+  expect count_fields(depth => Numbered { depth }, before, after) == levels
+}
+
+test "a distinct type that holds only itself has no fields" (before: Depth, after: Depth) {
+  expect count_fields(retries, before, after) == 0
+  expect count_fields(forks, before, after) == 0
+}
+
+test "a stand-in that holds only its own type has no fields" (before: Depth, after: Depth) {
+  expect count_fields(depth => Countdown { depth }, before, after) == 0
 }
