@@ -199,6 +199,8 @@ every variant of Profiled is Profiled {
 // A refined or distinct type, a Box or a Frozen is profiled as what it holds.
 every wrapper of Profiled is Profiled {
   fn columns(values: Batches<read Self>, place: Place, visit: fn(Place, Values)) {
+    if Self.facts.nests and values.is_empty() { return }
+
     inner = place.within(ranges.in_rules(Self.facts.rules, ""))
     for part<F> in Self {
       F.columns(values.map<read F>(wrapper => wrapper[part]), inner, visit)
@@ -217,7 +219,14 @@ every FromText is Profiled {
 
 every StandIn of Profiled is Profiled {
   fn columns(values: Batches<read Self>, place: Place, visit: fn(Place, Values)) {
+    // There's no `facts.nests` here, so a type that contains itself is known by coming up again.
+    var inner = place
+    if values.is_empty() {
+      if place.absent_types.has(Self.facts.full_name) { return }
+      inner.absent_types.push(Self.facts.full_name)
+    }
+
     stand_ins = values.map(value => value.stand_in())
-    Self.As.columns(stand_ins.map<read Self.As>(stand_in => stand_in), place, visit)
+    Self.As.columns(stand_ins.map<read Self.As>(stand_in => stand_in), inner, visit)
   }
 }

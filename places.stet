@@ -8,10 +8,12 @@ pub data Place {
   enforced: List<Range> = [],
   // The range from the nearest note in a line for Profiled. It holds for every number inside.
   expected: Expected? = none,
+  // The types around this place that have stand-ins, and that no record has a value of.
+  absent_types: List<Text> = [],
 }
 
 pub fn Place.field(self, name: Str) -> Place {
-  Place { path: if @path.is_empty() { name } else { "{@path}.{name}" }, expected: @expected }
+  @inside(if @path.is_empty() { name } else { "{@path}.{name}" })
 }
 
 // A part that has no name, such as a tuple's, goes by its position.
@@ -21,8 +23,10 @@ pub fn Place.part(self, name: Str, index: Int) -> Place {
 
 // A key comes from the data, so its own closing brackets are doubled. Otherwise it could spell the
 // path of another field.
-pub fn Place.item(self, key: Str) -> Place {
-  Place { path: "{@path}[{key.replace("]", "]]")}]", expected: @expected }
+pub fn Place.item(self, key: Str) -> Place { @inside("{@path}[{key.replace("]", "]]")}]") }
+
+fn Place.inside(self, take path: Text) -> Place {
+  Place { path, expected: @expected, absent_types: @absent_types }
 }
 
 // A collection's own ranges are limits on its size, but what's expected of it is about its items.

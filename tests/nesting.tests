@@ -45,8 +45,9 @@ fn forks(depth: Int) -> Forks {
   Forks([none, if depth > 1 { Box.of(forks(depth - 1)) } else { none }])
 }
 
-// These two hide their fields, and it's their stand-ins that contain them.
+// These hide their fields, and it's their stand-ins that contain them.
 type Countdown { depth: Int }
+type Halves { depth: Int }
 type Numbered { depth: Int }
 
 Countdown is StandIn {
@@ -55,6 +56,14 @@ Countdown is StandIn {
   }
 
   fn from_stand_in(take _rest: Countdown?) -> Countdown? { none }
+}
+
+Halves is StandIn {
+  fn stand_in(self) -> [Halves?; 2] {
+    [none, if @depth > 1 { Halves { depth: @depth - 1 } } else { none }]
+  }
+
+  fn from_stand_in(take _halves: [Halves?; 2]) -> Halves? { none }
 }
 
 Numbered is StandIn {
@@ -85,4 +94,10 @@ test "a distinct type that holds only itself has no fields" (before: Depth, afte
 
 test "a stand-in that holds only its own type has no fields" (before: Depth, after: Depth) {
   expect count_fields(depth => Countdown { depth }, before, after) == 0
+  expect count_fields(depth => Halves { depth }, before, after) == 0
+}
+
+test "a stand-in that doesn't contain itself has its fields, even if no record has one" {
+  batch: List<[Deque<Int>?; 2]> = [[none, none]]
+  expect paths(profile(batch, batch)) == ["[0].size", "[1].size"]
 }
