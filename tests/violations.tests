@@ -180,3 +180,17 @@ test "a range covers the numbers inside a field, unless they have their own" {
   expect bins_of(report, "limits.low") == "violations 1/1"
   expect bins_of(report, "limits.high") == "rest 1/1"
 }
+
+type Cents = distinct Int
+
+Cents is Shown {
+  fn text(self) -> Text { "{Int(self) / 100}.{(Int(self) % 100).zero_pad(2)}" }
+}
+
+data Ticket { price: Cents }
+Ticket is Profiled { price as at_most(Cents(10_000)) }
+
+test "an end means its value, and not the number that it prints as" {
+  current = [500, 10_000, 10_001].map(cents => Ticket { price: Cents(cents) })
+  expect bins_of(profile([Ticket { price: 50 }], current), "price") == "rest 1/2, violations 0/1"
+}
