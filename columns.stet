@@ -32,6 +32,13 @@ internal fn each_column<R: Profiled>(reference: [R], current: [R], visit: fn(Pla
   R.columns(records, Place {}, visit)
 }
 
+// The value is the reference batch, and the current one is empty.
+internal fn each_column_of<T: Profiled>(value: T, visit: fn(Place, Values)) {
+  var alone = Batches<read T> {}
+  alone.reference.push(value)
+  T.columns(alone, Place {}, visit)
+}
+
 Text is Profiled {
   fn columns(values: Batches<read Self>, place: Place, visit: fn(Place, Values)) {
     visit(place, :texts(values.map(text => text[..])))

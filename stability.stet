@@ -35,9 +35,23 @@ pub data Options {
 
 // These declare a field's range in its record's line, as in `age as stability.between(18, 120)`.
 // Each includes its ends, and a number outside it is a violation.
-pub fn between<N: Shown>(low: N, high: N) -> Expected { Expected("{low}", "{high}") }
-pub fn at_least<N: Shown>(low: N) -> Expected { Expected("{low}", none) }
-pub fn at_most<N: Shown>(high: N) -> Expected { Expected(none, "{high}") }
+pub fn between<N: Profiled>(low: N, high: N) -> Expected { Expected(as_end(low), as_end(high)) }
+pub fn at_least<N: Profiled>(low: N) -> Expected { Expected(as_end(low), none) }
+pub fn at_most<N: Profiled>(high: N) -> Expected { Expected(none, as_end(high)) }
+
+// An end is taken apart as a field's values are, since its type may print as some other number. One
+// that doesn't hold exactly one value gives a text that suits no field.
+fn as_end<N: Profiled>(end: N) -> Text {
+  var held = List<Text>()
+  columns.each_column_of(end, (_, values) => {
+    held.append(match values {
+      :numbers(scale, keys) => keys.reference.map(key => "{Number { scale, key }}")
+      :texts(names) | :labels(names) => names.reference.map(name => Text(name))
+    })
+  })
+
+  held.join(", ")
+}
 
 pub type Problem =
   // An empty batch has no shares to compare.

@@ -1,4 +1,5 @@
 import stability { Options, Profiled, at_least, at_most, between, profile }
+import time
 import ./helpers { bins_of }
 
 data Patient { age: Int? }
@@ -193,4 +194,24 @@ Ticket is Profiled { price as at_most(Cents(10_000)) }
 test "an end means its value, and not the number that it prints as" {
   current = [500, 10_000, 10_001].map(cents => Ticket { price: Cents(cents) })
   expect bins_of(profile([Ticket { price: 50 }], current), "price") == "rest 1/2, violations 0/1"
+}
+
+data Dated { day: time.Date }
+Dated is Profiled { day as at_least("2026-01-01") }
+
+test "an end can be written out as a text" {
+  new_year = Dated { day: time.Date { year: 2026, month: 1, day: 1 } }
+  eve = Dated { day: time.Date { year: 2025, month: 12, day: 31 } }
+  expect bins_of(profile([new_year], [new_year, eve]), "day") == "rest 1/1, violations 0/1"
+}
+
+data Paired { wait: Duration }
+Paired is Profiled { wait as at_most((1m, 30s)) }
+
+data Unset { rate: F64 }
+Unset is Profiled { rate as at_most(F64.nan()) }
+
+test "an end that isn't exactly one number is refused" {
+  expect profile_one(Paired { wait: 1s }) fails :unsuitable_range("wait")
+  expect profile_one(Unset { rate: 1.0 }) fails :unsuitable_range("rate")
 }
