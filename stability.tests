@@ -18,10 +18,12 @@ fn expect_exact_range<N: Profiled + Copy + Shown + Ordered>(ends: (N, N), value:
 test "a range holds just the numbers between its ends" (
   wholes: ((i128, i128), i128),
   lengths: ((Duration, Duration), Duration),
+  moments: ((Moment, Moment), Moment),
   floats: ((F64, F64), F64),
 ) {
   expect_exact_range(wholes.0, wholes.1)
   expect_exact_range(lengths.0, lengths.1)
+  expect_exact_range(moments.0, moments.1)
   if not floats.0.0.is_nan() and not floats.0.1.is_nan() { expect_exact_range(floats.0, floats.1) }
 }
 

@@ -215,3 +215,14 @@ test "an end that isn't exactly one number is refused" {
   expect profile_one(Paired { wait: 1s }) fails :unsuitable_range("wait")
   expect profile_one(Unset { rate: 1.0 }) fails :unsuitable_range("rate")
 }
+
+const far_future = Moment.epoch() + 24h * 365 * 9000
+
+data Lease { ends: Moment }
+Lease is Profiled { ends as at_most(far_future) }
+
+test "an end can be a Moment after the year 9999" {
+  last = Lease { ends: far_future }
+  report = profile([last], [last, Lease { ends: far_future + 1us }])
+  expect bins_of(report, "ends") == "rest 1/1, violations 0/1"
+}
