@@ -51,7 +51,7 @@ pub fn Scale.read(self, text: Str) -> Key? {
     :float32 => float_key(try text.to_f32())
     :float64 => float_key(try text.to_float())
     :duration => (try time.parse_duration(text)).key()
-    :moment => (try time.parse(text)).key()
+    :moment => (try time.parse_moment(text)).key()
     :date => (try time.Date.parse(text)).key()
   }
 }
