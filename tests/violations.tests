@@ -226,3 +226,11 @@ test "an end can be a Moment after the year 9999" {
   report = profile([last], [last, Lease { ends: far_future + 1us }])
   expect bins_of(report, "ends") == "rest 1/1, violations 0/1"
 }
+
+data Trade { at: time.Timestamp }
+Trade is Profiled { at as at_most(Moment.epoch()) }
+
+test "a Timestamp that's a nanosecond past its range is a violation" {
+  trades = [0, 1].map(nanos => Trade { at: time.Timestamp.from_nanos(nanos) })
+  expect bins_of(profile(trades[..1], trades), "at") == "rest 1/1, violations 0/1"
+}
