@@ -71,3 +71,8 @@ expect Scale.decimal(6).read("1e-7") is none
 expect Scale.whole.read("1e+39") is none
 expect Scale.whole.read("1e9223372036854775807") is none
 expect Scale.whole.read("1e") is none
+
+test "a time is only read as a Moment if it's a whole number of microseconds" (nanos: Int) {
+  micros: Key? = if nanos % 1000 == 0 { i128(nanos / 1000) } else { none }
+  expect Scale.moment.read("{time.Timestamp.from_nanos(nanos)}") == micros
+}

@@ -1,6 +1,8 @@
 // A range in a line has to be a constant. These tests put one on a column by hand, so that its ends
 // can be drawn.
 
+import time
+
 // Checks that a range from one of `ends` to the other holds just the values between them.
 fn expect_exact_range<N: Profiled + Copy + Shown + Ordered>(ends: (N, N), value: N) {
   (low, high) = if ends.0 <= ends.1 { ends } else { (ends.1, ends.0) }
@@ -26,6 +28,12 @@ test "a range holds just the numbers between its ends" (
   expect_exact_range(moments.0, moments.1)
   if not floats.0.0.is_nan() and not floats.0.1.is_nan() { expect_exact_range(floats.0, floats.1) }
 }
+
+test "a range of Timestamps is exact to the nanosecond" (start: Int, ends: (i8, i8), value: i8) {
+  expect_exact_range((stamp(start, ends.0), stamp(start, ends.1)), stamp(start, value))
+}
+
+fn stamp(start: Int, nanos: i8) -> time.Timestamp { time.Timestamp.from_nanos(start / 2 + nanos) }
 
 // Each of these prints as something other than the number that it's binned by.
 type Grams = distinct Int

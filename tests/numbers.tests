@@ -77,3 +77,17 @@ test "timestamps are told apart to the microsecond" {
   stamps = [time.Timestamp.of(first), time.Timestamp.of(first + 1us)]
   expect bins_of(profile(stamps, stamps), "") == "to {first} 1/1, rest 1/1"
 }
+
+type Second = Int where time.min_millis / 1000 <= it <= time.max_millis / 1000
+type Nanos = Int where 0 <= it < 1_000_000_000
+
+fn stamp(second: Second, nanos: Nanos) -> time.Timestamp {
+  time.Timestamp.from_stand_in((second, nanos)) else panic("both are in range")
+}
+
+test "timestamps keep their order, even within a second" (
+  seconds: (Second, Second),
+  nanos: (Nanos, Nanos),
+) {
+  expect_in_order(stamp(seconds.0, nanos.0), stamp(each(seconds.0, seconds.1), nanos.1))
+}
