@@ -57,4 +57,3 @@
 - The normalizer is asked once for each different text of a field. It doesn't see a variant's cases,
   a Bool, a Char, a Map's keys or a Set's members.
 - A type that hides its fields is profiled as its text if it's FromText, and else as its stand-in.
-- A Timestamp is binned to the microsecond.

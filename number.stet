@@ -7,7 +7,17 @@ import time
 pub type Key = i128
 
 // What a key stands for.
-pub type Scale = whole | decimal(places: Places) | float32 | float64 | duration | moment | date
+pub type Scale =
+  | whole
+  | decimal(places: Places)
+  | float32
+  | float64
+  | duration
+  | moment
+  | timestamp
+  | date
+
+const nanos_per_second = 1_000_000_000
 
 pub type Places = Int where 0 <= it <= 18
 
@@ -25,17 +35,19 @@ Number is Shown {
       :float64 => "{float_of(@key)}"
       :duration => "{Int(@key) * 1us}"
       :moment => "{Moment.epoch() + Int(@key) * 1us}"
+      :timestamp => "{timestamp_of(@key)}"
       :date => "{time.Date.from_day_number(Int(@key))}"
     }
   }
 }
 
-// The value as a float, which may be rounded. A Duration is in seconds, a Moment in seconds since
-// 1970, and a Date in days since 1970.
+// The value as a float, which may be rounded. A Duration is in seconds, a Moment or a Timestamp in
+// seconds since 1970, and a Date in days since 1970.
 pub fn Number.to_float(self) -> F64 {
   match @scale {
     :whole | :date => F64(@key)
     :duration | :moment => F64(@key) / 1e6
+    :timestamp => F64(@key) / 1e9
     :decimal(places) => F64(@key) / F64(10.pow(places))
     :float32 | :float64 => float_of(@key)
   }
@@ -51,9 +63,17 @@ pub fn Scale.read(self, text: Str) -> Key? {
     :float32 => float_key(try text.to_f32())
     :float64 => float_key(try text.to_float())
     :duration => (try time.parse_duration(text)).key()
+    // Parsing would round this down to a Moment that it isn't.
+    :moment if read_timestamp(text) is some(nanos) and nanos % 1000 != 0 => none
     :moment => (try time.parse_moment(text)).key()
+    :timestamp => read_timestamp(text)
     :date => (try time.Date.parse(text)).key()
   }
+}
+
+fn read_timestamp(text: Str) -> Key? {
+  stamp = time.Timestamp.parse(text) catch _ { return none }
+  stamp.key()
 }
 
 // A range's end may be a very small or large float, which prints as in `2.5e-7`.
@@ -79,6 +99,11 @@ pub fn float_key(value: F64) -> Key? {
 fn float_of(key: Key) -> F64 {
   magnitude = F64.from_bits(u64(key.abs()))
   if key < 0 { -magnitude } else { magnitude }
+}
+
+fn timestamp_of(key: Key) -> time.Timestamp {
+  parts = (Int(key.floor_div(nanos_per_second)), Int(key.floor_mod(nanos_per_second)))
+  time.Timestamp.from_stand_in(parts) else panic("the key came from a Timestamp")
 }
 
 fn decimal_text(units: Key, places: Places) -> Text {
@@ -154,8 +179,12 @@ Moment is Numeric {
 }
 
 time.Timestamp is Numeric {
-  scale = :moment
-  fn key(self) -> Key? { i128(@moment().micros()) }
+  scale = :timestamp
+
+  fn key(self) -> Key? {
+    (seconds, nanos) = @to_parts()
+    i128(seconds) * nanos_per_second + nanos
+  }
 }
 
 time.Date is Numeric {

@@ -30,6 +30,7 @@ expect "{Number { scale: :decimal(0), key: -12 }}" == "-12"
 expect Number { scale: :decimal(2), key: -1250 }.to_float() == -12.5
 expect Number { scale: :decimal(3), key: 1250 }.to_float() == 1.25
 expect Number { scale: :moment, key: 2_500_000 }.to_float() == 2.5
+expect Number { scale: :timestamp, key: 2_500_000_000 }.to_float() == 2.5
 expect Number { scale: :whole, key: 7 }.to_float() == 7.0
 expect "{Number { scale: :whole, key: u64.max_value() }}" == "18446744073709551615"
 expect Number { scale: :duration, key: 1_500_000 }.to_float() == 1.5

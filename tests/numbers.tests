@@ -75,7 +75,7 @@ test "neighboring floats are told apart" {
 test "timestamps are told apart to the microsecond" {
   first = Moment.epoch() + each(-1_000_001us, 1us, 24h * 365 * 7000)
   stamps = [time.Timestamp.of(first), time.Timestamp.of(first + 1us)]
-  expect bins_of(profile(stamps, stamps), "") == "to {first} 1/1, rest 1/1"
+  expect bins_of(profile(stamps, stamps), "") == "to {stamps[0]} 1/1, rest 1/1"
 }
 
 type Second = Int where time.min_millis / 1000 <= it <= time.max_millis / 1000

@@ -55,7 +55,7 @@ test "times and dates are numbers" {
     == "to 2026-03-01 1/1, rest 1/0"
 
   stamps = [time.Timestamp.of(noon), time.Timestamp.of(later)]
-  expect bins_for(stamps, stamps) == "to 2026-03-01T12:00:00.000Z 1/1, rest 1/1"
+  expect bins_for(stamps, stamps) == "to 2026-03-01T12:00:00Z 1/1, rest 1/1"
 }
 
 type Postcode { digits: Text }
