@@ -234,3 +234,14 @@ test "a Timestamp that's a nanosecond past its range is a violation" {
   trades = [0, 1].map(nanos => Trade { at: time.Timestamp.from_nanos(nanos) })
   expect bins_of(profile(trades[..1], trades), "at") == "rest 1/1, violations 0/1"
 }
+
+data Money { cents: Int }
+Money is Profiled { cents as at_least(0) }
+
+data Meal { tip: Money }
+Meal is Profiled { tip as at_most(1000) }
+
+test "a range on a field still holds if the field's type declares one too" {
+  meals = [500, -1, 5000].map(cents => Meal { tip: Money { cents } })
+  expect bins_of(profile(meals[..1], meals), "tip.cents") == "rest 1/1, violations 0/2"
+}
