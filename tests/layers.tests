@@ -1,0 +1,37 @@
+// Checks numbers that several lines declare a range for, one inside another.
+
+import stability { Profiled, at_least, at_most, between, profile }
+
+type Small = Int where -12 <= it <= 12
+
+// Sometimes it's the inner range that's tighter, and sometimes the outer.
+data Inner { wide: Small, narrow: Small, open: Small, bare: Small }
+data Middle { items: List<Inner> }
+type Outer = nothing | reading(Middle?)
+
+Inner is Profiled {
+  wide as between(-10, 10)
+  narrow as between(-2, 2)
+  open as at_least(-4)
+}
+
+Middle is Profiled { items as at_most(6) }
+Outer is Profiled { reading as between(-8, 8) }
+
+fn holding(value: Small) -> Outer {
+  :reading(Middle { items: [Inner { wide: value, narrow: value, open: value, bare: value }] })
+}
+
+test "a number outside any range that's declared around it is a violation" (values: List<Small>) {
+  (name, low, high) = each(("wide", -8, 6), ("narrow", -2, 2), ("open", -4, 6), ("bare", -8, 6))
+  report = profile([holding(0)], values.map(holding) + [holding(0)])
+  expect report.field("reading.items[0].{name}")?.violations()
+    == values.count(value => value < low or value > high)
+}
+
+test "every range that's declared around a number is reported, from the outside in" {
+  report = profile([holding(0)], [holding(0)])
+  field = try report.field("reading.items[0].open")
+  expect field.ranges.map(range => "{range}")
+    == ["-12 <= value <= 12", "-8 <= value <= 8", "value <= 6", "value >= -4"]
+}
