@@ -49,9 +49,13 @@
 - In a path, each `]` of a Map's key or a Set's member is doubled, so the key `a]` gives
   `marks[a]]]`. Two fields only share a path if a type of the caller's prints two keys alike.
 - A range in a line includes its ends, and covers every number inside its field, apart from a
-  collection's size and what has a range of its own. It's refused if it covers anything else, if it's
-  on a case that holds nothing, if its ends are the wrong way around, or if the field's kind of
-  number can't express one, such as 2.5 for an Int.
+  collection's size. A number that several ranges cover has to be in all of them.
+- A range is refused if it covers anything but numbers, if it's on a case that holds nothing, if its
+  ends are the wrong way around, if it has nothing in common with a number's other ranges, or if the
+  field's kind of number can't express an end, such as 2.5 for an Int. For a float, an end is
+  rounded to the nearest one.
+- An end counts as the one number that it holds, however its type prints. It can also be a text,
+  such as "2026-01-01".
 - A range on a list, a Map or a Set is only refused once a batch has an item for it to cover.
 - A `where` condition is only reported if it puts constant bounds on one field or value.
 - The normalizer is asked once for each different text of a field. It doesn't see a variant's cases,

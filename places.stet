@@ -6,8 +6,8 @@ pub data Place {
   path: Text = "",
   // The ranges from `where` conditions. No value can be outside them.
   enforced: List<Range> = [],
-  // The range from the nearest note in a line for Profiled. It holds for every number inside.
-  expected: Expected? = none,
+  // The ranges from notes in lines for Profiled. Each holds for every number inside.
+  expected: List<Expected> = [],
   // The types around this place that have stand-ins, and that no record has a value of.
   absent_types: List<Text> = [],
 }
@@ -36,10 +36,11 @@ pub fn Place.within(self, enforced: [Range]) -> Place {
   Place { ..self, enforced: @enforced + enforced }
 }
 
-pub fn Place.expecting(self, note: Expected?) -> Place {
-  Place { ..self, expected: note else @expected }
+// A type that contains itself repeats its notes at each level, so a repeated one is left out.
+pub fn Place.expecting(take self, note: Expected?) -> Place {
+  var inner = self
+  if note is some(expected) { inner.expected.push_unique(expected) }
+  inner
 }
 
-pub fn Place.ranges(self) -> List<Range> {
-  if @expected is some(expected) { @enforced + [expected.range()] } else { @enforced }
-}
+pub fn Place.ranges(self) -> List<Range> { @enforced + @expected.map(expected => expected.range()) }

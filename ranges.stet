@@ -54,6 +54,30 @@ internal fn Expected.keys(self, scale: Scale) -> Allowed? {
   if allowed.low > allowed.high { none } else { allowed }
 }
 
+// Returns the keys that are in all of the ranges, or none if there aren't any. A range that doesn't
+// suit the scale has none.
+internal fn allowed_by(declared: [Expected], scale: Scale) -> Allowed? {
+  claim every key: Key {
+    (result is some(allowed) and allowed.has(key)) == all_allow(declared, scale, key)
+  }
+
+  claim if result is some(allowed) { allowed.low <= allowed.high }
+
+  var allowed = Allowed {}
+  for expected in declared {
+    own = try expected.keys(scale)
+    allowed = Allowed { low: max(allowed.low, own.low), high: min(allowed.high, own.high) }
+  }
+
+  if allowed.low > allowed.high { none } else { allowed }
+}
+
+spec fn all_allow(declared: [Expected], scale: Scale, key: Key) -> Bool {
+  every expected in declared {
+    expected.keys(scale) is some(own) and own.low <= key <= own.high
+  }
+}
+
 // The keys that aren't violations.
 pub data Allowed { low: Key = i128.min_value(), high: Key = i128.max_value() }
 

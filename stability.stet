@@ -58,7 +58,8 @@ pub type Problem =
   | empty_reference
   | empty_current
   // A range is declared for a field that isn't a number, its ends aren't values of the field's
-  // kind, or they're the wrong way around. Ignoring it would hide the field's violations.
+  // kind, they're the wrong way around, or it has nothing in common with the field's other ranges.
+  // Ignoring it would hide the field's violations.
   | unsuitable_range(path: Text)
 
 Problem is Shown {
@@ -161,7 +162,7 @@ fn survey<R: Profiled>(
   found
 }
 
-// Returns none if the column has an expected range that doesn't suit it.
+// Returns none if the column's expected ranges don't suit it.
 fn profile_column(
   place: places.Place,
   values: columns.Values,
@@ -174,24 +175,19 @@ fn profile_column(
 
   match values {
     :numbers(scale, keys) => {
-      allowed = if place.expected is some(expected) {
-        try expected.keys(scale)
-      } else {
-        ranges.Allowed {}
-      }
-
+      allowed = try ranges.allowed_by(place.expected, scale)
       fields.of_numbers(place, keys, scale, allowed, sizes, options.max_bins)
     }
-    :texts(_) | :labels(_) if place.expected is not none => none
+    :texts(_) | :labels(_) if not place.expected.is_empty() => none
     :texts(raw) => fields.of_texts(place, raw, sizes, options.rare_below, normalize)
     :labels(names) => fields.of_categories(place, names, sizes, options.rare_below)
   }
 }
 
-// A range suits only numbers, and only if its ends are values of their kind, in the right order.
-spec fn suits(declared: Expected?, values: columns.Values) -> Bool {
-  expected = declared else return true
-  values is :numbers(scale, _) and expected.keys(scale) is not none
+// Ranges suit only numbers, and only if some number of their kind is in all of them.
+spec fn suits(declared: [Expected], values: columns.Values) -> Bool {
+  declared.is_empty()
+    or (values is :numbers(scale, _) and ranges.allowed_by(declared, scale) is not none)
 }
 
 // The default normalizer, which makes each text its own category.

@@ -35,3 +35,22 @@ test "every range that's declared around a number is reported, from the outside 
   expect field.ranges.map(range => "{range}")
     == ["-12 <= value <= 12", "-8 <= value <= 8", "value <= 6", "value >= -4"]
 }
+
+data Clashing { inner: Inner }
+Clashing is Profiled { inner as at_least(3) }
+
+test "ranges that no number could meet together are refused" {
+  batch = [Clashing { inner: Inner { wide: 3, narrow: 3, open: 3, bare: 3 } }]
+  expect profile(batch, batch) fails :unsuitable_range("inner.narrow")
+}
+
+data Chain { weight: Int, next: Box<Chain>? }
+Chain is Profiled { next as at_most(5) }
+
+test "a range that a type repeats at each of its levels is reported once" {
+  var chain = Chain { weight: 9, next: none }
+  for _ in 0..2 { chain = Chain { weight: 9, next: Box.of(chain) } }
+  batch = [chain]
+  report = profile(batch, batch)
+  expect report.field("next.next.weight")?.ranges.size == 1
+}

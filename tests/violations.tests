@@ -175,11 +175,11 @@ Limits is Profiled { high as at_most(50) }
 data Sensor { limits: Limits }
 Sensor is Profiled { limits as between(0, 10) }
 
-test "a range covers the numbers inside a field, unless they have their own" {
+test "a range covers the numbers inside a field, even if they have their own" {
   batch = [Sensor { limits: Limits { low: 20, high: 20 } }]
   report = profile(batch, batch)
   expect bins_of(report, "limits.low") == "violations 1/1"
-  expect bins_of(report, "limits.high") == "rest 1/1"
+  expect bins_of(report, "limits.high") == "violations 1/1"
 }
 
 type Cents = distinct Int
