@@ -157,3 +157,11 @@ test "a type that contains itself is followed as deep as either batch goes" {
   expect paths(profile([end], [longer])) == ["next.weight", "weight"]
   expect paths(profile([longer], [end])) == ["next.weight", "weight"]
 }
+
+data Referral { person: read Person, score: Int }
+
+test "a field that borrows its value is profiled as that value" {
+  person = ann
+  batch = [Referral { person, score: 1 }]
+  expect bins_of(profile(batch, batch), "person.home.city") == "'Oslo' 1/1"
+}
