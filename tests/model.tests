@@ -234,6 +234,17 @@ test "a report agrees with the model" (reference: Rows, current: Rows, settings:
   expect_agreement(reference, current, settings)
 }
 
+data Owner { row: Row, spare: Row?, more: List<Row> }
+data Borrower { row: read Row, spare: read Row?, more: List<read Row> }
+
+fn owner(row: Row) -> Owner { Owner { row, spare: row, more: [row] } }
+fn borrower(row: Row) -> Borrower { Borrower { row, spare: row, more: [row] } }
+
+test "borrowed values give the same report as owned ones" (reference: Rows, current: Rows) {
+  expect profile(reference.map(borrower), current.map(borrower))
+    == profile(reference.map(owner), current.map(owner))
+}
+
 // The tests below use any values at all, and don't look at how they're binned.
 
 type Shape = dot | line(F32) | named(name: Text, tags: Set<u8>)
