@@ -3,7 +3,7 @@
 // A column has at most one value from each record, and leaves out the records that have none. So
 // the work is in proportion to the data, however sparse a field is.
 
-import type_parts { Array, Optional, Slice }
+import type_parts { Array, Optional, Read, Slice }
 import ./batches { Batches }
 import ./number { Numeric, Scale }
 import ./places { Place }
@@ -68,6 +68,12 @@ Optional<T: Profiled> is Profiled {
   fn columns(values: Batches<read Self>, place: Place, visit: fn(Place, Values)) {
     present = values.filter_map<read T>(value => if value is some(inner) { inner } else { none })
     T.columns(present, place, visit)
+  }
+}
+
+Read<T: Profiled> is Profiled {
+  fn columns(values: Batches<read Self>, place: Place, visit: fn(Place, Values)) {
+    T.columns(values.map<read T>(value => value), place, visit)
   }
 }
 
