@@ -84,6 +84,14 @@ internal fn of_numbers(
     max_bins,
   )
 
+  claim result.bins.count(bin => bin.kind is :numbers(_, _)) <= max_bins
+
+  // With all its numbers in one bin, a field could never show that they had drifted.
+  claim if max_bins >= 2
+      and quantiles.varies(keys.reference.filter(key => allowed.low <= key <= allowed.high)) {
+    result.bins.count(bin => bin.kind is :numbers(_, _)) >= 2
+  }
+
   // Violations are set aside first, so that they can't move the edges either.
   valid = keys.filter(key => allowed.has(key))
   binned = if valid.reference.is_empty() {

@@ -30,6 +30,7 @@ pub fn number_bins(
   claim every key: Key { result.count(bin => holds(bin.kind, key)) == 1 }
 
   claim splits_at_quantiles(result, reference, max_bins)
+  claim if max_bins >= 2 and varies(reference) { result.size >= 2 }
 
   edges = quantile_edges(reference.sorted(), max_bins)
   in_reference = count_between(edges, reference)
@@ -60,6 +61,10 @@ pub spec fn splits_at_quantiles(among: [Bin], reference: [Key], max_bins: BinCou
     quantile = nearest_rank(sorted, step, max_bins)
     quantile == sorted[sorted.size - 1] or ends_a_bin(among, quantile)
   }
+}
+
+pub spec fn varies(keys: [Key]) -> Bool {
+  any key in keys { key != keys[0] }
 }
 
 spec fn ends_a_bin(among: [Bin], key: Key) -> Bool {

@@ -128,6 +128,12 @@ pub fn profile<R: Profiled>(
     result.sizes.reference == reference.size and result.sizes.current == current.size
   }
 
+  claim before survey<R>(walked_reference, walked_current, _, used_options, _) {
+    identical(walked_reference, reference)
+      and identical(walked_current, current)
+      and used_options == options
+  }
+
   if reference.is_empty() { fail :empty_reference }
   if current.is_empty() { fail :empty_current }
 
