@@ -15,6 +15,10 @@
 3. **Should a number that was constant in the reference be able to drift?** The spec's rules leave
    it one bin of numbers, so a move from all 0 to all 5 scores zero. We keep to the spec, and count
    such values in `beyond_reference`, which the printed report shows.
+4. **Should an optional record have a field for whether it's there?** Today its absence only shows
+   as missing values in the fields that it holds. If those are all optional, a move from no record
+   to a record of nones scores zero. A field for its presence would show that, and would add a line
+   to the report for each optional record.
 
 ## Rules that must always hold
 
@@ -25,9 +29,11 @@
    or negative.
 4. A field that's the same in both batches scores zero.
 5. A missing value or a violation is never counted as an ordinary value.
-6. The report has every field, under its path, with the most drifted first.
+6. The report has every field, under its path, with the most drifted first. Only what no record
+   reaches may be left out: a collection's items, and the fields of a type that contains itself.
 7. A field's score is the index of the bins that it shows.
 8. A batch is only refused if it's empty, or for a range that doesn't suit its field.
+9. A number outside any range that a line declares for it is a violation.
 
 ## Other rules
 
@@ -49,7 +55,7 @@
 - In a path, each `]` of a Map's key or a Set's member is doubled, so the key `a]` gives
   `marks[a]]]`. Two fields only share a path if a type of the caller's prints two keys alike.
 - A range in a line includes its ends, and covers every number inside its field, apart from a
-  collection's size. A number that several ranges cover has to be in all of them.
+  collection's size.
 - A range is refused if it covers anything but numbers, if it's on a case that holds nothing, if its
   ends are the wrong way around, if it has nothing in common with a number's other ranges, or if the
   field's kind of number can't express an end, such as 2.5 for an Int. For a float, an end is
@@ -57,7 +63,9 @@
 - An end counts as the one number that it holds, however its type prints. It can also be a text,
   such as "2026-01-01".
 - A range on a list, a Map or a Set is only refused once a batch has an item for it to cover.
-- A `where` condition is only reported if it puts constant bounds on one field or value.
+- A `where` condition is only reported if it puts constant bounds on one value, or on one of its
+  record's own fields. So `a >= 0, b <= 3` is, and `a >= 0 and b <= 3` and `point.x >= 0` aren't.
 - The normalizer is asked once for each different text of a field. It doesn't see a variant's cases,
   a Bool, a Char, a Map's keys or a Set's members.
 - A type that hides its fields is profiled as its text if it's FromText, and else as its stand-in.
+  A library's record with public fields, such as a TimeOfDay or a big.Integer, is profiled by those.

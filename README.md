@@ -66,14 +66,18 @@ optional. It fails if a batch is empty, or if a declared range doesn't suit its 
 | An integer, float, Decimal, Duration, Moment, Timestamp or Date | Numbers, binned at the reference's quantiles |
 | Text, a Char or a Bool | Categories, binned by frequency |
 | Optional | What it holds, with a bin for the missing |
+| A Box, a Frozen, a borrow or a distinct type | What it holds |
 | A record or a tuple | `address.country`, `position.0` |
 | A variant | Its case as a category, and what the cases hold, as in `channel.broker.fee` |
 | A list or an array | `debts[0]`, `debts[1]` and so on, and for a list, `debts.size` |
 | A Map or a Set | `marks.size`, and a field for each key, as in `marks[math]` |
 
+A field of another type, such as a Path, a Url or a function, doesn't compile until it's skipped.
+
 A field's `ranges` has those in its type's `where`, which Stet never lets a value break. For data
 that can be out of range, declare `between`, `at_least` or `at_most` in the record's line, as above.
-Numbers outside that are counted in a violations bin.
+Numbers outside that are counted in a violations bin. If a field's own type declares a range too,
+both hold.
 
 ## What's proved
 
@@ -84,6 +88,8 @@ text field, the values are the categories that the normalizer gave.
   and missing values are counted apart.
 - Its edges are strictly increasing, and each bin of numbers counts just the numbers between its
   edges. Each quantile of the reference is an edge, unless it's the largest value.
+- It has at most `max_bins` bins of numbers. If that allows two, and the reference has two different
+  numbers that aren't violations, it has at least two.
 - A category has a bin just if it's in the reference and isn't rare there, and it never has two.
   That bin counts just that category, and the other bin counts just the categories that have none.
 - Each bin of numbers and each category's bin holds a reference record. The other, missing and
@@ -93,7 +99,11 @@ text field, the values are the categories that the normalizer gave.
 - It scores zero if the two batches have the same values, in any order, or if no bin's share has
   changed.
 
-These hold for `profile`, given what its walk over the record type found.
+Combining the ranges that were found for a field allows just the numbers that are in all of them.
+Reading their ends is only tested.
+
+`profile` gives its walk over the record type the caller's batches and options, and these hold for
+what the walk found.
 
 - The report has just the fields that were found, with the most drifted first and ties in the order
   of their paths.
@@ -121,7 +131,7 @@ Much of this is compared with a slow model, in tests/model.tests.
   options to be binned.
 - Putting each kind of number in order, reading a range's ends, and which ranges are unsuitable.
 - Applying the normalizer.
-- That there are no other edges, apart from the one that a quantile at the largest value moves to.
+- Where a quantile at the largest value moves to, and that there are no other edges.
 - That a field scores above zero if a bin's share has changed.
 - The order of a field's bins, `edges()`, `violations()`, `beyond_reference`, the options' defaults
   and the printing.
