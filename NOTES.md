@@ -1,47 +1,38 @@
 # Notes
 
-## Open questions about the spec
-
-1. **What happens to a kind of value that only the current batch has?** SPEC.md says that every bin
-   holds a reference record, that each record is in exactly one bin, and that missing values, rare
-   categories and violations are kept apart. These can't all hold when, say, the reference has no
-   missing value and the current batch has some. Folding those into another bin would hide the very
-   shift that the analyst is looking for. So they keep their own bin, and it has no reference
-   record. Only the missing, other and violations bins can be like that, and the index still never
-   divides by zero.
-2. **How can a value be outside a declared range?** Stet never lets a value break its type's
-   `where`, so those ranges are reported and have no violations. For data that may be out of range,
-   a type declares the range in its `Profiled` line, and violations are counted against that.
-3. **Should a number that was constant in the reference be able to drift?** The spec's rules leave
-   it one bin of numbers, so a move from all 0 to all 5 scores zero. We keep to the spec, and count
-   such values in `beyond_reference`, which the printed report shows.
-4. **Should an optional record have a field for whether it's there?** Today its absence only shows
-   as missing values in the fields that it holds. If those are all optional, a move from no record
-   to a record of nones scores zero. A field for its presence would show that, and would add a line
-   to the report for each optional record.
-
 ## Rules that must always hold
 
 1. No record is lost or counted twice: a field's bins add up to the size of each batch, and each
    record is in exactly one of them.
 2. A numeric field's edges are strictly increasing, however many of its quantiles tie.
-3. Every bin of numbers and every category holds a reference record, and no score is infinite, NaN
-   or negative.
+3. Every bin of numbers, constant's bin and category holds a reference record, and no score is
+   infinite, NaN or negative.
 4. A field that's the same in both batches scores zero.
 5. A missing value or a violation is never counted as an ordinary value.
 6. The report has every field, under its path, with the most drifted first. Only what no record
-   reaches may be left out: a collection's items, and the fields of a type that contains itself.
+   reaches may be left out: a collection's items, and a type that contains itself, with its fields.
 7. A field's score is the index of the bins that it shows.
 8. A batch is only refused if it's empty, or for a range that doesn't suit its field.
 9. A number outside any range that a line declares for it is a violation.
+10. A constant's bin holds just the records with that number.
 
 ## Other rules
 
+- The other, missing and violations bins may hold only current records, though SPEC.md says that
+  every bin holds a reference record. Folding those records into another bin would hide the very
+  shift that the analyst is looking for.
+- A `where` range is only reported, since Stet never lets a value break it. Violations are counted
+  against the ranges in a type's `Profiled` line.
 - A side of a bin that has no records counts as half a record of the larger batch.
 - Edges are nearest-rank quantiles of the reference's numbers, without its violations. A number on
   an edge is in the lower bin.
 - A quantile at the reference's largest value moves down to the value before, so that the last bin
   isn't empty.
+- A number is a constant if the reference has one or more that aren't violations, and they're all
+  equal. That goes for every kind of number, for a collection's size, and for any `max_bins`. The
+  field then has no edges, and the constant has a bin of its own, which prints as in `= 0`.
+- The current batch's numbers that differ from a constant are in the other bin, unless they're
+  violations. The ranking's notes give those records once, as "beyond the reference".
 - A NaN is missing, -0.0 is 0.0, and an infinity is an ordinary number. An empty text is a category,
   and an empty list has a size of 0 and isn't missing.
 - The other, missing and violations bins are left out when neither batch has a record for them.
@@ -49,13 +40,18 @@
   if the reference had none to make edges from.
 - Fields that tie are ranked by path, and categories that tie by name, so the order of the records
   never changes a report.
+- An optional record, tuple or array has a field under its own path, however it's wrapped, and even
+  as another type's stand-in. It's binned as a Set's member is: "present", which is pooled if it's
+  rare, or else missing. Other optionals have no such field.
+- An optional of an optional has one such field, which is present only where the record itself is.
+- An optional of a type that contains itself is left out if no record has one.
 - A list has a field for each position that either batch uses, with no limit, so the order of its
   items matters. A type that contains itself is followed as deep as the data goes, and its paths
   then take memory by the square of that depth.
 - In a path, each `]` of a Map's key or a Set's member is doubled, so the key `a]` gives
   `marks[a]]]`. Two fields only share a path if a type of the caller's prints two keys alike.
 - A range in a line includes its ends, and covers every number inside its field, apart from a
-  collection's size.
+  collection's size. The field for whether an optional is there neither shows it nor has it refused.
 - A range is refused if it covers anything but numbers, if it's on a case that holds nothing, if its
   ends are the wrong way around, if it has nothing in common with a number's other ranges, or if the
   field's kind of number can't express an end, such as 2.5 for an Int. For a float, an end is
@@ -66,6 +62,6 @@
 - A `where` condition is only reported if it puts constant bounds on one value, or on one of its
   record's own fields. So `a >= 0, b <= 3` is, and `a >= 0 and b <= 3` and `point.x >= 0` aren't.
 - The normalizer is asked once for each different text of a field. It doesn't see a variant's cases,
-  a Bool, a Char, a Map's keys or a Set's members.
+  a Bool, a Char, a Map's keys, a Set's members or the field for whether an optional is there.
 - A type that hides its fields is profiled as its text if it's FromText, and else as its stand-in.
   A library's record with public fields, such as a TimeOfDay or a big.Integer, is profiled by those.
