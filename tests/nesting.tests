@@ -1,7 +1,7 @@
 // Profiles types that contain themselves, which can only be followed as deep as the data goes.
 
 import stability { Profiled, profile }
-import ./helpers { paths }
+import ./helpers { bins_of, paths }
 
 type Retries = distinct Box<Retries>?
 data Job { size: Int, retries: Retries }
@@ -100,4 +100,25 @@ test "a stand-in that holds only its own type has no fields" (before: Depth, aft
 test "a stand-in that doesn't contain itself has its fields, even if no record has one" {
   batch: List<[Deque<Int>?; 2]> = [[none, none]]
   expect paths(profile(batch, batch)) == ["[0].size", "[1].size"]
+}
+
+type Outer { inner: Inner }
+type Inner { number: Int }
+data Coded { code: Outer? }
+
+Outer is StandIn {
+  fn stand_in(self) -> Inner { @inner }
+  fn from_stand_in(take inner: Inner) -> Outer? { Outer { inner } }
+}
+
+Inner is StandIn {
+  fn stand_in(self) -> Int { @number }
+  fn from_stand_in(take number: Int) -> Inner? { Inner { number } }
+}
+
+test "one stand-in inside another has its field, even if no record has one" {
+  batch = [Coded { code: none }]
+  report = profile(batch, batch)
+  expect paths(report) == ["code"]
+  expect bins_of(report, "code") == "missing 1/1"
 }

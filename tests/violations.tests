@@ -216,6 +216,13 @@ test "an end that isn't exactly one number is refused" {
   expect profile_one(Unset { rate: 1.0 }) fails :unsuitable_range("rate")
 }
 
+data Digits { n: Int }
+Digits is Profiled { n as at_most((1, 2)) }
+
+test "an end's two numbers aren't run together into one" {
+  expect profile([Digits { n: 5 }], [Digits { n: 13 }]) fails :unsuitable_range("n")
+}
+
 const far_future = Moment.epoch() + 24h * 365 * 9000
 
 data Lease { ends: Moment }
