@@ -54,7 +54,8 @@ of records or more. demo/main.stet is a larger example. Build it with
 optional. It fails if a batch is empty, or if a declared range doesn't suit its field.
 
 - `report.fields` has the most drifted first. Each has its `path`, `psi`, `bins`, `ranges`,
-  `edges()`, `violations()` and `beyond_reference`.
+  `edges()`, `violations()` and `beyond_reference`. A constant's bin has the kind
+  `:constant(number)`.
 - `Options { max_bins: 10, rare_below: 0.01 }` are the defaults. A category that's in less than
   `rare_below` of the reference's records is pooled into the other bin.
 - `normalize` gets a text field's path and a raw value. It returns the category, or none to count
@@ -64,6 +65,7 @@ optional. It fails if a batch is empty, or if a declared range doesn't suit its 
 | A field that is | Is profiled as |
 |-|-|
 | An integer, float, Decimal, Duration, Moment, Timestamp or Date | Numbers, binned at the reference's quantiles |
+| A number that's constant in the reference | A bin for that number, such as `= 0`, and the other bin for the rest |
 | Text, a Char or a Bool | Categories, binned by frequency |
 | Optional | What it holds, with a bin for the missing |
 | A Box, a Frozen, a borrow or a distinct type | What it holds |

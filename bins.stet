@@ -6,9 +6,11 @@ import ./number { Number }
 pub type BinKind =
   // The numbers over `above`, up to and including `up_to`. None means no limit on that side.
   | numbers(above: Number?, up_to: Number?)
+  // Just this number, which is the only one that the reference has apart from violations.
+  | constant(Number)
   | category(Text)
-  // The categories that were rare in the reference or absent from it. If the reference had no
-  // numbers to make edges from, it's the current batch's numbers.
+  // The categories that were rare in the reference or absent from it. If the reference had a
+  // constant or no numbers, it's the current batch's numbers that the reference didn't have.
   | other
   // The records that have no value for the field, or a NaN.
   | missing
@@ -26,7 +28,7 @@ pub data Sizes { reference: BatchSize, current: BatchSize }
 // A bin holds a reference record, unless it's a catch-all that only the current batch needed.
 pub spec fn is_occupied(bin: Bin) -> Bool {
   bin.reference >= 0 and bin.current >= 0 and match bin.kind {
-    :numbers(_, _) | :category(_) => bin.reference >= 1
+    :numbers(_, _) | :constant(_) | :category(_) => bin.reference >= 1
     :other | :missing | :violations => bin.reference + bin.current >= 1
   }
 }

@@ -96,6 +96,8 @@ internal fn of_numbers(
   valid = keys.filter(key => allowed.has(key))
   binned = if valid.reference.is_empty() {
     bins.catch_all(:other, 0, valid.current.size)
+  } else if valid.reference.all(key => key == valid.reference[0]) {
+    constant_bins(Number { scale, key: valid.reference[0] }, valid.reference.size, valid.current)
   } else {
     quantiles.number_bins(valid.reference, valid.current, scale, max_bins)
   }
@@ -137,11 +139,19 @@ internal fn of_numbers(
   }
 }
 
+// A constant has no quantiles to split at, and one bin for all numbers could never show it moving.
+fn constant_bins(constant: Number, in_reference: Size, current: [Key]) -> List<Bin> {
+  unmoved = current.count(key => key == constant.key)
+  own = Bin { kind: :constant(constant), reference: in_reference, current: unmoved }
+  [own] + bins.catch_all(:other, 0, current.size - unmoved)
+}
+
 // How many of a batch's records belong in a bin of a numeric field.
 spec fn belonging(kind: bins.BinKind, keys: [Key], size: Int, allowed: Allowed) -> Int {
   valid = keys.filter(key => allowed.low <= key <= allowed.high)
   match kind {
     :numbers(_, _) => valid.count(key => quantiles.holds(kind, key))
+    :constant(own) => valid.count(key => key == own.key)
     :category(_) => 0
     :other => valid.size
     :violations => keys.size - valid.size
@@ -174,7 +184,7 @@ internal fn of_categories(
         and bin.current == sizes.current - names.current.size
       :other => bin.reference == categories.pooled(result.bins, names.reference)
         and bin.current == categories.pooled(result.bins, names.current)
-      :numbers(_, _) | :violations => false
+      :numbers(_, _) | :constant(_) | :violations => false
     }
   }
 
@@ -220,7 +230,7 @@ spec fn takes_name(kind: bins.BinKind, name: Str, among: [Bin]) -> Bool {
   match kind {
     :category(own) => own == name
     :other => not categories.has_own_bin(among, name)
-    :numbers(_, _) | :missing | :violations => false
+    :numbers(_, _) | :constant(_) | :missing | :violations => false
   }
 }
 

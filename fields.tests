@@ -25,9 +25,9 @@ test "numbers that the reference never had are in the other bin" {
   expect counts(field) == [(0, 2), (3, 1)]
 }
 
-test "a constant that moves is counted as beyond the reference" {
+test "a constant that moves is in the other bin, and is counted as beyond the reference" {
   field = numbers([0, 0, 0], [5, 0, -1], 3)
-  expect counts(field) == [(3, 3)]
+  expect counts(field) == [(3, 1), (0, 2)]
   expect field.beyond_reference == 2
 }
 

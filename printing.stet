@@ -22,9 +22,11 @@ fn notes(field: Field) -> List<Text> {
     found.push(field.violations().with_noun("violation", "violations"))
   }
 
+  // The numbers that differ from a constant are noted below, as beyond the reference.
+  has_constant = field.bins.any(bin => bin.kind is :constant(_))
   for bin in field.bins {
     if bin.reference > 0 { continue }
-    if bin.kind is :other { found.push("{bin.current} never seen before") }
+    if bin.kind is :other and not has_constant { found.push("{bin.current} never seen before") }
     if bin.kind is :missing { found.push("{bin.current} newly missing") }
   }
 
@@ -59,6 +61,7 @@ fn label(kind: BinKind) -> Text {
     :numbers(none, some(up_to)) => "<= {up_to}"
     :numbers(some(above), none) => "> {above}"
     :numbers(some(above), some(up_to)) => "({above}, {up_to}]"
+    :constant(number) => "= {number}"
     :category(name) => "\"{name}\""
     :other => "other"
     :missing => "missing"

@@ -17,7 +17,7 @@ data Survey { answers: List<Int>? }
 
 test "an empty list isn't a missing one" {
   report = profile([Survey { answers: some([]) }], [Survey { answers: none }])
-  expect bins_of(report, "answers.size") == "rest 1/0, missing 0/1"
+  expect bins_of(report, "answers.size") == "= 0 1/0, missing 0/1"
 }
 
 data Tree { name: Text, children: List<Tree> }
@@ -41,7 +41,7 @@ test "a slice has a field for each of its items" {
   after = [7, 9, 10]
   report =
     profile([Reading { axes: [0, 0], recent: before }], [Reading { axes: [0, 0], recent: after }])
-  expect bins_of(report, "recent[1]") == "rest 1/1"
+  expect bins_of(report, "recent[1]") == "= 8 1/0, other 0/1"
   expect bins_of(report, "recent[2]") == "other 0/1, missing 1/0"
 }
 
@@ -65,7 +65,7 @@ test "each key of a map and each member of a set is a field" {
   report = profile([ann, ann], [ann, bo])
   expect paths(report)
     == ["clubs.size", "clubs[chess]", "clubs[choir]", "marks.size", "marks[art]", "marks[math]"]
-  expect bins_of(report, "marks[art]") == "rest 2/1, missing 0/1"
+  expect bins_of(report, "marks[art]") == "= 4 2/1, missing 0/1"
   expect bins_of(report, "clubs[chess]") == "'present' 2/1, missing 0/1"
   expect bins_of(report, "clubs[choir]") == "other 0/1, missing 2/1"
 }
@@ -89,7 +89,7 @@ fn nested(outer: Str, inner: Str, value: Int) -> Map<Text, Map<Text, Int>> {
 
 test "a bracket in a key is doubled, so that it can't give two fields one path" {
   report = profile([nested("a][b", "c", 1)], [nested("a", "b][c", 2)])
-  expect bins_of(report, "[a]][b][c]") == "rest 1/0, missing 0/1"
+  expect bins_of(report, "[a]][b][c]") == "= 1 1/0, missing 0/1"
   expect bins_of(report, "[a][b]][c]") == "other 0/1, missing 1/0"
 }
 

@@ -12,6 +12,7 @@ fn label(kind: stability.BinKind) -> Text {
   match kind {
     :numbers(_, some(up_to)) => "to {up_to}"
     :numbers(_, none) => "rest"
+    :constant(number) => "= {number}"
     :category(name) => "'{name}'"
     :other => "other"
     :missing => "missing"

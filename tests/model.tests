@@ -110,7 +110,10 @@ fn number_bin(value: Int?, reference: [Int?], range: (Int, Int), max_bins: Int) 
   number = value else return "missing"
   if number < range.0 or number > range.1 { return "violations" }
   valid = reference.filter_map(x => x).filter(x => range.0 <= x <= range.1)
-  if valid.is_empty() { return "other" }
+  if Set.of(valid).size <= 1 {
+    return if valid.has(number) { "= {number}" } else { "other" }
+  }
+
   if edges(valid, max_bins).filter(edge => number <= edge).min() is some(edge) {
     "to {edge}"
   } else {
@@ -153,7 +156,7 @@ fn expect_field(report: Report, path: Str, reference: [Text], current: [Text]) {
 fn place_in_order(bin: stability.Bin) -> (Int, Int, Text) {
   match bin.kind {
     :numbers(_, some(up_to)) => (0, "{up_to}".to_int() else panic("it's whole"), "")
-    :numbers(_, none) => (1, 0, "")
+    :numbers(_, none) | :constant(_) => (1, 0, "")
     :category(name) => (2, -bin.reference, name)
     :other => (3, 0, "")
     :violations => (4, 0, "")

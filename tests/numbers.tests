@@ -4,10 +4,16 @@ import stability { Profiled, profile }
 import time
 import ./helpers { bins_of }
 
-// Two different values are split at the smaller one, which prints as it does in its own type.
+// Two different values are split at the smaller one, which prints as it does in its own type. If
+// the reference has just one of them, its bin doesn't take the other.
 fn expect_split<N: Profiled + Copy + Shown>(low: N, high: N) {
   report = profile([high, low], [high]) catch e { panic("{e}") }
   expect bins_of(report, "") == "to {low} 1/0, rest 1/1"
+
+  for (constant, moved) in [(low, high), (high, low)] {
+    drifted = profile([constant, constant], [moved, constant]) catch e { panic("{e}") }
+    expect bins_of(drifted, "") == "= {constant} 2/1, other 0/1"
+  }
 }
 
 fn expect_in_order<N: Profiled + Copy + Shown + Ordered>(a: N, b: N) {

@@ -15,14 +15,14 @@ test "a report prints as a ranking, with what the scores leave out" {
   expect "{profile(before, after)}" == """
     field     psi  notes
     age    1.0790  1 violation; 1 newly missing
+    pets   0.7128  1 beyond the reference
     city   0.5297  1 never seen before
-    pets   0.0000  1 beyond the reference
     """
 }
 
 test "the notes count the records" {
   expect "{profile(before, after[..] + after)}".lines()[1..].map(line => line[15..])
-    == ["2 violations; 2 newly missing", "2 never seen before", "2 beyond the reference"]
+    == ["2 violations; 2 newly missing", "2 beyond the reference", "2 never seen before"]
 }
 
 test "a bin that the reference had too isn't noted as new" {
@@ -36,7 +36,8 @@ test "a bin that the reference had too isn't noted as new" {
 }
 
 test "a bin with no edges prints as any number" {
-  expect "{try profile(before, after).field("pets")}".lines()[2].starts_with("any number ")
+  report = profile(before, after, stability.Options { max_bins: 1 })
+  expect "{try report.field("age")}".lines()[2].starts_with("any number ")
 }
 
 test "a field prints as its bins" {

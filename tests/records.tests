@@ -32,7 +32,7 @@ expect bins_for<Text>(["a", ""], [""]) == "'' 1/1, 'a' 1/0"
 expect bins_for<Str>(["a"], ["b"]) == "'a' 1/0, other 0/1"
 expect bins_for<Code>([Code("a")], [Code("a")]) == "'a' 1/1"
 expect bins_for([Box.of(1), Box.of(2)], [Box.of(2)]) == "to 1 1/0, rest 1/1"
-expect bins_for<Int?>([1, none], [none]) == "rest 1/0, missing 1/1"
+expect bins_for<Int?>([1, none], [none]) == "= 1 1/0, missing 1/1"
 expect bins_for<Int?>([none], [none]) == "missing 1/1"
 
 test "integers that are the same as floats are told apart" {

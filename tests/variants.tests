@@ -30,5 +30,5 @@ test "a variant is followed further if just one batch goes deeper" {
   shallow = [Formula.constant(1)]
   deep = [Formula.negated(:constant(1))]
   expect bins_of(profile(shallow, deep), "negated.constant") == "other 0/1, missing 1/0"
-  expect bins_of(profile(deep, shallow), "negated.constant") == "rest 1/0, missing 0/1"
+  expect bins_of(profile(deep, shallow), "negated.constant") == "= 1 1/0, missing 0/1"
 }

@@ -55,12 +55,14 @@ Sale is Profiled {
 test "an end is read as a value of the field's own kind" {
   bad = Sale { price: 0.99, rate: 0.10000001, wait: 90m + 1us, marks: [6], fee: :charged(0) }
   report = profile([Sale {}], [Sale {}, bad])
-  for path in ["price", "rate", "wait", "marks[0]", "fee.charged"] {
-    expect bins_of(report, path) == "rest 1/1, violations 0/1"
-  }
+  expect bins_of(report, "price") == "= 1.00 1/1, violations 0/1"
+  expect bins_of(report, "rate") == "= 0.1 1/1, violations 0/1"
+  expect bins_of(report, "wait") == "= {90m} 1/1, violations 0/1"
+  expect bins_of(report, "marks[0]") == "= 5 1/1, violations 0/1"
+  expect bins_of(report, "fee.charged") == "= 1 1/1, violations 0/1"
 
   // A list's range is for its items.
-  expect bins_of(report, "marks.size") == "rest 1/2"
+  expect bins_of(report, "marks.size") == "= 1 1/2"
 }
 
 data Holders {
@@ -90,7 +92,7 @@ test "a range reaches the numbers in each kind of container, and not their sizes
   report = profile([holding(0)], [holding(0), holding(1)])
   expect report.fields.filter(field => field.violations() == 1).map(field => field.path)
     == ["array[0]", "boxed", "map[key]", "queue[0]", "tuple.1"]
-  expect bins_of(report, each("map.size", "queue.size")) == "rest 1/2"
+  expect bins_of(report, each("map.size", "queue.size")) == "= 1 1/2"
 }
 
 data Versioned { version: Int }
@@ -99,7 +101,7 @@ Versioned is Profiled { version as between(2, 2) }
 test "a range can have just one value" {
   current = [1, 2, 3].map(version => Versioned { version })
   expect bins_of(profile([Versioned { version: 2 }], current), "version")
-    == "rest 1/1, violations 0/2"
+    == "= 2 1/1, violations 0/2"
 }
 
 type Bitcoin = Decimal(8)
@@ -114,7 +116,8 @@ test "an end can be a float that prints with an exponent" {
   on_the_ends = Transfer { amount: 0.00000025, wei: 1_500_000_000_000_000_000_000 }
   beyond = Transfer { amount: 0.00000024, wei: on_the_ends.wei + 1 }
   report = profile([on_the_ends], [on_the_ends, beyond])
-  expect bins_of(report, each("amount", "wei")) == "rest 1/1, violations 0/1"
+  expect bins_of(report, "amount") == "= 0.00000025 1/1, violations 0/1"
+  expect bins_of(report, "wei") == "= 1500000000000000000000 1/1, violations 0/1"
 }
 
 data Named { name: Text }
@@ -193,7 +196,8 @@ Ticket is Profiled { price as at_most(Cents(10_000)) }
 
 test "an end means its value, and not the number that it prints as" {
   current = [500, 10_000, 10_001].map(cents => Ticket { price: Cents(cents) })
-  expect bins_of(profile([Ticket { price: 50 }], current), "price") == "rest 1/2, violations 0/1"
+  expect bins_of(profile([Ticket { price: 50 }], current), "price")
+    == "= 50 1/0, other 0/2, violations 0/1"
 }
 
 data Dated { day: time.Date }
@@ -202,7 +206,7 @@ Dated is Profiled { day as at_least("2026-01-01") }
 test "an end can be written out as a text" {
   new_year = Dated { day: time.Date { year: 2026, month: 1, day: 1 } }
   eve = Dated { day: time.Date { year: 2025, month: 12, day: 31 } }
-  expect bins_of(profile([new_year], [new_year, eve]), "day") == "rest 1/1, violations 0/1"
+  expect bins_of(profile([new_year], [new_year, eve]), "day") == "= 2026-01-01 1/1, violations 0/1"
 }
 
 data Paired { wait: Duration }
@@ -231,7 +235,7 @@ Lease is Profiled { ends as at_most(far_future) }
 test "an end can be a Moment after the year 9999" {
   last = Lease { ends: far_future }
   report = profile([last], [last, Lease { ends: far_future + 1us }])
-  expect bins_of(report, "ends") == "rest 1/1, violations 0/1"
+  expect bins_of(report, "ends") == "= {far_future} 1/1, violations 0/1"
 }
 
 data Trade { at: time.Timestamp }
@@ -239,7 +243,7 @@ Trade is Profiled { at as at_most(Moment.epoch()) }
 
 test "a Timestamp that's a nanosecond past its range is a violation" {
   trades = [0, 1].map(nanos => Trade { at: time.Timestamp.from_nanos(nanos) })
-  expect bins_of(profile(trades[..1], trades), "at") == "rest 1/1, violations 0/1"
+  expect bins_of(profile(trades[..1], trades), "at") == "= 1970-01-01T00:00:00Z 1/1, violations 0/1"
 }
 
 data Money { cents: Int }
@@ -250,5 +254,5 @@ Meal is Profiled { tip as at_most(1000) }
 
 test "a range on a field still holds if the field's type declares one too" {
   meals = [500, -1, 5000].map(cents => Meal { tip: Money { cents } })
-  expect bins_of(profile(meals[..1], meals), "tip.cents") == "rest 1/1, violations 0/2"
+  expect bins_of(profile(meals[..1], meals), "tip.cents") == "= 500 1/1, violations 0/2"
 }
