@@ -68,6 +68,7 @@ optional. It fails if a batch is empty, or if a declared range doesn't suit its 
 | A number that's constant in the reference | A bin for that number, such as `= 0`, and the other bin for the rest |
 | Text, a Char or a Bool | Categories, binned by frequency |
 | Optional | What it holds, with a bin for the missing |
+| An optional record, tuple or array | What it holds, and a field such as `home` that's "present" or missing |
 | A Box, a Frozen, a borrow or a distinct type | What it holds |
 | A record or a tuple | `address.country`, `position.0` |
 | A variant | Its case as a category, and what the cases hold, as in `channel.broker.fee` |

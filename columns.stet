@@ -15,12 +15,18 @@ pub type Values =
   | texts(Batches<Str>)
   // Categories that the type itself names, such as a variant's cases.
   | labels(Batches<Str>)
+  // A label for each record that has an optional record, tuple or array. It isn't a value of
+  // theirs.
+  | presence(Batches<Str>)
 
 // A type whose fields can be profiled. A `data` record or a variant needs no line for it.
 pub trait Profiled reads {
   else "A record's line for Profiled can lend its private fields with `may read`, or `skip` one."
 
   note ranges.Expected
+
+  // One more type that `facts.nests` passes through. Only an array needs it.
+  type Link: Profiled = Bool
 
   internal columns(values: Batches<read Self>, place: Place, visit: fn(Place, Values))
 }
@@ -67,7 +73,15 @@ Char is Profiled {
 Optional<T: Profiled> is Profiled {
   fn columns(values: Batches<read Self>, place: Place, visit: fn(Place, Values)) {
     present = values.filter_map<read T>(value => if value is some(inner) { inner } else { none })
-    T.columns(present, place, visit)
+    T.columns(present, Place { ..place, is_optional: true }, visit)
+  }
+}
+
+// A record, a tuple or an array has no column of its own to be missing from, so an optional one is
+// given this. The ranges around it are for the values inside.
+fn presence_column<T>(values: Batches<T>, place: Place, visit: fn(Place, Values)) {
+  if place.is_optional {
+    visit(Place { path: place.path }, :presence(values.map(_ => "present")))
   }
 }
 
@@ -105,8 +119,18 @@ fn size_column(sizes: Batches<Int>, place: Place, visit: fn(Place, Values)) {
   visit(place.size(), :numbers(:whole, sizes.map(size => i128(size))))
 }
 
+// An array has no `facts`. This record links it to its items, so it nests just if the array does.
+data ArrayLink<T, n> { item: T }
+
+fn nests<R: record of Profiled>() -> Bool { R.facts.nests }
+
 Array<T: Profiled, n> is Profiled {
+  Link = ArrayLink<T, n>
+
   fn columns(values: Batches<read Self>, place: Place, visit: fn(Place, Values)) {
+    is_left_out = nests<ArrayLink<T, n>>() and values.is_empty()
+    if not is_left_out { presence_column(values, place, visit) }
+
     for at in 0..n {
       T.columns(values.map<read T>(array => array[at]), place.item("{at}"), visit)
     }
@@ -172,6 +196,7 @@ every record of Profiled is Profiled {
     // A type that contains itself is followed only as deep as the data goes.
     if Self.facts.nests and values.is_empty() { return }
 
+    presence_column(values, place, visit)
     for part<F> in Self {
       enforced = ranges.in_rules(Self.facts.rules, part.name)
       inner = place.part(part.name, part.index).within(enforced).expecting(part.note)

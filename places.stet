@@ -10,6 +10,8 @@ pub data Place {
   expected: List<Expected> = [],
   // The types around this place that have stand-ins, and that no record has a value of.
   absent_types: List<Text> = [],
+  // Whether an optional has this same path. That doesn't hold for the places inside.
+  is_optional: Bool = false,
 }
 
 pub fn Place.field(self, name: Str) -> Place {

@@ -47,6 +47,7 @@ fn as_end<N: Profiled>(end: N) -> Text {
     held.append(match values {
       :numbers(scale, keys) => keys.reference.map(key => "{Number { scale, key }}")
       :texts(names) | :labels(names) => names.reference.map(name => Text(name))
+      :presence(_) => []
     })
   })
 
@@ -184,9 +185,10 @@ fn profile_column(
       allowed = try ranges.allowed_by(place.expected, scale)
       fields.of_numbers(place, keys, scale, allowed, sizes, options.max_bins)
     }
-    :texts(_) | :labels(_) if not place.expected.is_empty() => none
+    :texts(_) | :labels(_) | :presence(_) if not place.expected.is_empty() => none
     :texts(raw) => fields.of_texts(place, raw, sizes, options.rare_below, normalize)
-    :labels(names) => fields.of_categories(place, names, sizes, options.rare_below)
+    :labels(names) | :presence(names) =>
+      fields.of_categories(place, names, sizes, options.rare_below)
   }
 }
 

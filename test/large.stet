@@ -33,7 +33,9 @@ fn check_deep() {
   var chain = Chain { weight: 0, next: none }
   for weight in 1..depth { chain = Chain { weight, next: Box.of(chain) } }
   batch = [chain]
-  if profile(batch, batch).fields.size != depth { panic("a level was lost") }
+
+  // Each level has its weight, and each but the first has a field for whether it's there.
+  if profile(batch, batch).fields.size != 2 * depth - 1 { panic("a level was lost") }
 }
 
 fn main() {

@@ -26,6 +26,8 @@ data Row {
   choice: Choice,
   counts: Map<Word, Small?>,
   members: Set<Word>,
+  span: Box<(Small, Small)?>?,
+  corners: Few<[Small; 1]?>,
 }
 
 Row is Profiled { score as stability.between(0, 7) }
@@ -43,6 +45,7 @@ fn normalized(raw: Str) -> Text? {
 fn cells(row: Row) -> Map<Text, Cell> {
   var found = Map<Text, Cell>()
   found["score"] = :number(row.score)
+  found["inner"] = presence(row.inner is not none)
   found["inner.word"] = :name(row.inner.map(inner => Text(inner.word.name)))
   found["inner.marks.size"] = :number(row.inner?.marks.size)
   if row.inner is some(inner) {
@@ -74,7 +77,23 @@ fn cells(row: Row) -> Map<Text, Cell> {
   for word, count in row.counts { found["counts[{word.name}]"] = :number(count) }
   found["members.size"] = :number(row.members.size)
   for word in row.members { found["members[{word.name}]"] = :name("present") }
+
+  span: (Small, Small)? = if row.span is some(boxed) { boxed.value } else { none }
+  found["span"] = presence(span is not none)
+  found["span.0"] = :number(span.map(ends => ends.0))
+  found["span.1"] = :number(span.map(ends => ends.1))
+
+  found["corners.size"] = :number(row.corners.size)
+  for at, corner in row.corners {
+    found["corners[{at}]"] = presence(corner is not none)
+    found["corners[{at}][0]"] = :number(corner.map(array => array[0]))
+  }
+
   found
+}
+
+fn presence(is_there: Bool) -> Cell {
+  :name(if is_there { "present" } else { none })
 }
 
 fn numbers_at(batch: [Map<Text, Cell>], path: Str) -> List<Int?> {

@@ -80,21 +80,49 @@ fn count_fields<T: Profiled>(make: fn(Int) -> T, reference: Depth, current: Dept
 
 test "each level has its field, however the type contains itself" (before: Depth, after: Depth) {
   levels = max(before, after)
-  expect count_fields(record, before, after) == levels
   expect count_fields(variant, before, after) == levels
-  expect count_fields(pair, before, after) == levels
   expect count_fields(lists, before, after) == levels
-  expect count_fields(depth => Numbered { depth }, before, after) == levels
+
+  // Below the first level, these are optional records or tuples, which have one more field.
+  expect count_fields(record, before, after) == 2 * levels - 1
+  expect count_fields(pair, before, after) == 2 * levels - 1
+  expect count_fields(depth => Numbered { depth }, before, after) == 2 * levels - 1
 }
 
-test "a distinct type that holds only itself has no fields" (before: Depth, after: Depth) {
+test "a type that holds only an optional of itself has no fields" (before: Depth, after: Depth) {
   expect count_fields(retries, before, after) == 0
-  expect count_fields(forks, before, after) == 0
+  expect count_fields(depth => Countdown { depth }, before, after) == 0
 }
 
-test "a stand-in that holds only its own type has no fields" (before: Depth, after: Depth) {
-  expect count_fields(depth => Countdown { depth }, before, after) == 0
-  expect count_fields(depth => Halves { depth }, before, after) == 0
+test "an array that holds only itself has a field for each optional that's there" (
+  before: Depth,
+  after: Depth,
+) {
+  expect count_fields(forks, before, after) == max(before, after) - 1
+  expect count_fields(depth => Halves { depth }, before, after) == max(before, after) - 1
+}
+
+data Node { children: [Box<Node>; 2]? }
+type Tree = leaf | fork(List<[Tree; 2]>)
+
+fn paths_without<T: Profiled>() -> List<Text> {
+  batch: List<T?> = [none]
+  paths(profile(batch, batch))
+}
+
+test "an optional of a type that contains itself is left out if no record has one" {
+  expect paths_without<Record>().is_empty()
+  expect paths_without<Pair>().is_empty()
+  expect paths_without<Forks>().is_empty()
+  expect paths_without<Halves>().is_empty()
+  expect paths_without<Numbered>().is_empty()
+  expect paths_without<[Box<Node>; 2]>().is_empty()
+  expect paths_without<[Tree; 2]>().is_empty()
+}
+
+test "an optional that only holds such a type keeps its own field" {
+  expect paths_without<(Record, Record)>() == [""]
+  expect paths_without<[Record; 2]>() == [""]
 }
 
 test "a stand-in that doesn't contain itself has its fields, even if no record has one" {

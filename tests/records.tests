@@ -84,8 +84,8 @@ const bo = Person { age: 40, home: none }
 
 test "nested fields are named by their paths, even if no record has them" {
   report = profile([each(ann, bo)], [bo])
-  expect paths(report) == ["age", "home.city", "home.position.0", "home.position.1"]
-  expect report.field(each("home", "city", "")) is none
+  expect paths(report) == ["age", "home", "home.city", "home.position.0", "home.position.1"]
+  expect report.field(each("home.position", "city", "")) is none
 }
 
 test "the fields of a record that's absent are missing" {
@@ -95,15 +95,15 @@ test "the fields of a record that's absent are missing" {
 test "fields are ranked by drift, and then by path" {
   report = profile([ann, bo], [Person { ..ann, age: 40 }, bo])
   expect report.fields.map(field => field.path)
-    == ["age", "home.city", "home.position.0", "home.position.1"]
+    == ["age", "home", "home.city", "home.position.0", "home.position.1"]
 
   moved = profile(
     [ann, bo],
     [Person { ..ann, home: Address { city: "Rome", position: (59.9, 10.7) } }, bo],
   )
   expect moved.fields.map(field => field.path)
-    == ["home.city", "age", "home.position.0", "home.position.1"]
-  expect moved.fields.map(field => field.psi > 0.0) == [true, false, false, false]
+    == ["home.city", "age", "home", "home.position.0", "home.position.1"]
+  expect moved.fields.map(field => field.psi > 0.0) == [true, false, false, false, false]
 }
 
 test "the options set the number of bins and what's rare" {
@@ -154,8 +154,8 @@ data Chain { weight: Int, next: Box<Chain>? }
 test "a type that contains itself is followed as deep as either batch goes" {
   end = Chain { weight: 1, next: none }
   longer = Chain { weight: 1, next: Box.of(end) }
-  expect paths(profile([end], [longer])) == ["next.weight", "weight"]
-  expect paths(profile([longer], [end])) == ["next.weight", "weight"]
+  expect paths(profile([end], [longer])) == ["next", "next.weight", "weight"]
+  expect paths(profile([longer], [end])) == ["next", "next.weight", "weight"]
 }
 
 data Referral { person: read Person, score: Int }
