@@ -67,15 +67,17 @@ internal fn of_numbers(
 ) -> Field {
   require keys.reference.size <= sizes.reference, keys.current.size <= sizes.current
 
+  spec constant = constant_of(keys.reference.filter(key => allowed.low <= key <= allowed.high))
+
   claim result.sizes == sizes
   claim if is_unchanged(keys, sizes) { result.psi == 0.0 }
   claim every bin in result.bins {
-    bin.reference == belonging(bin.kind, keys.reference, sizes.reference, allowed)
-      and bin.current == belonging(bin.kind, keys.current, sizes.current, allowed)
+    bin.reference == belonging(bin.kind, keys.reference, sizes.reference, allowed, constant)
+      and bin.current == belonging(bin.kind, keys.current, sizes.current, allowed, constant)
   }
 
   claim every key in keys.reference + keys.current {
-    result.bins.count(bin => takes_number(bin.kind, key, allowed)) == 1
+    result.bins.count(bin => takes_number(bin.kind, key, allowed, constant)) == 1
   }
 
   claim quantiles.splits_at_quantiles(
@@ -92,16 +94,26 @@ internal fn of_numbers(
     result.bins.count(bin => bin.kind is :numbers(_, _)) >= 2
   }
 
-  // Violations are set aside first, so that they can't move the edges either.
-  valid = keys.filter(key => allowed.has(key))
-  binned = if valid.reference.is_empty() {
-    bins.catch_all(:other, 0, valid.current.size)
-  } else if valid.reference.all(key => key == valid.reference[0]) {
-    constant_bins(Number { scale, key: valid.reference[0] }, valid.reference.size, valid.current)
-  } else {
-    quantiles.number_bins(valid.reference, valid.current, scale, max_bins)
+  // A constant has one bin of its own and no edges, and no other field has such a bin.
+  claim result.bins.count(bin => bin.kind is :constant(_)) == Int(constant is not none)
+  claim every bin in result.bins {
+    match bin.kind {
+      :constant(own) => constant == own.key and own.scale == scale
+      :numbers(_, _) => constant is none
+      :category(_) | :other | :violations | :missing => true
+    }
   }
 
+  // If the reference's numbers are all the same, a different one never passes for no change.
+  claim every key in keys.current {
+    if constant is some(only) and key != only and allowed.low <= key <= allowed.high {
+      result.bins.any(bin => bins.has_moved(bin, sizes))
+    }
+  }
+
+  // Violations are set aside first, so that they can't move the edges either.
+  valid = keys.filter(key => allowed.has(key))
+  binned = valid_bins(valid.reference, valid.current, scale, max_bins)
   violations = bins.catch_all(
     :violations,
     keys.reference.size - valid.reference.size,
@@ -109,22 +121,23 @@ internal fn of_numbers(
   )
   missing = missing_bin(keys, sizes)
   prove every key in keys.reference + keys.current {
-    binned.count(bin => takes_number(bin.kind, key, allowed)) == Int(allowed.has(key))
+    binned.count(bin => takes_number(bin.kind, key, allowed, constant)) == Int(allowed.has(key))
   } by {
     cases allowed.has(key)
     prove if allowed.has(key) { valid.reference.has(key) or valid.current.has(key) }
-    prove if allowed.has(key) and not valid.reference.is_empty() {
-      binned.count(bin => takes_number(bin.kind, key, allowed))
-        == binned.count(bin => quantiles.holds(bin.kind, key))
+    prove if allowed.has(key) {
+      binned.count(bin => takes_number(bin.kind, key, allowed, constant))
+        == binned.count(bin => takes_valid(bin.kind, key, constant))
     }
   }
 
   prove every key in keys.reference + keys.current {
-    violations.count(bin => takes_number(bin.kind, key, allowed)) == Int(not allowed.has(key))
+    violations.count(bin => takes_number(bin.kind, key, allowed, constant))
+      == Int(not allowed.has(key))
   }
 
   prove every key: Key {
-    missing.count(bin => takes_number(bin.kind, key, allowed)) == 0
+    missing.count(bin => takes_number(bin.kind, key, allowed, constant)) == 0
   }
 
   all = binned + violations + missing
@@ -139,6 +152,57 @@ internal fn of_numbers(
   }
 }
 
+// Bins the numbers that aren't violations.
+fn valid_bins(reference: [Key], current: [Key], scale: Scale, max_bins: BinCount) -> List<Bin> {
+  spec constant = constant_of(reference)
+
+  claim result.sum(bin => bin.reference) == reference.size
+  claim result.sum(bin => bin.current) == current.size
+  claim bins.has_rising_edges(result)
+  claim every bin in result {
+    bins.is_occupied(bin)
+      and bin.reference == reference.count(key => takes_valid(bin.kind, key, constant))
+      and bin.current == current.count(key => takes_valid(bin.kind, key, constant))
+  }
+
+  claim every key in reference + current {
+    result.count(bin => takes_valid(bin.kind, key, constant)) == 1
+  } by {
+    prove if quantiles.varies(reference) {
+      result.count(bin => takes_valid(bin.kind, key, constant))
+        == result.count(bin => quantiles.holds(bin.kind, key))
+    }
+  }
+
+  claim every bin in result {
+    match bin.kind {
+      :constant(own) => constant == own.key and own.scale == scale
+      :numbers(_, _) => constant is none
+      :other => true
+      :category(_) | :violations | :missing => false
+    }
+  }
+
+  claim result.count(bin => bin.kind is :constant(_)) == Int(constant is not none)
+  claim result.count(bin => bin.kind is :numbers(_, _)) <= max_bins
+  claim quantiles.splits_at_quantiles(result, reference, max_bins)
+  claim if max_bins >= 2 and quantiles.varies(reference) {
+    result.count(bin => bin.kind is :numbers(_, _)) >= 2
+  }
+
+  claim if constant is some(only) and current.any(key => key != only) {
+    any bin in result { bin.reference == 0 and bin.current >= 1 }
+  }
+
+  if reference.is_empty() {
+    bins.catch_all(:other, 0, current.size)
+  } else if reference.all(key => key == reference[0]) {
+    constant_bins(Number { scale, key: reference[0] }, reference.size, current)
+  } else {
+    quantiles.number_bins(reference, current, scale, max_bins)
+  }
+}
+
 // A constant has no quantiles to split at, and one bin for all numbers could never show it moving.
 fn constant_bins(constant: Number, in_reference: Size, current: [Key]) -> List<Bin> {
   unmoved = current.count(key => key == constant.key)
@@ -146,24 +210,43 @@ fn constant_bins(constant: Number, in_reference: Size, current: [Key]) -> List<B
   [own] + bins.catch_all(:other, 0, current.size - unmoved)
 }
 
+// The number that all of these are, if there's at least one.
+spec fn constant_of(keys: [Key]) -> Key? {
+  if quantiles.varies(keys) { none } else { keys.first() }
+}
+
 // How many of a batch's records belong in a bin of a numeric field.
-spec fn belonging(kind: bins.BinKind, keys: [Key], size: Int, allowed: Allowed) -> Int {
+spec fn belonging(
+  kind: bins.BinKind,
+  keys: [Key],
+  size: Int,
+  allowed: Allowed,
+  constant: Key?,
+) -> Int {
   valid = keys.filter(key => allowed.low <= key <= allowed.high)
   match kind {
-    :numbers(_, _) => valid.count(key => quantiles.holds(kind, key))
-    :constant(own) => valid.count(key => key == own.key)
+    :numbers(_, _) | :constant(_) | :other => valid.count(key => takes_valid(kind, key, constant))
     :category(_) => 0
-    :other => valid.size
     :violations => keys.size - valid.size
     :missing => size - keys.size
   }
 }
 
-spec fn takes_number(kind: bins.BinKind, key: Key, allowed: Allowed) -> Bool {
+spec fn takes_number(kind: bins.BinKind, key: Key, allowed: Allowed, constant: Key?) -> Bool {
   if allowed.low <= key <= allowed.high {
-    quantiles.holds(kind, key) or kind is :other
+    takes_valid(kind, key, constant)
   } else {
     kind is :violations
+  }
+}
+
+// Whether a bin holds a number that isn't a violation.
+spec fn takes_valid(kind: bins.BinKind, key: Key, constant: Key?) -> Bool {
+  match kind {
+    :numbers(_, _) => quantiles.holds(kind, key)
+    :constant(own) => key == own.key
+    :other => constant != key
+    :category(_) | :violations | :missing => false
   }
 }
 
