@@ -3,6 +3,7 @@
 import stability { profile }
 
 data Event { id: Text, amount: F64, items: List<Int> }
+data Charge { fee: Int, card: (Int, Bool)? }
 data Chain { weight: Int, next: Box<Chain>? }
 
 const batch_size = 500_000
@@ -29,6 +30,15 @@ fn check_wide() {
   if report.fields[1].psi != 0.0 { panic("a field that didn't change has drifted") }
 }
 
+fn check_moved() {
+  reference = List.filled(batch_size, Charge { fee: 0, card: none })
+  current = List.filled_by(batch_size, at => Charge { fee: at + 1, card: (at, true) })
+  report = profile(reference, current)
+  if report.fields.size != 4 or report.fields.any(field => field.psi < 1.0) {
+    panic("a constant that moved or a tuple that appeared hasn't drifted")
+  }
+}
+
 fn check_deep() {
   var chain = Chain { weight: 0, next: none }
   for weight in 1..depth { chain = Chain { weight, next: Box.of(chain) } }
@@ -40,5 +50,6 @@ fn check_deep() {
 
 fn main() {
   check_wide()
+  check_moved()
   check_deep()
 }
