@@ -93,10 +93,13 @@ text field, the values are the categories that the normalizer gave.
   edges. Each quantile of the reference is an edge, unless it's the largest value.
 - It has at most `max_bins` bins of numbers. If that allows two, and the reference has two different
   numbers that aren't violations, it has at least two.
+- It has a constant's bin just if the reference has numbers that aren't violations, and they're all
+  equal. It then has no edges, that bin counts just that number, and the other bin counts the rest
+  of the numbers that aren't violations. If there are any of those, some bin's share has changed.
 - A category has a bin just if it's in the reference and isn't rare there, and it never has two.
   That bin counts just that category, and the other bin counts just the categories that have none.
-- Each bin of numbers and each category's bin holds a reference record. The other, missing and
-  violations bins may hold only current records (NOTES.md says why).
+- Each bin of numbers, constant's bin and category's bin holds a reference record. The other,
+  missing and violations bins may hold only current records (NOTES.md says why).
 - Its `psi` is the sum of (c - r) ln(c / r) over its bins, as floats work that out, where r and c
   are a bin's shares of the two batches. An empty side counts as half a record of the larger batch.
 - It scores zero if the two batches have the same values, in any order, or if no bin's share has
@@ -114,9 +117,9 @@ what the walk found.
   says which.
 
 The walk itself is proved for just one sample record, in proved.stet, which has a number, an
-optional, a Bool and a nested text, and no range or normalizer. Any two batches of those are
-accepted unless one is empty, the report has just the record's four fields under their paths, and
-identical batches score zero in all four.
+optional number, a Bool, a nested text and an optional record, and no range or normalizer. Any two
+batches of those are accepted unless one is empty, the report has just the record's six fields under
+their paths, and identical batches score zero in all six.
 
 The claims on generic code are proved for the record types and normalizers in this package. To have
 one proved for yours, put a claim on your own function that calls `profile`.
@@ -131,7 +134,8 @@ sizes, and its score is finite and not negative. If a bug broke one of these, `p
 Much of this is compared with a slow model, in tests/model.tests.
 
 - The walk: reading each field's values, path and ranges from a record, and handing them on with the
-  options to be binned.
+  options to be binned. That includes which optionals get a field for whether they're there, and
+  which records count as present.
 - Putting each kind of number in order, reading a range's ends, and which ranges are unsuitable.
 - Applying the normalizer.
 - Where a quantile at the largest value moves to, and that there are no other edges.

@@ -15,8 +15,7 @@ pub type Values =
   | texts(Batches<Str>)
   // Categories that the type itself names, such as a variant's cases.
   | labels(Batches<Str>)
-  // A label for each record that has an optional record, tuple or array. It isn't a value of
-  // theirs.
+  // A mark for each record in which an optional record, tuple or array is there.
   | presence(Batches<Str>)
 
 // A type whose fields can be profiled. A `data` record or a variant needs no line for it.
@@ -25,7 +24,7 @@ pub trait Profiled reads {
 
   note ranges.Expected
 
-  // One more type that `facts.nests` passes through. Only an array needs it.
+  // One more type that `facts.nests` passes through. Only an array needs it, for ArrayLink below.
   type Link: Profiled = Bool
 
   internal columns(values: Batches<read Self>, place: Place, visit: fn(Place, Values))
