@@ -12,9 +12,17 @@
 6. The report has every field, under its path, with the most drifted first. Only what no record
    reaches may be left out: a collection's items, and a type that contains itself, with its fields.
 7. A field's score is the index of the bins that it shows.
-8. A batch is only refused if it's empty, or for a range that doesn't suit its field.
+8. A batch is only refused if it's empty, or for a range that doesn't suit its field. With a
+   baseline, it's also refused if two of its fields share a path, or if a field has changed.
 9. A number outside any range that a line declares for it is a violation.
 10. A constant's bin holds just the records with that number.
+11. With the same record type and normalizer, a baseline gives exactly the report that its reference
+    would, also after saving and loading.
+12. Rules 1 and 2 hold whatever text a baseline was loaded from, and no text crashes loading,
+    comparing or printing.
+13. A baseline holds nothing of a skipped field, and no name of a pooled category, apart from what a
+    path spells. Its size goes by its fields and bins, and not by its records.
+14. The same records in any order save as the same text, and so does the baseline that it loads as.
 
 ## Other rules
 
@@ -65,3 +73,12 @@
   a Bool, a Char, a Map's keys, a Set's members or the field for whether an optional is there.
 - A type that hides its fields is profiled as its text if it's FromText, and else as its stand-in.
   A library's record with public fields, such as a TimeOfDay or a big.Integer, is profiled by those.
+- If a comparison with a baseline could be refused for several reasons, the first of these is given:
+  an empty batch, an unsuitable range, a shared path, a changed field. Of several shared paths, the
+  first in the order of paths is named.
+- A field's ranges are compared with a baseline's by the numbers of its kind that they allow, however
+  they're written. So `at_least(-F64.infinity())` is the same as no range. All integers are one kind,
+  so adding `at_least(0)` to a u8 is a change.
+- A field counts as one that both sides have even if no record has a value for it.
+- Loading takes any spacing and any order of an object's members. It refuses a member that it doesn't
+  know, and a number that isn't written just as a report prints it.
