@@ -6,8 +6,9 @@ import ./categories { Share }
 import ./number { Key, Number, Scale }
 import ./places { Place }
 import ./printing
-import ./quantiles { BinCount }
+import ./quantiles { BinCount, Spread, is_within }
 import ./ranges { Allowed, Range }
+import ./summaries { Numbers }
 
 pub type Field {
   // Such as `age`, `address.city`, `tags.size` or `tags[0]`.
@@ -111,29 +112,87 @@ internal fn of_numbers(
     }
   }
 
-  // Violations are set aside first, so that they can't move the edges either.
-  valid = keys.filter(key => allowed.has(key))
-  binned = valid_bins(valid.reference, valid.current, scale, max_bins)
-  violations = bins.catch_all(
-    :violations,
-    keys.reference.size - valid.reference.size,
-    keys.current.size - valid.current.size,
+  kept = Numbers.of(keys.reference, scale, allowed, max_bins)
+  prove constant_in(kept.spread) == constant
+  field = against_numbers(place, kept, keys.current, sizes)
+  prove every key in keys.reference {
+    field.bins.count(bin => takes_number(bin.kind, key, allowed, constant)) == 1
+  }
+
+  prove every key in keys.current {
+    field.bins.count(bin => takes_number(bin.kind, key, allowed, constant)) == 1
+  }
+
+  proof edges_are_quantiles(
+    field.bins,
+    kept.spread,
+    scale,
+    keys.reference.filter(key => allowed.low <= key <= allowed.high),
+    max_bins,
   )
-  missing = missing_bin(keys, sizes)
-  prove every key in keys.reference + keys.current {
-    binned.count(bin => takes_number(bin.kind, key, allowed, constant)) == Int(allowed.has(key))
+  field
+}
+
+// Bins the current batch's numbers by what was kept of the reference's.
+internal fn against_numbers(place: Place, kept: Numbers, current: [Key], sizes: Sizes) -> Field {
+  require kept.size() <= sizes.reference, current.size <= sizes.current
+
+  spec allowed = kept.allowed
+  spec constant = constant_in(kept.spread)
+
+  claim result.path == place.path and result.sizes == sizes
+  claim every bin in result.bins {
+    bin.current == belonging(bin.kind, current, sizes.current, allowed, constant)
+  }
+
+  claim every key in current {
+    result.bins.count(bin => takes_number(bin.kind, key, allowed, constant)) == 1
+  }
+
+  // The reference's side is right for any numbers that would have been kept as these were.
+  claim every reference: [Key] {
+    if kept.describes(reference) {
+      every bin in result.bins {
+        bin.reference == belonging(bin.kind, reference, sizes.reference, allowed, constant)
+      }
+    }
+  }
+
+  claim every key: Key {
+    if kept.may_have_had(key) {
+      result.bins.count(bin => takes_number(bin.kind, key, allowed, constant)) == 1
+    }
+  }
+
+  claim has_bins_for(result.bins, kept.spread, kept.scale)
+  claim every key in current {
+    if constant is some(only) and key != only and allowed.low <= key <= allowed.high {
+      result.bins.any(bin => bins.has_moved(bin, sizes))
+    }
+  }
+
+  valid = current.filter(key => kept.allowed.has(key))
+  binned = valid_bins(kept.spread, valid, kept.scale)
+  violations = bins.catch_all(:violations, kept.violations, current.size - valid.size)
+  missing = missing_bin(kept.size(), current.size, sizes)
+  prove every key: Key {
+    if current.has(key) or kept.may_have_had(key) {
+      binned.count(bin => takes_number(bin.kind, key, allowed, constant)) == Int(allowed.has(key))
+    }
   } by {
     cases allowed.has(key)
-    prove if allowed.has(key) { valid.reference.has(key) or valid.current.has(key) }
+    prove if allowed.has(key) { valid.has(key) or is_within(kept.spread, key) }
     prove if allowed.has(key) {
       binned.count(bin => takes_number(bin.kind, key, allowed, constant))
         == binned.count(bin => takes_valid(bin.kind, key, constant))
     }
   }
 
-  prove every key in keys.reference + keys.current {
-    violations.count(bin => takes_number(bin.kind, key, allowed, constant))
-      == Int(not allowed.has(key))
+  prove every key: Key {
+    if current.has(key) or kept.may_have_had(key) {
+      violations.count(bin => takes_number(bin.kind, key, allowed, constant))
+        == Int(not allowed.has(key))
+    }
   }
 
   prove every key: Key {
@@ -148,58 +207,88 @@ internal fn of_numbers(
     psi,
     bins: all,
     sizes,
-    beyond_reference: count_beyond_reference(valid),
+    beyond_reference: count_beyond_reference(kept.spread, valid),
   }
 }
 
 // Bins the numbers that aren't violations.
-fn valid_bins(reference: [Key], current: [Key], scale: Scale, max_bins: BinCount) -> List<Bin> {
-  spec constant = constant_of(reference)
+fn valid_bins(kept: Spread?, current: [Key], scale: Scale) -> List<Bin> {
+  spec constant = constant_in(kept)
 
-  claim result.sum(bin => bin.reference) == reference.size
+  claim result.sum(bin => bin.reference) == (kept?.size else 0)
   claim result.sum(bin => bin.current) == current.size
   claim bins.has_rising_edges(result)
   claim every bin in result {
     bins.is_occupied(bin)
-      and bin.reference == reference.count(key => takes_valid(bin.kind, key, constant))
       and bin.current == current.count(key => takes_valid(bin.kind, key, constant))
   }
 
-  claim every key in reference + current {
-    result.count(bin => takes_valid(bin.kind, key, constant)) == 1
+  claim every reference: [Key] {
+    if quantiles.describes(kept, reference) {
+      every bin in result {
+        bin.reference == reference.count(key => takes_valid(bin.kind, key, constant))
+      }
+    }
+  }
+
+  claim every key: Key {
+    if current.has(key) or is_within(kept, key) {
+      result.count(bin => takes_valid(bin.kind, key, constant)) == 1
+    }
   } by {
-    prove if quantiles.varies(reference) {
+    prove if kept is not none and constant is none {
       result.count(bin => takes_valid(bin.kind, key, constant))
         == result.count(bin => quantiles.holds(bin.kind, key))
     }
   }
 
-  claim every bin in result {
-    match bin.kind {
-      :constant(own) => constant == own.key and own.scale == scale
-      :numbers(_, _) => constant is none
-      :other => true
-      :category(_) | :violations | :missing => false
-    }
-  }
-
-  claim result.count(bin => bin.kind is :constant(_)) == Int(constant is not none)
-  claim result.count(bin => bin.kind is :numbers(_, _)) <= max_bins
-  claim quantiles.splits_at_quantiles(result, reference, max_bins)
-  claim if max_bins >= 2 and quantiles.varies(reference) {
-    result.count(bin => bin.kind is :numbers(_, _)) >= 2
-  }
-
+  claim every bin in result { bin.kind is :constant(_) | :numbers(_, _) | :other }
+  claim has_bins_for(result, kept, scale)
   claim if constant is some(only) and current.any(key => key != only) {
     any bin in result { bin.reference == 0 and bin.current >= 1 }
   }
 
-  if reference.is_empty() {
-    bins.catch_all(:other, 0, current.size)
-  } else if reference.all(key => key == reference[0]) {
-    constant_bins(Number { scale, key: reference[0] }, reference.size, current)
-  } else {
-    quantiles.number_bins(reference, current, scale, max_bins)
+  match kept {
+    none => bins.catch_all(:other, 0, current.size)
+    some(spread) if spread.is_constant() =>
+      constant_bins(Number { scale, key: spread.smallest }, spread.size, current)
+    some(spread) => quantiles.number_bins(spread, current, scale)
+  }
+}
+
+// A constant has one bin of its own, and numbers that vary have a bin on each side of every edge.
+spec fn has_bins_for(among: [Bin], kept: Spread?, scale: Scale) -> Bool {
+  constant = constant_in(kept)
+  among.count(bin => bin.kind is :constant(_)) == Int(constant is not none)
+    and (every bin in among {
+      match bin.kind {
+        :constant(own) => constant == own.key and own.scale == scale
+        :numbers(_, _) => constant is none
+        :category(_) | :other | :violations | :missing => true
+      }
+    })
+    and if kept is some(spread) and constant is none {
+      among.count(bin => bin.kind is :numbers(_, _)) == spread.edges.size + 1
+        and every edge in spread.edges { quantiles.ends_a_bin(among, edge) }
+    } else {
+      among.count(bin => bin.kind is :numbers(_, _)) == 0
+    }
+}
+
+proof fn edges_are_quantiles(
+  among: [Bin],
+  kept: Spread?,
+  scale: Scale,
+  reference: [Key],
+  max_bins: BinCount,
+) {
+  require has_bins_for(among, kept, scale), quantiles.describes(kept, reference)
+  require if kept is some(spread) { spread.is_at_quantiles(reference, max_bins) }
+
+  claim quantiles.splits_at_quantiles(among, reference, max_bins)
+
+  if kept is some(spread) {
+    prove reference.sorted()[reference.size - 1] == spread.largest
   }
 }
 
@@ -213,6 +302,10 @@ fn constant_bins(constant: Number, in_reference: Size, current: [Key]) -> List<B
 // The number that all of these are, if there's at least one.
 spec fn constant_of(keys: [Key]) -> Key? {
   if quantiles.varies(keys) { none } else { keys.first() }
+}
+
+spec fn constant_in(kept: Spread?) -> Key? {
+  if kept is some(spread) and spread.smallest == spread.largest { spread.smallest } else { none }
 }
 
 // How many of a batch's records belong in a bin of a numeric field.
@@ -283,7 +376,7 @@ internal fn of_categories(
 
   present = categories.category_bins(names.reference, names.current, sizes.reference, rare_below)
   spec without_missing = present
-  all = present + missing_bin(names, sizes)
+  all = present + missing_bin(names.reference.size, names.current.size, sizes)
   prove every name: Str {
     categories.has_own_bin(all, name) == categories.has_own_bin(without_missing, name)
   }
@@ -373,18 +466,14 @@ spec fn is_unchanged<T: Equal>(values: Batches<T>, sizes: Sizes) -> Bool {
   sizes.reference == sizes.current and is_permutation(values.reference, values.current)
 }
 
-fn missing_bin<T>(present: Batches<T>, sizes: Sizes) -> List<Bin> {
-  require present.reference.size <= sizes.reference, present.current.size <= sizes.current
+// The counts are of the records that have a value.
+fn missing_bin(in_reference: Int, in_current: Int, sizes: Sizes) -> List<Bin> {
+  require 0 <= in_reference <= sizes.reference, 0 <= in_current <= sizes.current
 
-  bins.catch_all(
-    :missing,
-    sizes.reference - present.reference.size,
-    sizes.current - present.current.size,
-  )
+  bins.catch_all(:missing, sizes.reference - in_reference, sizes.current - in_current)
 }
 
-fn count_beyond_reference(keys: Batches<Key>) -> Int {
-  smallest = keys.reference.min() else return 0
-  largest = keys.reference.max() else return 0
-  keys.current.count(key => key < smallest or key > largest)
+fn count_beyond_reference(reference: Spread?, current: [Key]) -> Int {
+  spread = reference else return 0
+  current.count(key => key < spread.smallest or key > spread.largest)
 }

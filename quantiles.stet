@@ -5,42 +5,97 @@ import ./number { Key, Number, Scale }
 
 pub type BinCount = Int where it >= 1
 
-// Returns the bins of numbers, from lowest to highest.
-pub fn number_bins(
-  reference: [Key],
-  current: [Key],
-  scale: Scale,
-  max_bins: BinCount,
-) -> List<Bin> {
-  proved require not reference.is_empty()
+// All that a report needs to know of a reference's numbers.
+pub type Spread {
+  pub readonly smallest: Key,
+  pub readonly largest: Key,
+  pub readonly edges: List<Key>,
+  // How many of the numbers are in each of the intervals that the edges make.
+  pub readonly counts: List<Int>,
+  pub readonly size: Size,
+}
+  claim @smallest <= @largest
+  claim is_rising(@edges)
+  claim every edge in @edges { @smallest <= edge < @largest }
+  claim @counts.size == @edges.size + 1 and @counts.sum() == @size
+  claim every count in @counts { count >= 1 }
 
-  claim 1 <= result.size <= max_bins
-  claim result.sum(bin => bin.reference) == reference.size
+// Returns none if there are no numbers.
+pub fn Spread.of(take reference: List<Key>, max_bins: BinCount) -> Spread? {
+  claim describes(result, old reference)
+  claim if result is some(spread) { spread.is_at_quantiles(old reference, max_bins) }
+
+  if reference.is_empty() { return none }
+  reference.sort()
+  edges = quantile_edges(reference, max_bins)
+  Spread {
+    smallest: reference[0],
+    largest: reference[reference.size - 1],
+    counts: count_between(edges, reference),
+    edges,
+    size: reference.size,
+  }
+}
+
+pub fn Spread.is_constant(self) -> Bool { @smallest == @largest }
+
+// Whether the ends and the counts are those of these numbers.
+pub spec fn describes(kept: Spread?, reference: [Key]) -> Bool {
+  spread = kept else return reference.is_empty()
+  spread.size == reference.size
+    and reference.has(spread.smallest)
+    and reference.has(spread.largest)
+    and (every key in reference { spread.smallest <= key <= spread.largest })
+    and every at, count in spread.counts {
+      count == reference.count(key => is_between(spread.edges, at, key))
+    }
+}
+
+pub spec fn is_within(kept: Spread?, key: Key) -> Bool {
+  kept is some(spread) and spread.smallest <= key <= spread.largest
+}
+
+// Whether the edges are the quantiles of these numbers, and make no more bins than were asked for.
+pub spec fn Spread.is_at_quantiles(self, reference: [Key], max_bins: BinCount) -> Bool {
+  sorted = reference.sorted()
+  @edges.size < max_bins
+    and (if max_bins >= 2 and varies(reference) { not @edges.is_empty() })
+    and every step in 1..max_bins {
+      quantile = nearest_rank(sorted, step, max_bins)
+      quantile == @largest or @edges.has(quantile)
+    }
+}
+
+// Returns the bins of numbers, from lowest to highest.
+pub fn number_bins(spread: Spread, current: [Key], scale: Scale) -> List<Bin> {
+  claim result.size == spread.edges.size + 1
+  claim result.sum(bin => bin.reference) == spread.size
   claim result.sum(bin => bin.current) == current.size
   claim every bin in result {
     bin.kind is :numbers(_, _) and bin.reference >= 1 and bin.current >= 0
   }
 
   claim bins.has_rising_edges(result)
-  claim every bin in result {
-    bin.reference == reference.count(key => holds(bin.kind, key))
-      and bin.current == current.count(key => holds(bin.kind, key))
+  claim every bin in result { bin.current == current.count(key => holds(bin.kind, key)) }
+  claim every reference: [Key] {
+    if describes(spread, reference) {
+      every bin in result {
+        bin.reference == reference.count(key => holds(bin.kind, key))
+      }
+    }
   }
 
   claim every key: Key { result.count(bin => holds(bin.kind, key)) == 1 }
+  claim every edge in spread.edges { ends_a_bin(result, edge) }
 
-  claim splits_at_quantiles(result, reference, max_bins)
-  claim if max_bins >= 2 and varies(reference) { result.size >= 2 }
-
-  edges = quantile_edges(reference.sorted(), max_bins)
-  in_reference = count_between(edges, reference)
+  edges = spread.edges
   in_current = count_between(edges, current)
   found = List.filled_by(edges.size + 1, at => Bin {
     kind: :numbers(
       above: if at > 0 { Number { scale, key: edges[at - 1] } } else { none },
       up_to: if at < edges.size { Number { scale, key: edges[at] } } else { none },
     ),
-    reference: in_reference[at],
+    reference: spread.counts[at],
     current: in_current[at],
   })
 
@@ -48,8 +103,6 @@ pub fn number_bins(
     spec at = edges.find_where(edge => key <= edge) else edges.size
     bins.just_one(found, at, bin => holds(bin.kind, key))
   }
-
-  prove every edge in edges { ends_a_bin(found, edge) }
 
   found
 }
@@ -67,7 +120,7 @@ pub spec fn varies(keys: [Key]) -> Bool {
   any key in keys { key != keys[0] }
 }
 
-spec fn ends_a_bin(among: [Bin], key: Key) -> Bool {
+pub spec fn ends_a_bin(among: [Bin], key: Key) -> Bool {
   any bin in among { bin.kind is :numbers(_, some(up_to)) and up_to.key == key }
 }
 

@@ -21,10 +21,17 @@ test "a few values on either side of a common one get their own bin" {
 }
 
 test "a value on an edge is in the lower bin, and the outer bins have no limit" {
-  found = number_bins([4, 1, 3, 2], [-99, 2, 2, 3, 99], :whole, 2)
+  found = number_bins(try Spread.of([4, 1, 3, 2], 2), [-99, 2, 2, 3, 99], :whole)
   edge = Number { scale: :whole, key: 2 }
   expect found == [
     Bin { kind: :numbers(none, edge), reference: 2, current: 3 },
     Bin { kind: :numbers(edge, none), reference: 2, current: 2 },
   ]
+}
+
+test "a spread has the numbers' ends, their edges and how many are between those" {
+  expect Spread.of([9, 1, 3, 2, 3], 2)
+    == Spread { smallest: 1, largest: 9, edges: [3], counts: [4, 1], size: 5 }
+  expect Spread.of([7, 7], 2) == Spread { smallest: 7, largest: 7, edges: [], counts: [2], size: 2 }
+  expect Spread.of([], 2) is none
 }

@@ -1,0 +1,42 @@
+// What's kept of one field of the reference batch. A report needs nothing else of those records.
+
+import ./number { Key, Scale }
+import ./quantiles { BinCount, Spread }
+import ./ranges { Allowed }
+
+pub data Numbers {
+  scale: Scale,
+  allowed: Allowed,
+  // The numbers that aren't violations, if there are any.
+  spread: Spread? = none,
+  violations: Size = 0,
+}
+
+pub fn Numbers.of(keys: [Key], scale: Scale, allowed: Allowed, max_bins: BinCount) -> Numbers {
+  claim result.scale == scale and result.allowed == allowed and result.describes(keys)
+  claim every key in keys { result.may_have_had(key) }
+  claim if result.spread is some(spread) {
+    spread.is_at_quantiles(keys.filter(key => allowed.low <= key <= allowed.high), max_bins)
+  }
+
+  // Violations are set aside first, so that they can't move the edges either.
+  valid = keys.filter(key => allowed.has(key))
+  violations = keys.size - valid.size
+  Numbers { scale, allowed, spread: Spread.of(valid, max_bins), violations }
+}
+
+// How many records have a number.
+pub fn Numbers.size(self) -> Int { (@spread?.size else 0) + @violations }
+
+pub spec fn Numbers.describes(self, keys: [Key]) -> Bool {
+  valid = keys.filter(key => @allowed.low <= key <= @allowed.high)
+  quantiles.describes(@spread, valid) and @violations == keys.size - valid.size
+}
+
+pub spec fn Numbers.may_have_had(self, key: Key) -> Bool {
+  if @allowed.low <= key <= @allowed.high {
+    quantiles.is_within(@spread, key)
+  } else {
+    @violations >= 1
+  }
+}
