@@ -4,96 +4,121 @@ import ./bins { Bin }
 
 pub type Share = F64 where 0.0 <= it <= 1.0
 
-data Counts { reference: Int = 0, current: Int = 0 }
+pub data Category { name: Text, count: bins.BatchSize }
 
-// Returns a bin for each common category, from most common to least, and then one for the rest. A
-// category is rare if it's in less than `rare_below` of the reference's `batch_size` records.
-pub fn category_bins(
-  reference: [Str],
-  current: [Str],
-  batch_size: bins.BatchSize,
-  rare_below: Share,
-) -> List<Bin> {
-  claim result.sum(bin => bin.reference) == reference.size
-  claim result.sum(bin => bin.current) == current.size
-  claim every bin in result {
-    bins.is_occupied(bin) and (bin.kind is :other or counts_its_name(bin, reference, current))
-  }
+// All that a report needs to know of a reference's categories. The rare ones aren't named.
+pub type Tally {
+  // From most common to least.
+  pub readonly common: List<Category>,
+  // How many records have a category, whether it's common or rare.
+  pub readonly size: Size,
+}
+  claim @common.all_distinct(category => category.name)
+  claim @common.sum(category => category.count) <= @size
 
-  // A common category has just one bin, and the other bin has just the records of the rest.
-  claim result.all_distinct(bin => bin.kind)
+// A category is rare if it's in less than `rare_below` of the reference's `batch_size` records.
+pub fn Tally.of(reference: [Str], batch_size: bins.BatchSize, rare_below: Share) -> Tally {
+  claim result.describes(reference)
   claim every name: Str {
-    has_own_bin(result, name) == deserves_a_bin(name, reference, batch_size, rare_below)
+    is_named(result.common, name) == deserves_a_bin(name, reference, batch_size, rare_below)
   }
 
-  claim every bin in result {
-    if bin.kind is :other {
-      bin.reference == pooled(result, reference) and bin.current == pooled(result, current)
-    }
-  }
+  all = count_names(reference).entry_list()
+  var common = all
+    .filter(entry => is_common(entry.value, batch_size, rare_below))
+    .map(entry => Category { name: entry.key, count: entry.value })
 
-  claim if pooled(result, reference) + pooled(result, current) >= 1 {
-    any bin in result { bin.kind is :other }
-  }
-
-  claim if reference == current {
-    every bin in result { bin.reference == bin.current }
-  }
-
-  all = count_names(reference, current).entry_list().map(entry => Bin {
-    kind: :category(entry.key),
-    reference: entry.value.reference,
-    current: entry.value.current,
-  })
-
-  prove every bin in all { counts_its_name(bin, reference, current) }
-  prove all.all_distinct(bin => bin.kind)
-  prove every name: Str {
-    if reference.count_of(name) >= 1 { has_own_bin(all, name) }
-  }
-
-  var common = List<Bin>(), rare = Counts {}
-  for at, bin in all {
-    invariant common.sum(kept => kept.reference) + rare.reference
-      == all[..at].sum(seen => seen.reference)
-    invariant common.sum(kept => kept.current) + rare.current == all[..at].sum(seen => seen.current)
-    invariant every kept in common {
-      kept.reference >= 1 and counts_its_name(kept, reference, current)
-    }
-
-    invariant identical(
-      common,
-      all[..at].filter(seen => is_common(seen.reference, batch_size, rare_below)),
-    )
-    invariant common.all_distinct(kept => kept.kind)
-    invariant if reference == current { rare.reference == rare.current }
-
-    if is_common(bin.reference, batch_size, rare_below) {
-      common.push(bin)
-    } else {
-      rare.reference += bin.reference
-      rare.current += bin.current
-    }
+  prove every category in common {
+    category.count == reference.count_of(category.name)
+      and is_common(category.count, batch_size, rare_below)
   }
 
   prove every name: Str {
-    has_own_bin(common, name) == deserves_a_bin(name, reference, batch_size, rare_below)
+    is_named(common, name) == deserves_a_bin(name, reference, batch_size, rare_below)
   }
 
   // Ties go by name, so that the order of the records doesn't show in the report.
-  common.sort_by(bin => (-bin.reference, name_of(bin)))
-  prove common.all_distinct(kept => kept.kind)
-  prove every name: Str {
-    has_own_bin(common, name) == deserves_a_bin(name, reference, batch_size, rare_below)
+  common.sort_by(category => (-category.count, category.name[..]))
+  prove common.all_distinct(category => category.name)
+  prove every category in common { category.count == reference.count_of(category.name) }
+  proof the_rest_are_pooled(common, reference)
+  prove common.sum(category => category.count)
+    == common.sum(category => reference.count_of(category.name))
+  Tally { common, size: reference.size }
+}
+
+// How many records have a rare category.
+pub fn Tally.rare(self) -> Size { @size - @common.sum(category => category.count) }
+
+pub spec fn Tally.describes(self, reference: [Str]) -> Bool {
+  @size == reference.size
+    and every category in @common { category.count == reference.count_of(category.name) }
+}
+
+pub spec fn is_named(among: [Category], name: Str) -> Bool {
+  any category in among { category.name == name }
+}
+
+// Returns a bin for each common category, and then one for the rest.
+pub fn category_bins(kept: Tally, current: [Str]) -> List<Bin> {
+  claim result.sum(bin => bin.reference) == kept.size
+  claim result.sum(bin => bin.current) == current.size
+  claim every bin in result { bins.is_occupied(bin) and bin.kind is :category(_) | :other }
+
+  // A common category has just one bin, and the other bin has just the records of the rest.
+  claim result.all_distinct(bin => bin.kind)
+  claim every name: Str { has_own_bin(result, name) == is_named(kept.common, name) }
+  claim every bin in result { bin.current == belonging(bin.kind, current, result) }
+  claim every reference: [Str] {
+    if kept.describes(reference) {
+      every bin in result { bin.reference == belonging(bin.kind, reference, result) }
+    }
   }
 
-  proof the_rest_are_pooled(common, reference, current)
-  spec named = common
-  found = common + bins.catch_all(:other, rare.reference, rare.current)
-  prove every name: Str { has_own_bin(found, name) == has_own_bin(named, name) }
-  prove pooled(found, reference) == pooled(named, reference)
-  prove pooled(found, current) == pooled(named, current)
+  claim if pooled(result, current) >= 1 {
+    any bin in result { bin.kind is :other }
+  }
+
+  claim every reference: [Str] {
+    if kept.describes(reference) and pooled(result, reference) >= 1 {
+      any bin in result { bin.kind is :other }
+    }
+  }
+
+  counts = count_names(current)
+  named = kept.common.map(category => Bin {
+    kind: :category(category.name),
+    reference: category.count,
+    current: counts.get(category.name) else 0,
+  })
+
+  proof the_rest_are_pooled(kept.common, current)
+  prove named.sum(bin => bin.current)
+    == kept.common.sum(category => current.count_of(category.name))
+  prove named.all_distinct(bin => bin.kind)
+  prove every name: Str { has_own_bin(named, name) == is_named(kept.common, name) }
+  spec without_other = named
+
+  found = named + bins.catch_all(:other, kept.rare(), current.size - named.sum(bin => bin.current))
+  prove every name: Str { has_own_bin(found, name) == has_own_bin(without_other, name) }
+  prove pooled(found, current) == unnamed(kept.common, current)
+  prove every reference: [Str] {
+    if kept.describes(reference) { pooled(found, reference) == kept.rare() }
+  } by {
+    the_rest_are_pooled(kept.common, reference)
+    prove pooled(found, reference) == unnamed(kept.common, reference)
+    prove if kept.describes(reference) {
+      kept.common.sum(category => category.count)
+        == kept.common.sum(category => reference.count_of(category.name))
+    }
+  }
+
   found
+}
+
+// How many of a batch's values belong in a category's bin or the other bin.
+pub spec fn belonging(kind: bins.BinKind, names: [Str], among: [Bin]) -> Int {
+  if kind is :category(name) { names.count_of(name) } else { pooled(among, names) }
 }
 
 pub spec fn has_own_bin(among: [Bin], name: Str) -> Bool {
@@ -116,22 +141,23 @@ pub spec fn pooled(among: [Bin], names: [Str]) -> Int {
   names.count(name => not has_own_bin(among, name))
 }
 
-// The named bins leave over just the records that have no bin of their own.
-proof fn the_rest_are_pooled(named: [Bin], reference: [Str], current: [Str]) {
-  require named.all_distinct(bin => bin.kind)
-  require every bin in named { counts_its_name(bin, reference, current) }
+spec fn unnamed(among: [Category], names: [Str]) -> Int {
+  names.count(name => not is_named(among, name))
+}
 
-  claim named.sum(bin => bin.reference) + pooled(named, reference) == reference.size
-  claim named.sum(bin => bin.current) + pooled(named, current) == current.size
+// The common categories leave over just the records that have none of their names.
+proof fn the_rest_are_pooled(common: [Category], names: [Str]) {
+  require common.all_distinct(category => category.name)
 
-  if named.last() is some(last) and last.kind is :category(own) {
-    before = named[..named.size - 1]
-    the_rest_are_pooled(before, reference, current)
-    prove not has_own_bin(before, own)
+  claim common.sum(category => names.count_of(category.name)) + unnamed(common, names) == names.size
 
-    // The last bin takes its category's records out of the pool, and no others.
-    prove pooled(before, reference) == pooled(named, reference) + reference.count_of(own)
-    prove pooled(before, current) == pooled(named, current) + current.count_of(own)
+  if common.last() is some(last) {
+    before = common[..common.size - 1]
+    the_rest_are_pooled(before, names)
+    prove not is_named(before, last.name)
+
+    // The last category takes its records out of the pool, and no others.
+    prove unnamed(before, names) == unnamed(common, names) + names.count_of(last.name)
   }
 }
 
@@ -145,41 +171,16 @@ fn is_common(count: Int, batch_size: bins.BatchSize, rare_below: Share) -> Bool 
   count >= 1 and F64(count) / F64(batch_size) >= rare_below
 }
 
-fn name_of(bin: Bin) -> Str {
-  if bin.kind is :category(name) { name } else { "" }
+fn count_names(names: [Str]) -> Map<Str, Int> {
+  claim result.values().sum() == names.size
+  claim every name: Str { (result.get(name) else 0) == names.count_of(name) }
+
+  var counts = Map<Str, Int>()
+  for at, name in names {
+    invariant every other: Str { (counts.get(other) else 0) == names[..at].count_of(other) }
+
+    counts.increment(name)
+  }
+
+  counts
 }
-
-fn count_names(reference: [Str], current: [Str]) -> Map<Str, Counts> {
-  claim result.values().sum(counts => counts.reference) == reference.size
-  claim result.values().sum(counts => counts.current) == current.size
-  claim every name: Str {
-    if reference.count_of(name) >= 1 { result.has(name) }
-  }
-
-  claim every name, counts in result {
-    counts.reference == reference.count_of(name) and counts.current == current.count_of(name)
-  }
-
-  var names = Map<Str, Counts>()
-  for at, name in reference {
-    invariant every other: Str {
-      counts_of(names, other).reference == reference[..at].count_of(other)
-        and counts_of(names, other).current == 0
-    }
-
-    names.get_or_insert(name, Counts {}).reference += 1
-  }
-
-  for at, name in current {
-    invariant every other: Str {
-      counts_of(names, other).reference == reference.count_of(other)
-        and counts_of(names, other).current == current[..at].count_of(other)
-    }
-
-    names.get_or_insert(name, Counts {}).current += 1
-  }
-
-  names
-}
-
-spec fn counts_of(names: Map<Str, Counts>, name: Str) -> Counts { names.get(name) else Counts {} }

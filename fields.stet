@@ -2,7 +2,7 @@
 
 import ./batches { Batches }
 import ./bins { Bin, Sizes }
-import ./categories { Share }
+import ./categories { Share, Tally }
 import ./number { Key, Number, Scale }
 import ./places { Place }
 import ./printing
@@ -374,24 +374,56 @@ internal fn of_categories(
     result.bins.count(bin => takes_name(bin.kind, name, result.bins)) == 1
   }
 
-  present = categories.category_bins(names.reference, names.current, sizes.reference, rare_below)
+  kept = Tally.of(names.reference, sizes.reference, rare_below)
+  field = against_categories(place, kept, names.current, sizes)
+  proof each_is_in_one_bin(field.bins, names.reference)
+  field
+}
+
+// Bins the current batch's categories by what was kept of the reference's.
+internal fn against_categories(place: Place, kept: Tally, current: [Str], sizes: Sizes) -> Field {
+  require kept.size <= sizes.reference, current.size <= sizes.current
+
+  claim result.path == place.path and result.sizes == sizes
+  claim every bin in result.bins { bin.kind is :category(_) | :other | :missing }
+  claim result.bins.all_distinct(bin => bin.kind)
+  claim every name: Str {
+    categories.has_own_bin(result.bins, name) == categories.is_named(kept.common, name)
+  }
+
+  claim every bin in result.bins {
+    bin.current == names_belonging(bin.kind, current, sizes.current, result.bins)
+  }
+
+  claim every name in current {
+    result.bins.count(bin => takes_name(bin.kind, name, result.bins)) == 1
+  }
+
+  // The reference's side is right for any categories that would have been kept as these were.
+  claim every reference: [Str] {
+    if kept.describes(reference) {
+      every bin in result.bins {
+        bin.reference == names_belonging(bin.kind, reference, sizes.reference, result.bins)
+      }
+    }
+  }
+
+  claim every reference: [Str] {
+    if kept.describes(reference) { has_a_bin_for_each(result.bins, reference) }
+  }
+
+  present = categories.category_bins(kept, current)
   spec without_missing = present
-  all = present + missing_bin(names.reference.size, names.current.size, sizes)
+  all = present + missing_bin(kept.size, current.size, sizes)
   prove every name: Str {
     categories.has_own_bin(all, name) == categories.has_own_bin(without_missing, name)
   }
 
-  prove every name in names.reference + names.current {
-    all.count(bin => takes_name(bin.kind, name, all)) == 1
-  } by {
-    prove if not categories.has_own_bin(all, name) {
-      categories.pooled(all, names.reference) + categories.pooled(all, names.current) >= 1
-    }
-
-    spec at = all.find_where(bin => takes_name(bin.kind, name, all)) else 0
-    bins.just_one(all, at, bin => takes_name(bin.kind, name, all))
+  prove every names: [Str] {
+    categories.pooled(all, names) == categories.pooled(without_missing, names)
   }
 
+  proof each_is_in_one_bin(all, current)
   Field {
     path: place.path,
     ranges: place.ranges(),
@@ -399,6 +431,26 @@ internal fn of_categories(
     bins: all,
     sizes,
     beyond_reference: 0,
+  }
+}
+
+// How many of a batch's records belong in a bin of a field of categories.
+spec fn names_belonging(kind: bins.BinKind, names: [Str], size: Int, among: [Bin]) -> Int {
+  if kind is :missing { size - names.size } else { categories.belonging(kind, names, among) }
+}
+
+spec fn has_a_bin_for_each(among: [Bin], names: [Str]) -> Bool {
+  categories.pooled(among, names) == 0 or any bin in among { bin.kind is :other }
+}
+
+proof fn each_is_in_one_bin(among: [Bin], names: [Str]) {
+  require among.all_distinct(bin => bin.kind), has_a_bin_for_each(among, names)
+
+  claim every name in names { among.count(bin => takes_name(bin.kind, name, among)) == 1 } by {
+    prove if not categories.has_own_bin(among, name) { categories.pooled(among, names) >= 1 }
+
+    spec at = among.find_where(bin => takes_name(bin.kind, name, among)) else 0
+    bins.just_one(among, at, bin => takes_name(bin.kind, name, among))
   }
 }
 
