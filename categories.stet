@@ -47,6 +47,8 @@ pub fn Tally.of(reference: [Str], batch_size: bins.BatchSize, rare_below: Share)
   Tally { common, size: reference.size }
 }
 
+pub fn Tally.empty() -> Tally { Tally { common: [], size: 0 } }
+
 // How many records have a rare category.
 pub fn Tally.rare(self) -> Size { @size - @common.sum(category => category.count) }
 

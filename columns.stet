@@ -18,6 +18,12 @@ pub type Values =
   // A mark for each record in which an optional record, tuple or array is there.
   | presence(Batches<Str>)
 
+// Returns the numbers that aren't violations, or none if the ranges don't suit the column.
+internal fn Values.allowed_by(self, declared: [ranges.Expected]) -> ranges.Allowed? {
+  if self is :numbers(scale, _) { return ranges.allowed_by(declared, scale) }
+  if declared.is_empty() { ranges.Allowed {} } else { none }
+}
+
 // A type whose fields can be profiled. A `data` record or a variant needs no line for it.
 pub trait Profiled reads {
   else "A record's line for Profiled can lend its private fields with `may read`, or `skip` one."

@@ -474,24 +474,36 @@ internal fn of_texts(
   claim result.sizes == sizes
   claim if is_unchanged(raw, sizes) { result.psi == 0.0 }
 
-  // Asking once for each text saves work, and keeps equal texts in one category even if the
-  // normalizer's answers vary.
-  var category_of = Map<Str, Text?>()
-  for text in raw.reference {
-    _ = category_of.get_or_insert_by(text, () => normalize(place.path, text))
-  }
-
-  for text in raw.current {
-    _ = category_of.get_or_insert_by(text, () => normalize(place.path, text))
-  }
-
-  names = raw.filter_map<Str>(text => if category_of[text] is some(name) { name[..] } else { none })
+  category_of = ask_normalizer(place.path, raw, normalize)
   proof filter_map_keeps_permutation<Str>(
     raw.reference,
     raw.current,
     text => if category_of.get(text) is some(some(name)) { name[..] } else { none },
   )
-  of_categories(place, names, sizes, rare_below)
+  of_categories(place, normalized(raw, category_of), sizes, rare_below)
+}
+
+// Asking once for each text saves work, and keeps equal texts in one category even if the
+// normalizer's answers vary.
+internal fn ask_normalizer(
+  path: Str,
+  raw: Batches<Str>,
+  normalize: readonly fn(path: Str, raw: Str) -> Text?,
+) -> Map<Str, Text?> {
+  var category_of = Map<Str, Text?>()
+  for text in raw.reference {
+    _ = category_of.get_or_insert_by(text, () => normalize(path, text))
+  }
+
+  for text in raw.current {
+    _ = category_of.get_or_insert_by(text, () => normalize(path, text))
+  }
+
+  category_of
+}
+
+internal fn normalized(raw: Batches<Str>, category_of: Map<Str, Text?>) -> Batches<Str> {
+  raw.filter_map<Str>(text => if category_of[text] is some(name) { name[..] } else { none })
 }
 
 proof fn filter_map_keeps_permutation<T: Exact>(a: [T], b: [T], convert: fn(T) -> T?) {

@@ -18,6 +18,7 @@ pub type Scale =
   | date
 
 const nanos_per_second = 1_000_000_000
+const millis_per_day = 86_400_000
 
 pub type Places = Int where 0 <= it <= 18
 
@@ -50,6 +51,19 @@ pub fn Number.to_float(self) -> F64 {
     :timestamp => F64(@key) / 1e9
     :decimal(places) => F64(@key) / F64(10.pow(places))
     :float32 | :float64 => float_of(@key)
+  }
+}
+
+// Returns the keys of the scale's lowest and highest numbers.
+pub fn Scale.limits(self) -> (Key, Key) {
+  match self {
+    :whole => (i128.min_value(), i128.max_value())
+    :decimal(_) => (Int.min_value(), Int.max_value())
+    :float32 | :float64 => (-i128(F64.infinity().bits()), F64.infinity().bits())
+    :duration => (-(1 << 60), 1 << 60)
+    :moment => (-(1 << 59), 1 << 59)
+    :timestamp => (i128(time.min_millis) * 1_000_000, i128(time.max_millis) * 1_000_000 + 999_999)
+    :date => (time.min_millis / millis_per_day, time.max_millis / millis_per_day)
   }
 }
 

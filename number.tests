@@ -77,3 +77,22 @@ test "a time is only read as a Moment if it's a whole number of microseconds" (n
   micros: Key? = if nanos % 1000 == 0 { i128(nanos / 1000) } else { none }
   expect Scale.moment.read("{time.Timestamp.from_nanos(nanos)}") == micros
 }
+
+fn expect_limits<N: Numeric>(lowest: N, highest: N) {
+  (low, high) = N.scale.limits()
+  expect lowest.key() == low and highest.key() == high
+}
+
+test "a scale's limits are its lowest and highest numbers" {
+  longest = Duration.from_ms(Int.max_value())
+  expect_limits(i128.min_value(), i128.max_value())
+  expect_limits(-F32.infinity(), F32.infinity())
+  expect_limits(-F64.infinity(), F64.infinity())
+  expect_limits(-longest, longest)
+  expect_limits(Moment.epoch() - longest, Moment.epoch() + longest)
+  expect_limits(try time.Date.of(0, 1, 1), try time.Date.of(9999, 12, 31))
+  expect_limits(
+    time.Timestamp.parse("0000-01-01T00:00:00Z"),
+    time.Timestamp.parse("9999-12-31T23:59:59.999999999Z"),
+  )
+}

@@ -45,4 +45,9 @@ pub fn Place.expecting(take self, note: Expected?) -> Place {
   inner
 }
 
+// Leaves out what only the walk needs.
+pub fn Place.declared(self) -> Place {
+  Place { path: @path, enforced: @enforced, expected: @expected }
+}
+
 pub fn Place.ranges(self) -> List<Range> { @enforced + @expected.map(expected => expected.range()) }

@@ -82,3 +82,11 @@ spec fn all_allow(declared: [Expected], scale: Scale, key: Key) -> Bool {
 pub data Allowed { low: Key = i128.min_value(), high: Key = i128.max_value() }
 
 pub fn Allowed.has(self, key: Key) -> Bool { @low <= key <= @high }
+
+// Leaves out the keys that no number of the scale has, and returns none if that's all of them. So
+// ranges that allow the same numbers give the same answer.
+pub fn Allowed.on(self, scale: Scale) -> Allowed? {
+  (lowest, highest) = scale.limits()
+  held = Allowed { low: max(@low, lowest), high: min(@high, highest) }
+  if held.low > held.high { none } else { held }
+}

@@ -2,6 +2,7 @@
 
 pub module
 
+import ./baselines
 import ./bins
 import ./categories
 import ./columns
@@ -14,6 +15,7 @@ import ./ranges
 
 pub trait Profiled = columns.Profiled
 
+pub type Baseline = baselines.Baseline
 pub type Field = fields.Field
 pub type Bin = bins.Bin
 pub type BinKind = bins.BinKind
@@ -62,6 +64,11 @@ pub type Problem =
   // kind, they're the wrong way around, or it has nothing in common with the field's other ranges.
   // Ignoring it would hide the field's violations.
   | unsuitable_range(path: Text)
+  // A baseline matches fields by path alone, so it can't tell apart two that share one.
+  | shared_path(path: Text)
+  // A field is another kind of value than in the baseline, or its ranges allow other numbers. The
+  // baseline's counts can't be redone to suit it.
+  | changed_field(path: Text)
 
 Problem is Shown {
   fn text(self) -> Text {
@@ -69,6 +76,8 @@ Problem is Shown {
       :empty_reference => "the reference batch is empty"
       :empty_current => "the current batch is empty"
       :unsuitable_range(path) => "the range that's declared for {path} doesn't suit that field"
+      :shared_path(path) => "two fields of one batch have the path {path}"
+      :changed_field(path) => "{path} has changed its kind or its range since the baseline was made"
     }
   }
 }
@@ -139,11 +148,14 @@ pub fn profile<R: Profiled>(
   if current.is_empty() { fail :empty_current }
 
   sizes = Sizes { reference: reference.size, current: current.size }
-  var found = survey(reference, current, sizes, options, normalize)
+  found = survey(reference, current, sizes, options, normalize)
   if found.misfit is some(path) { fail :unsuitable_range(path) }
+  report_of(take found.fields, sizes)
+}
 
-  found.fields.sort_by(field => (-field.psi, field.path[..]))
-  Report { fields: take found.fields, sizes }
+internal fn report_of(take found: List<Field>, sizes: Sizes) -> Report {
+  found.sort_by(field => (-field.psi, field.path[..]))
+  Report { fields: found, sizes }
 }
 
 // The fields that have been profiled, and the path of one whose range doesn't suit it.
@@ -180,12 +192,9 @@ fn profile_column(
   claim (result is not none) == suits(place.expected, values)
   claim if result is some(field) { field.path == place.path and field.sizes == sizes }
 
+  allowed = try values.allowed_by(place.expected)
   match values {
-    :numbers(scale, keys) => {
-      allowed = try ranges.allowed_by(place.expected, scale)
-      fields.of_numbers(place, keys, scale, allowed, sizes, options.max_bins)
-    }
-    :texts(_) | :labels(_) | :presence(_) if not place.expected.is_empty() => none
+    :numbers(scale, keys) => fields.of_numbers(place, keys, scale, allowed, sizes, options.max_bins)
     :texts(raw) => fields.of_texts(place, raw, sizes, options.rare_below, normalize)
     :labels(names) | :presence(names) =>
       fields.of_categories(place, names, sizes, options.rare_below)

@@ -1,8 +1,19 @@
 // What's kept of one field of the reference batch. A report needs nothing else of those records.
 
+import ./categories { Tally }
 import ./number { Key, Scale }
 import ./quantiles { BinCount, Spread }
 import ./ranges { Allowed }
+
+pub type Summary = numbers(Numbers) | categories(Tally)
+
+// How many records have a value.
+pub fn Summary.size(self) -> Int {
+  match self {
+    :numbers(numbers) => numbers.size()
+    :categories(tally) => tally.size
+  }
+}
 
 pub data Numbers {
   scale: Scale,
@@ -39,4 +50,9 @@ pub spec fn Numbers.may_have_had(self, key: Key) -> Bool {
   } else {
     @violations >= 1
   }
+}
+
+// Whether these were counted as numbers of that kind and range would be.
+pub fn Numbers.suits(self, scale: Scale, allowed: Allowed) -> Bool {
+  @scale == scale and @allowed.on(scale) == allowed.on(scale)
 }

@@ -1,4 +1,4 @@
-import stability { Report }
+import stability { Baseline, Options, Profiled, Report }
 
 pub fn paths(report: Report) -> List<Text> { report.fields.map(field => field.path).sorted() }
 
@@ -18,4 +18,17 @@ fn label(kind: stability.BinKind) -> Text {
     :missing => "missing"
     :violations => "violations"
   }
+}
+
+pub fn baseline_of<R: Profiled>(
+  reference: [R],
+  options: Options = Options {},
+  normalize: readonly fn(path: Str, raw: Str) -> Text? = stability.as_written,
+) -> Baseline {
+  Baseline.of(reference, options, normalize)
+}
+
+// A report's lines without their heading, and with one space between words.
+pub fn ranking_of(report: Report) -> List<Text> {
+  "{report}".lines()[1..].map(line => line.words().list().join(" "))
 }

@@ -2,7 +2,7 @@
 // nothing of the package's.
 
 import stability { Options, Profiled, Report, profile }
-import ./helpers { bins_of, paths }
+import ./helpers { baseline_of, bins_of, paths }
 
 // There are few values, so that ties and repeats are common.
 type Small = Int where -2 <= it <= 9
@@ -220,6 +220,9 @@ fn expect_names(
 fn expect_agreement(reference: [Row], current: [Row], settings: Settings) {
   options = Options { max_bins: settings.max_bins, rare_below: F64(settings.rare_percent) / 100.0 }
   report = profile(reference, current, options, (_, raw) => normalized(raw))
+  baseline = baseline_of(reference, options, (_, raw) => normalized(raw))
+  expect baseline.compare(current, (_, raw) => normalized(raw)) == report
+
   before = reference.map(cells)
   after = current.map(cells)
 
@@ -283,6 +286,14 @@ test "the same records score zero, in any order and any number of times" (
 
 test "the order of the records doesn't matter" (reference: Wilds, current: Wilds) {
   expect profile(reference, current) == profile(reference.reversed(), current.reversed())
+}
+
+test "a baseline gives the report that its reference would" (
+  reference: Wilds,
+  current: Wilds,
+  options: Options,
+) {
+  expect baseline_of(reference, options).compare(current) == profile(reference, current, options)
 }
 
 test "every report is sound, and prints" (reference: Wilds, current: Wilds, options: Options) {
