@@ -6,6 +6,7 @@ import ./columns { Profiled, Values }
 import ./fields { Field }
 import ./places { Place }
 import ./ranges { Allowed }
+import ./saving
 import ./stability { Options, Problem, Report }
 import ./summaries { Numbers, Summary }
 
@@ -76,6 +77,9 @@ fn summarize(
       :categories(Tally.of(names.reference, records, options.rare_below))
   }
 }
+
+// Returns JSON text for the caller to store. README.md describes it, and says what it reveals.
+pub fn Baseline.save(self) -> Text { saving.save(self) }
 
 // Gives the report that `profile` would give for the baseline's reference and options.
 //

@@ -38,7 +38,7 @@ fn end_of(end: type_parts.End) -> End { End { value: end.words, is_open: end.is_
 
 // The range that a field's numbers should be in, for a type that has to be able to hold others too.
 // Its ends are kept as text, so that `between(0, 100)` suits an Int, a float or a Decimal alike.
-pub type Expected { low: Text?, high: Text? }
+pub type Expected { internal low: Text?, internal high: Text? }
 
 internal fn Expected.new(take low: Text?, take high: Text?) -> Expected { Expected { low, high } }
 

@@ -296,6 +296,10 @@ test "a baseline gives the report that its reference would" (
   expect baseline_of(reference, options).compare(current) == profile(reference, current, options)
 }
 
+test "the order of the records doesn't show in a saved baseline" (batch: Wilds, options: Options) {
+  expect baseline_of(batch, options).save() == baseline_of(batch.reversed(), options).save()
+}
+
 test "every report is sound, and prints" (reference: Wilds, current: Wilds, options: Options) {
   report = profile(reference, current, options)
   expect Set.of(paths(report)).size == report.fields.size
