@@ -1,6 +1,7 @@
 // Bins categories by how common they are in the reference batch.
 
 import ./bins { Bin }
+import ./flaws { Flaw }
 
 pub type Share = F64 where 0.0 <= it <= 1.0
 
@@ -37,14 +38,41 @@ pub fn Tally.of(reference: [Str], batch_size: bins.BatchSize, rare_below: Share)
     is_named(common, name) == deserves_a_bin(name, reference, batch_size, rare_below)
   }
 
-  // Ties go by name, so that the order of the records doesn't show in the report.
-  common.sort_by(category => (-category.count, category.name[..]))
+  put_in_order(edit common)
   prove common.all_distinct(category => category.name)
   prove every category in common { category.count == reference.count_of(category.name) }
   proof the_rest_are_pooled(common, reference)
   prove common.sum(category => category.count)
     == common.sum(category => reference.count_of(category.name))
   Tally { common, size: reference.size }
+}
+
+// Ties go by name, so that the order of the records doesn't show in the report.
+fn put_in_order(edit common: List<Category>) {
+  common.sort_by(category => (-category.count, category.name[..]))
+}
+
+// Rebuilds a tally from saved parts, unless no categories could have given them.
+pub fn Tally.restore(
+  take common: List<Category>,
+  rare: Size,
+  size: Size,
+  batch_size: bins.BatchSize,
+  rare_below: Share,
+) -> Tally fails Flaw {
+  if common.sum(category => i128(category.count)) + rare != size { fail :wrong_total }
+
+  var names = Set<Str>()
+  for category in common {
+    if not names.add(category.name) { fail :repeated_category }
+    if not is_common(category.count, batch_size, rare_below) { fail :wrongly_pooled }
+  }
+
+  // If one record makes a category common, none can be rare.
+  if rare >= 1 and is_common(1, batch_size, rare_below) { fail :wrongly_pooled }
+
+  put_in_order(edit common)
+  Tally { common, size }
 }
 
 pub fn Tally.empty() -> Tally { Tally { common: [], size: 0 } }

@@ -44,3 +44,24 @@ test "a category that's named other stays out of the pool" {
 }
 
 expect bins_for([], [], 1, 0.01).is_empty()
+
+type Letter = a | b | c | d
+
+test "any tally is restored from its parts, in any order" (letters: List<Letter>, share: Share) {
+  size = letters.size + 1
+  tally = Tally.of(letters.map(letter => letter.name), size, share)
+  expect Tally.restore(tally.common.reversed(), tally.rare(), tally.size, size, share) == tally
+}
+
+test "each flaw in a tally is named" {
+  twice = Category { name: "a", count: 2 }
+  expect Tally.restore([twice], each(0, 2), 3, 4, 0.5) fails :wrong_total
+  expect Tally.restore(
+    [twice, Category { name: "a", count: 1 }],
+    0,
+    3,
+    4,
+    0.0,
+  ) fails :repeated_category
+  expect Tally.restore([twice], 1, 3, 4, each(0.25, 0.51)) fails :wrongly_pooled
+}

@@ -1,6 +1,7 @@
 // Bins numbers at the reference batch's quantiles.
 
 import ./bins { Bin }
+import ./flaws { Flaw }
 import ./number { Key, Number, Scale }
 
 pub type BinCount = Int where it >= 1
@@ -35,6 +36,50 @@ pub fn Spread.of(take reference: List<Key>, max_bins: BinCount) -> Spread? {
     edges,
     size: reference.size,
   }
+}
+
+// Rebuilds a spread from saved parts, unless no numbers could have given them.
+pub fn Spread.restore(
+  smallest: Key,
+  largest: Key,
+  take edges: List<Key>,
+  take counts: List<Int>,
+  size: Size,
+  max_bins: BinCount,
+) -> Spread fails Flaw {
+  if counts.size != edges.size + 1 { fail :wrong_bin_count }
+  if counts.any(count => count < 1) { fail :empty_bin }
+  if counts.sum(count => i128(count)) != size { fail :wrong_total }
+  if smallest > largest or edges.any(edge => edge < smallest or edge >= largest) {
+    fail :not_rising
+  }
+
+  for at in 1..edges.size {
+    if edges[at - 1] >= edges[at] { fail :not_rising }
+  }
+
+  spread = Spread { smallest, largest, edges, counts, size }
+  if not spread.could_be_at_quantiles(max_bins) { fail :not_quantiles }
+  spread
+}
+
+// Whether `quantile_edges` would give these edges for some numbers that have these counts.
+fn Spread.could_be_at_quantiles(self, max_bins: BinCount) -> Bool {
+  if @is_constant() { return true }
+  if @edges.is_empty() { return max_bins == 1 and @size >= 2 }
+
+  // Each bin ends at a quantile, but the last edge's may have moved down from the bin above.
+  bin_count = min(max_bins, @size)
+  var ranks = 0, steps = 0
+  for at in 0..@edges.size {
+    ranks = if at == @edges.size - 1 { @size } else { ranks + @counts[at] }
+    steps_so_far = min(Int(i128(ranks) * bin_count / @size), bin_count - 1)
+    if steps_so_far == steps { return false }
+    steps = steps_so_far
+  }
+
+  // If the smallest number isn't an edge, it shares its bin, and isn't a quantile itself.
+  @smallest == @edges[0] or (@counts[0] >= 2 and bin_count < @size)
 }
 
 pub fn Spread.is_constant(self) -> Bool { @smallest == @largest }

@@ -35,3 +35,52 @@ test "a spread has the numbers' ends, their edges and how many are between those
   expect Spread.of([7, 7], 2) == Spread { smallest: 7, largest: 7, edges: [], counts: [2], size: 2 }
   expect Spread.of([], 2) is none
 }
+
+// Every list of up to `longest` items from `choices`.
+fn lists_of<T: Copy>(choices: [T], longest: Int) -> List<List<T>> {
+  if longest == 0 { return [[]] }
+  longer = lists_of(choices, longest - 1).flat_map(rest => choices.map(item => rest + [item]))
+  [List<T>()] + longer
+}
+
+test "a spread is restored just if some numbers would give it" {
+  max_bins = each(1, 2, 3, 4, 5, 7)
+  var possible = List<Spread>()
+  for keys in lists_of(counting_to(4), 6) {
+    if keys.is_sorted() and Spread.of(keys, max_bins) is some(spread) {
+      possible.push_unique(spread)
+    }
+  }
+
+  var restored = 0
+  all_edges = lists_of(counting_to(4), 3)
+  for counts in lists_of([0, 1, 2, 3, 4, 5, 6], 4).filter(counts => counts.sum() <= 6) {
+    for edges in all_edges.filter(edges => edges.size + 1 == counts.size) {
+      for ends in 0..16 {
+        spread = Spread.restore(
+          1 + ends / 4,
+          1 + ends % 4,
+          edges,
+          counts,
+          counts.sum(),
+          max_bins,
+        ) catch _ {
+          continue
+        }
+
+        expect possible.has(spread)
+        restored += 1
+      }
+    }
+  }
+
+  expect restored == possible.size
+}
+
+test "each flaw in a spread is named" {
+  expect Spread.restore(1, 4, [2], [4], 4, 2) fails :wrong_bin_count
+  expect Spread.restore(1, 4, [2], [4, 0], 4, 2) fails :empty_bin
+  expect Spread.restore(1, 4, [2], [2, each(3, Int.max_value())], 4, 2) fails :wrong_total
+  expect Spread.restore(1, 4, [2, each(1, 2, 4)], [2, 1, 1], 4, 4) fails :not_rising
+  expect Spread.restore(1, 4, [2, 3], [2, 1, 1], 4, 2) fails :not_quantiles
+}
