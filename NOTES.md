@@ -80,5 +80,5 @@
   they're written. So `at_least(-F64.infinity())` is the same as no range. All integers are one kind,
   so adding `at_least(0)` to a u8 is a change.
 - A field counts as one that both sides have even if no record has a value for it.
-- Loading takes any spacing and any order of an object's members. It refuses a member that it doesn't
-  know, and a number that isn't written just as a report prints it.
+- Loading takes any spacing, and members, fields and categories in any order. It refuses a member that
+  it doesn't know, and a number that isn't written just as a report prints it.

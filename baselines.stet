@@ -6,7 +6,7 @@ import ./columns { Profiled, Values }
 import ./fields { Field }
 import ./places { Place }
 import ./ranges { Allowed }
-import ./saving
+import ./saving { LoadProblem }
 import ./stability { Options, Problem, Report }
 import ./summaries { Numbers, Summary }
 
@@ -38,23 +38,27 @@ pub fn Baseline.of<R: Profiled>(
   })
 
   if misfit is some(path) { fail :unsuitable_range(path) }
-  Baseline.assemble(reference.size, options, kept)
+  Baseline.assemble(reference.size, options, kept) catch shared { fail :shared_path(shared.path) }
 }
+
+internal data Shared { path: Text }
 
 internal fn Baseline.assemble(
   records: BatchSize,
   options: Options,
   take kept: List<Kept>,
-) -> Baseline fails Problem {
+) -> Baseline fails Shared {
   kept.sort_by(field => field.place.path[..])
-  refuse_shared(kept.map(field => field.place.path[..]))
+  if first_repeated(kept.map(field => field.place.path[..])) is some(path) { fail Shared { path } }
   Baseline { records, options, kept }
 }
 
-fn refuse_shared(sorted_paths: [Str]) fails Problem {
-  for at in 1..sorted_paths.size {
-    if sorted_paths[at - 1] == sorted_paths[at] { fail :shared_path(sorted_paths[at]) }
+fn first_repeated(sorted: [Str]) -> Text? {
+  for at in 1..sorted.size {
+    if sorted[at - 1] == sorted[at] { return sorted[at] }
   }
+
+  none
 }
 
 // Returns none if the column's expected ranges don't suit it.
@@ -80,6 +84,9 @@ fn summarize(
 
 // Returns JSON text for the caller to store. README.md describes it, and says what it reveals.
 pub fn Baseline.save(self) -> Text { saving.save(self) }
+
+// Reads the text that `save` gave. Any other text is safe to try.
+pub fn Baseline.load(text: Str) -> Baseline fails LoadProblem { saving.load(text) }
 
 // Gives the report that `profile` would give for the baseline's reference and options.
 //
@@ -154,7 +161,7 @@ fn Baseline.finish(self, take found: Comparison, sizes: Sizes) -> Report fails P
   if found.misfit is some(path) { fail :unsuitable_range(path) }
 
   paths = found.fields.map(field => field.path[..]) + found.changed.map(path => path[..])
-  refuse_shared(paths.sorted())
+  if first_repeated(paths.sorted()) is some(path) { fail :shared_path(path) }
   if found.changed.min() is some(path) { fail :changed_field(path) }
 
   in_current = Set.of(paths)

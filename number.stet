@@ -85,6 +85,13 @@ pub fn Scale.read(self, text: Str) -> Key? {
   }
 }
 
+// Like `read`, but takes only the text that a number prints as, so that nothing is rounded.
+pub fn Scale.read_exactly(self, text: Str) -> Key? {
+  key = try @read(text)
+  (lowest, highest) = @limits()
+  if lowest <= key <= highest and "{Number { scale: self, key }}" == text { key } else { none }
+}
+
 fn read_timestamp(text: Str) -> Key? {
   stamp = time.Timestamp.parse(text) catch _ { return none }
   stamp.key()

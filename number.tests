@@ -96,3 +96,26 @@ test "a scale's limits are its lowest and highest numbers" {
     time.Timestamp.parse("9999-12-31T23:59:59.999999999Z"),
   )
 }
+
+test "every number is read back exactly from the way that it prints" (
+  drawn: Key,
+  scale: Scale,
+  floats: (F32, F64),
+) {
+  (lowest, highest) = scale.limits()
+  inside = match scale {
+    :whole => drawn
+    :float32 => float_key(floats.0) else 0
+    :float64 => float_key(floats.1) else 0
+    else => lowest + drawn.floor_mod(highest - lowest + 1)
+  }
+
+  for key in [lowest, 0, inside, highest] {
+    expect scale.read_exactly("{Number { scale, key }}") == key
+  }
+}
+
+expect Scale.float32.read_exactly(each("0.123456789", "1e+39", "NaN", "-0")) is none
+expect Scale.decimal(2).read_exactly(each("92233720368547758.08", "1.005", "1")) is none
+expect Scale.duration.read_exactly(each("0.0000001s", "1152921504606.846977s")) is none
+expect Scale.timestamp.read_exactly("2026-01-01T00:00:00.0000000001Z") is none

@@ -25,6 +25,20 @@ fn less(end: End) -> Str {
   if end.is_open { "<" } else { "<=" }
 }
 
+// Whether a number is certainly outside a range from a `where`.
+internal fn Range.rules_out(self, scale: Scale, key: Key) -> Bool {
+  // A float can be limited by a constant of the other width, and the end's text doesn't say which.
+  widths: List<Scale> = if scale is :float32 | :float64 { [:float32, :float64] } else { [scale] }
+  widths.all(width => {
+    (@low is some(end) and width.read(end.value) is some(low) and is_past(low, key, end))
+      or (@high is some(end) and width.read(end.value) is some(high) and is_past(key, high, end))
+  })
+}
+
+fn is_past(above: Key, below: Key, end: End) -> Bool {
+  above > below or (above == below and end.is_open)
+}
+
 // Returns the ranges that a type's `where` puts on one of its fields, or for "", on its own value.
 pub fn in_rules(rules: [type_parts.Rule], part: Str) -> List<Range> {
   rules.filter_map(rule => {

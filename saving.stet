@@ -1,13 +1,17 @@
-// Writes a baseline as JSON text. README.md describes the format.
+// Writes a baseline as JSON text, and reads it back. README.md describes the format.
 
 import json { Json }
 import type_parts
 import ./baselines { Baseline, Kept }
 import ./bins { BatchSize }
-import ./categories { Category, Share }
+import ./categories { Category, Share, Tally }
+import ./flaws { Flaw }
 import ./number { Key, Number, Scale }
+import ./places { Place }
 import ./quantiles { BinCount, Spread }
-import ./ranges { End }
+import ./ranges { Allowed, End, Expected, Range }
+import ./stability { Options }
+import ./summaries { Numbers }
 
 const format_name = "stability baseline"
 const format_version = 1
@@ -40,7 +44,7 @@ type SavedValues = numbers(SavedNumbers) | categories(SavedCategories)
 data SavedNumbers { kind: Scale, bins: SavedSpread?, violations: Size }
 
 // The numbers are texts, since JSON has no infinity or dates, and many tools round a long number.
-data SavedSpread { smallest: Text, largest: Text, edges: List<Text>, counts: List<Size> }
+data SavedSpread { smallest: Text, largest: Text, edges: List<Text>, counts: List<Int> }
 
 data SavedCategories { common: List<Category>, other: Size }
 
@@ -82,8 +86,110 @@ fn save_spread(spread: Spread, scale: Scale) -> SavedSpread {
     smallest: save_number(spread.smallest, scale),
     largest: save_number(spread.largest, scale),
     edges: spread.edges.map(edge => save_number(edge, scale)),
-    counts: spread.counts.map(count => Size(count)),
+    counts: spread.counts,
   }
 }
 
 fn save_number(key: Key, scale: Scale) -> Text { "{Number { scale, key }}" }
+
+pub type LoadProblem =
+  // The text is cut short, isn't JSON, or isn't laid out as a baseline is.
+  | malformed(reason: Text)
+  | unknown_version(Int)
+  // A field says what no reference batch could give.
+  | impossible(path: Text, reason: Text)
+
+LoadProblem is Shown {
+  fn text(self) -> Text {
+    match self {
+      :malformed(reason) => "the text isn't a baseline: {reason}"
+      :unknown_version(version) => "the baseline has the unknown version {version}"
+      :impossible(path, reason) => "the baseline's field {path} is impossible: {reason}"
+    }
+  }
+}
+
+// This is read first, since another version may be laid out in any way.
+data Header is Json { format: Text, version: Int }
+
+pub fn load(text: Str) -> Baseline fails LoadProblem {
+  header = json.decode<Header>(text) catch e { fail :malformed("{e}") }
+  if header.format != format_name { fail :malformed("its format isn't \"{format_name}\"") }
+  if header.version != format_version { fail :unknown_version(header.version) }
+
+  saved = json.decode_strict<Saved>(text) catch e { fail :malformed("{e}") }
+  options = Options { max_bins: saved.max_bins, rare_below: saved.rare_below }
+  var kept = List<Kept>()
+  for field in saved.fields {
+    loaded = load_field(field, saved.records, options) catch flaw {
+      fail :impossible(field.path, flaw.reason)
+    }
+
+    kept.push(loaded)
+  }
+
+  Baseline.assemble(saved.records, options, kept) catch shared {
+    fail :impossible(shared.path, Flaw.repeated_path.reason)
+  }
+}
+
+fn load_field(field: SavedField, records: BatchSize, options: Options) -> Kept fails Flaw {
+  place = Place {
+    path: field.path,
+    enforced: field.where_ranges.map(range => Range {
+      unit: range.unit,
+      low: range.low,
+      high: range.high,
+    }),
+    expected: field.line_ranges.map(range => Expected(range.low, range.high)),
+  }
+
+  size = Size.of(records - field.missing) else fail :wrong_total
+  summary: summaries.Summary = match field.values {
+    :numbers(saved) => :numbers(load_numbers(saved, place, size, options.max_bins))
+    :categories(_) if not place.expected.is_empty() => fail :unsuitable_range
+    :categories(saved) =>
+      :categories(Tally.restore(saved.common, saved.other, size, records, options.rare_below))
+  }
+
+  Kept { place, summary }
+}
+
+// `size` is how many records have a number.
+fn load_numbers(saved: SavedNumbers, place: Place, size: Size, max_bins: BinCount) -> Numbers
+    fails Flaw {
+  scale = saved.kind
+  allowed = ranges.allowed_by(place.expected, scale) else fail :unsuitable_range
+  if saved.violations >= 1 and allowed.on(scale) == Allowed {}.on(scale) {
+    fail :no_limit_to_violate
+  }
+
+  valid = Size.of(size - saved.violations) else fail :wrong_total
+  binned = saved.bins else {
+    if valid != 0 { fail :wrong_total }
+    return Numbers { scale, allowed, violations: saved.violations }
+  }
+
+  spread = load_spread(binned, scale, valid, max_bins)
+  for key in [spread.smallest, spread.largest] {
+    if not allowed.has(key) or place.enforced.any(range => range.rules_out(scale, key)) {
+      fail :out_of_range
+    }
+  }
+
+  Numbers { scale, allowed, spread, violations: saved.violations }
+}
+
+fn load_spread(saved: SavedSpread, scale: Scale, size: Size, max_bins: BinCount) -> Spread
+    fails Flaw {
+  var edges = List<Key>()
+  for edge in saved.edges { edges.push(load_number(edge, scale)) }
+
+  smallest = load_number(saved.smallest, scale)
+  largest = load_number(saved.largest, scale)
+  Spread.restore(smallest, largest, edges, saved.counts, size, max_bins)
+}
+
+fn load_number(text: Str, scale: Scale) -> Key fails Flaw {
+  scale.read_exactly(text) else fail :wrong_kind
+}

@@ -12,10 +12,12 @@ import ./places
 import ./printing
 import ./quantiles
 import ./ranges
+import ./saving
 
 pub trait Profiled = columns.Profiled
 
 pub type Baseline = baselines.Baseline
+pub type LoadProblem = saving.LoadProblem
 pub type Field = fields.Field
 pub type Bin = bins.Bin
 pub type BinKind = bins.BinKind

@@ -20,12 +20,17 @@ fn label(kind: stability.BinKind) -> Text {
   }
 }
 
+// Makes a baseline, and saves and loads it.
 pub fn baseline_of<R: Profiled>(
   reference: [R],
   options: Options = Options {},
   normalize: readonly fn(path: Str, raw: Str) -> Text? = stability.as_written,
 ) -> Baseline {
-  Baseline.of(reference, options, normalize)
+  made = Baseline.of(reference, options, normalize)
+  text = made.save()
+  loaded = Baseline.load(text) catch e { panic("{e}") }
+  expect loaded.save() == text
+  loaded
 }
 
 // A report's lines without their heading, and with one space between words.

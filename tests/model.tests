@@ -293,7 +293,9 @@ test "a baseline gives the report that its reference would" (
   current: Wilds,
   options: Options,
 ) {
-  expect baseline_of(reference, options).compare(current) == profile(reference, current, options)
+  report = profile(reference, current, options)
+  expect stability.Baseline.of(reference, options).compare(current) == report
+  expect baseline_of(reference, options).compare(current) == report
 }
 
 test "the order of the records doesn't show in a saved baseline" (batch: Wilds, options: Options) {

@@ -43,6 +43,11 @@ test "the text has the format that README.md describes" {
     == version_1.lines().map(line => line.trim()).join("")
 }
 
+test "a text of version 1 loads, however it's spaced" {
+  expect Baseline.load(version_1).compare(sales[1..])
+    == stability.profile(sales, sales[1..], Options { max_bins: 2, rare_below: 0.5 })
+}
+
 data Customer { secret: Text, email: Text, city: Text, n: Int }
 Customer is Profiled { skip secret }
 
