@@ -1,10 +1,12 @@
 // Profiles inputs that would be slow or crash if the work weren't in proportion to the data.
 
-import stability { profile }
+import stability { Baseline, Profiled, Report, profile }
 
 data Event { id: Text, amount: F64, items: List<Int> }
 data Charge { fee: Int, card: (Int, Bool)? }
 data Chain { weight: Int, next: Box<Chain>? }
+data Customer { secret: Text, email: Text, city: Text, n: Int }
+Customer is Profiled { skip secret }
 
 const batch_size = 500_000
 const longest_list = 50_000
@@ -18,8 +20,18 @@ fn events(shift: F64) -> List<Event> {
   })
 }
 
+// Profiles the batches directly, and checks that a saved baseline gives the same report.
+fn profile_both_ways<R: Profiled>(reference: [R], current: [R]) -> Report {
+  report = profile(reference, current)
+  if Baseline.load(Baseline.of(reference).save()).compare(current) != report {
+    panic("a baseline gave another report")
+  }
+
+  report
+}
+
 fn check_wide() {
-  report = profile(events(0.0), events(F64(batch_size / 2)))
+  report = profile_both_ways(events(0.0), events(F64(batch_size / 2)))
   if report.fields.size != longest_list + 3 { panic("a field was lost") }
 
   first = report.fields[0]
@@ -33,7 +45,7 @@ fn check_wide() {
 fn check_moved() {
   reference = List.filled(batch_size, Charge { fee: 0, card: none })
   current = List.filled_by(batch_size, at => Charge { fee: at + 1, card: (at, true) })
-  report = profile(reference, current)
+  report = profile_both_ways(reference, current)
   if report.fields.size != 4 or report.fields.any(field => field.psi < 1.0) {
     panic("a constant that moved or a tuple that appeared hasn't drifted")
   }
@@ -45,11 +57,27 @@ fn check_deep() {
   batch = [chain]
 
   // Each level has its weight, and each but the first has a field for whether it's there.
-  if profile(batch, batch).fields.size != 2 * depth - 1 { panic("a level was lost") }
+  if profile_both_ways(batch, batch).fields.size != 2 * depth - 1 { panic("a level was lost") }
+}
+
+fn check_saved_size() {
+  customers = List.filled_by(1_000_000, i => Customer {
+    secret: "hidden",
+    email: "user{i}",
+    city: "Oslo",
+    n: i,
+  })
+
+  text = Baseline.of(customers).save()
+  if text.size >= 10_000 { panic("a baseline grew with its records") }
+  if not text.contains("Oslo") or text.contains("hidden") or text.contains("user") {
+    panic("a baseline has the wrong names")
+  }
 }
 
 fn main() {
   check_wide()
   check_moved()
   check_deep()
+  check_saved_size()
 }

@@ -114,3 +114,117 @@ expect "{stability.LoadProblem.unknown_version(7)}" == "the baseline has the unk
 
 expect "{stability.LoadProblem.impossible("a", "why")}"
   == "the baseline's field a is impossible: why"
+
+// Whatever was loaded has to give a sound report, which prints.
+fn expect_sound<R: Profiled>(baseline: Baseline, current: [R]) {
+  report = baseline.compare(current) catch :changed_field(_) { return }
+  expect "{report}".lines().size == report.fields.size + 1
+  for field in report.fields {
+    expect field.bins.sum(bin => bin.reference) == report.sizes.reference
+    expect field.bins.sum(bin => bin.current) == current.size
+    edges = field.edges().map(edge => edge.to_float())
+    expect edges.is_sorted() and Set.of(field.edges().map(edge => "{edge}")).size == edges.size
+    expect "{field}".lines().size == field.bins.size + 2
+  }
+}
+
+// Values at and beyond the limits of each part of the format.
+const odd_values: List<Text> = [
+  "0",
+  "1",
+  "2",
+  "-1",
+  "0.5",
+  "1e999",
+  "72057594037927936",
+  "9223372036854775807",
+  "null",
+  "true",
+  `""`,
+  `"0"`,
+  `"25"`,
+  `"-Infinity"`,
+  `"NaN"`,
+  `"1e32767"`,
+  `"\u001b\n"`,
+  `"\ud83d"`,
+  `"age"`,
+  `"-170141183460469231731687303715884105728"`,
+  `"9999-12-31"`,
+  `"99999999999999999999s"`,
+  `"whole"`,
+  `"float32"`,
+  `"float64"`,
+  `"duration"`,
+  `"moment"`,
+  `"timestamp"`,
+  `"date"`,
+  `{"decimal":0}`,
+  `{"decimal":18}`,
+  `"items"`,
+]
+
+// Returns where each string, number and Bool is, apart from the names of members.
+fn value_spans(text: Str) -> List<(Int, Int)> {
+  var spans = List<(Int, Int)>(), start = 0
+  for at, byte in text.bytes {
+    if not `{}[],:`.has(byte) { continue }
+    if at > start and byte != ':' { spans.push((start, at)) }
+    start = at + 1
+  }
+
+  spans
+}
+
+fn expect_refused_or_sound(text: Str) {
+  baseline = Baseline.load(text) catch problem {
+    expect not "{problem}".is_empty()
+    return
+  }
+
+  expect_sound(baseline, visits[..])
+  expect_sound(baseline, [true])
+  expect Baseline.load(baseline.save()).save() == baseline.save()
+}
+
+test "a text with any one value changed is refused or sound" {
+  text = saved_visits()
+  for (start, end) in value_spans(text) {
+    for value in odd_values { expect_refused_or_sound(text[..start] + value + text[end..]) }
+  }
+}
+
+test "a text with several values changed is refused or sound" (changes: [(u8, u8); 3]) {
+  var text = saved_visits()
+  for (place, choice) in changes {
+    spans = value_spans(text)
+    (start, end) = spans[place % spans.size]
+    text = text[..start] + odd_values[choice % odd_values.size] + text[end..]
+  }
+
+  expect_refused_or_sound(text)
+}
+
+test "any value is refused or sound as any kind's number, or as the end of its range" {
+  template = `
+    {"format":"stability baseline","version":1,"records":1,"max_bins":1,"rare_below":0,"fields":[
+      {"path":"n","where_ranges":[{"unit":"number","high":{"value":END}}],"line_ranges":[LINE],
+        "values":{"numbers":{"kind":KIND,
+          "bins":{"smallest":END,"largest":END,"edges":[],"counts":[1]},"violations":0}},
+        "missing":0}]}
+    `
+  ranged = template.replace("LINE", each("", `{"low":END}`))
+  for kind in odd_values {
+    for end in odd_values {
+      expect_refused_or_sound(ranged.replace("KIND", kind).replace("END", end))
+    }
+  }
+}
+
+test "a baseline of the most records that a batch could have is compared and printed" {
+  half = 1 << 55
+  text = edited(four_counts(), `"records":4`, "\"records\":{2 * half}")
+  baseline = Baseline.load(edited(text, "[2,2]", each("[{half},{half}]", "[{2 * half - 1},1]")))
+  expect_sound(baseline, [1, 3, 3].map(n => Count { n }))
+  expect_sound(baseline, [1, 3].map(n => Count { n }))
+}
