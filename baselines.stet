@@ -12,11 +12,14 @@ import ./summaries { Numbers, Summary }
 
 pub type Baseline {
   // How many records the reference had.
-  internal records: BatchSize,
-  internal options: Options,
-  // In the order of their paths.
-  internal kept: List<Kept>,
+  internal readonly records: BatchSize,
+  internal readonly options: Options,
+  internal readonly kept: List<Kept>,
 } where every field in kept { field.summary.size() <= records }
+  // The fields are in the order of their paths, and no two share one.
+  claim every j in 0..@kept.size {
+    every i in 0..j { @kept[i].place.path < @kept[j].place.path }
+  }
 
 // One field of the reference. Its place has just its path and its ranges.
 internal data Kept { place: Place, summary: Summary }
@@ -54,6 +57,8 @@ internal fn Baseline.assemble(
 }
 
 fn first_repeated(sorted: [Str]) -> Text? {
+  claim (result is none) == every at in 1..sorted.size { sorted[at - 1] != sorted[at] }
+
   for at in 1..sorted.size {
     if sorted[at - 1] == sorted[at] { return sorted[at] }
   }
@@ -62,7 +67,7 @@ fn first_repeated(sorted: [Str]) -> Text? {
 }
 
 // Returns none if the column's expected ranges don't suit it.
-fn summarize(
+internal fn summarize(
   place: Place,
   values: Values,
   records: BatchSize,
@@ -120,13 +125,18 @@ pub fn Baseline.compare<R: Profiled>(
 data Comparison { fields: List<Field> = [], changed: List<Text> = [], misfit: Text? = none }
 
 fn Baseline.summary_at(self, path: Str) -> read Summary? {
+  claim (result is none) == every field in @kept { field.place.path != path }
+  claim every field in @kept {
+    if field.place.path == path { result is some(found) and identical(found, field.summary) }
+  }
+
   field = try @kept.get(@kept.partition_point(field => field.place.path < path))
   if field.place.path == path { field.summary } else { none }
 }
 
 // Returns none if the field has changed. One that the baseline lacks had no values in the
 // reference.
-fn compare_column(
+internal fn compare_column(
   kept: read Summary?,
   place: Place,
   values: Values,
@@ -134,6 +144,9 @@ fn compare_column(
   sizes: Sizes,
   normalize: readonly fn(path: Str, raw: Str) -> Text?,
 ) -> Field? {
+  claim (result is none) == (kept is some(summary) and has_changed(summary, values, allowed))
+  claim if result is some(field) { field.path == place.path and field.sizes == sizes }
+
   match values {
     :numbers(scale, keys) => match kept {
       none => fields.against_numbers(place, Numbers { scale, allowed }, keys.current, sizes)
@@ -149,6 +162,16 @@ fn compare_column(
   }
 }
 
+// Whether a field is now another kind of value, or its ranges allow different numbers.
+spec fn has_changed(kept: Summary, values: Values, allowed: Allowed) -> Bool {
+  match kept {
+    :categories(_) => values is :numbers(_, _)
+    :numbers(numbers) => not (values is :numbers(scale, _)
+      and scale == numbers.scale
+      and summaries.allow_the_same(numbers.allowed, allowed, scale))
+  }
+}
+
 fn compare_names(kept: read Summary?, place: Place, current: [Str], sizes: Sizes) -> Field? {
   match kept {
     none => fields.against_categories(place, Tally.empty(), current, sizes)
@@ -158,6 +181,15 @@ fn compare_names(kept: read Summary?, place: Place, current: [Str], sizes: Sizes
 }
 
 fn Baseline.finish(self, take found: Comparison, sizes: Sizes) -> Report fails Problem {
+  claim if (old found).misfit is not none or not (old found).changed.is_empty() { fails }
+  claim if succeeds {
+    every field in (old found).fields { result.fields.has(field) }
+  }
+
+  claim if succeeds {
+    every kept in @kept { result.fields.any(field => field.path == kept.place.path) }
+  }
+
   if found.misfit is some(path) { fail :unsuitable_range(path) }
 
   paths = found.fields.map(field => field.path[..]) + found.changed.map(path => path[..])
@@ -166,8 +198,16 @@ fn Baseline.finish(self, take found: Comparison, sizes: Sizes) -> Report fails P
 
   in_current = Set.of(paths)
   var gone = List<Field>()
-  for field in @kept {
-    if not in_current.has(field.place.path) { gone.push(field.with_no_values(sizes)) }
+  for at, kept in @kept {
+    invariant every done in @kept[..at] {
+      in_current.has(done.place.path) or gone.any(field => field.path == done.place.path)
+    }
+
+    if not in_current.has(kept.place.path) { gone.push(kept.with_no_values(sizes)) }
+  }
+
+  prove every kept in @kept {
+    (found.fields + gone).any(field => field.path == kept.place.path)
   }
 
   stability.report_of(take found.fields + gone, sizes)
@@ -175,6 +215,9 @@ fn Baseline.finish(self, take found: Comparison, sizes: Sizes) -> Report fails P
 
 // A field that the current batch lacks is missing in all of its records.
 fn Kept.with_no_values(self, sizes: Sizes) -> Field {
+  claim result.path == @place.path
+  claim every bin in result.bins { bin.current == 0 or bin.kind is :missing }
+
   match @summary {
     :numbers(numbers) => fields.against_numbers(@place, numbers, [], sizes)
     :categories(tally) => fields.against_categories(@place, tally, [], sizes)

@@ -60,6 +60,7 @@ pub fn Tally.restore(
   batch_size: bins.BatchSize,
   rare_below: Share,
 ) -> Tally fails Flaw {
+  put_in_order(edit common)
   if common.sum(category => i128(category.count)) + rare != size { fail :wrong_total }
 
   var names = Set<Str>()
@@ -71,7 +72,7 @@ pub fn Tally.restore(
   // If one record makes a category common, none can be rare.
   if rare >= 1 and is_common(1, batch_size, rare_below) { fail :wrongly_pooled }
 
-  put_in_order(edit common)
+  prove common.sum(category => category.count) == common.sum(category => i128(category.count))
   Tally { common, size }
 }
 

@@ -526,7 +526,7 @@ proof fn count_converted<T: Exact>(items: [T], convert: fn(T) -> T?, wanted: T) 
 }
 
 // Whether the two batches have the same values, in any order.
-spec fn is_unchanged<T: Equal>(values: Batches<T>, sizes: Sizes) -> Bool {
+internal spec fn is_unchanged<T: Equal>(values: Batches<T>, sizes: Sizes) -> Bool {
   sizes.reference == sizes.current and is_permutation(values.reference, values.current)
 }
 

@@ -1,7 +1,12 @@
 // The walk over a type can only be proved for a particular type, so this proves whole reports for a
 // sample record. Without it, `profile` is tried on an unknown type, whose calls can't be followed.
 
-import ./stability { Options, Report }
+import ./baselines
+import ./batches { Batches }
+import ./bins { Sizes }
+import ./columns { Values }
+import ./places { Place }
+import ./stability { Options, Report, as_written }
 
 pub data Address { country: Text }
 pub data Loan { age: Int, income: F64?, is_new: Bool, address: Address, previous: Address? }
@@ -25,3 +30,33 @@ pub fn profile_loans(reference: [Loan], current: [Loan], options: Options) -> Re
 spec fn has_field(report: Report, path: Str) -> Bool {
   report.fields.any(field => field.path == path)
 }
+
+// Summing up a column's reference alone, and then comparing its current values alone, gives the
+// field that profiling both together does. Texts are left out, since a normalizer may answer each
+// call differently.
+pub fn summary_is_enough(
+  place: Place,
+  both: Values,
+  sizes: Sizes,
+  options: Options,
+) -> ProofOnly<Bool> {
+  claim result
+
+  (reference, current): (Values, Values) = match both {
+    :numbers(scale, keys) =>
+      (:numbers(scale, reference_of(keys)), :numbers(scale, current_of(keys)))
+    :labels(names) => (:labels(reference_of(names)), :labels(current_of(names)))
+    :presence(names) => (:presence(reference_of(names)), :presence(current_of(names)))
+    :texts(_) => return proof_only(true)
+  }
+
+  direct = stability.profile_column(place, both, sizes, options, as_written)
+  summary = baselines.summarize(place, reference, sizes.reference, options, as_written)
+    else return proof_only(direct is none)
+  allowed = current.allowed_by(place.expected) else return proof_only(false)
+  compared = baselines.compare_column(summary, place, current, allowed, sizes, as_written)
+  proof_only(identical(compared, direct))
+}
+
+fn reference_of<T: Copy>(both: Batches<T>) -> Batches<T> { Batches { reference: both.reference } }
+fn current_of<T: Copy>(both: Batches<T>) -> Batches<T> { Batches { current: both.current } }

@@ -156,6 +156,10 @@ pub fn profile<R: Profiled>(
 }
 
 internal fn report_of(take found: List<Field>, sizes: Sizes) -> Report {
+  claim every path: Str {
+    result.fields.any(field => field.path == path) == (old found).any(field => field.path == path)
+  }
+
   found.sort_by(field => (-field.psi, field.path[..]))
   Report { fields: found, sizes }
 }
@@ -184,7 +188,7 @@ fn survey<R: Profiled>(
 }
 
 // Returns none if the column's expected ranges don't suit it.
-fn profile_column(
+internal fn profile_column(
   place: places.Place,
   values: columns.Values,
   sizes: Sizes,
@@ -193,6 +197,7 @@ fn profile_column(
 ) -> Field? {
   claim (result is not none) == suits(place.expected, values)
   claim if result is some(field) { field.path == place.path and field.sizes == sizes }
+  claim if result is some(field) and is_unchanged(values, sizes) { field.psi == 0.0 }
 
   allowed = try values.allowed_by(place.expected)
   match values {
@@ -200,6 +205,13 @@ fn profile_column(
     :texts(raw) => fields.of_texts(place, raw, sizes, options.rare_below, normalize)
     :labels(names) | :presence(names) =>
       fields.of_categories(place, names, sizes, options.rare_below)
+  }
+}
+
+spec fn is_unchanged(values: columns.Values, sizes: Sizes) -> Bool {
+  match values {
+    :numbers(_, keys) => fields.is_unchanged(keys, sizes)
+    :texts(names) | :labels(names) | :presence(names) => fields.is_unchanged(names, sizes)
   }
 }
 

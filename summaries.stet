@@ -54,5 +54,27 @@ pub spec fn Numbers.may_have_had(self, key: Key) -> Bool {
 
 // Whether these were counted as numbers of that kind and range would be.
 pub fn Numbers.suits(self, scale: Scale, allowed: Allowed) -> Bool {
+  claim result == (@scale == scale and allow_the_same(@allowed, allowed, scale))
+
+  // If the ranges differ, they do so at one of these ends.
+  spec (lowest, highest) = scale.limits()
+  prove every end in [
+    max(@allowed.low, lowest),
+    min(@allowed.high, highest),
+    max(allowed.low, lowest),
+    min(allowed.high, highest),
+  ] {
+    if allow_the_same(@allowed, allowed, scale) and lowest <= end <= highest {
+      @allowed.has(end) == allowed.has(end)
+    }
+  }
+
   @scale == scale and @allowed.on(scale) == allowed.on(scale)
+}
+
+pub spec fn allow_the_same(a: Allowed, b: Allowed, scale: Scale) -> Bool {
+  (lowest, highest) = scale.limits()
+  every key: Key {
+    if lowest <= key <= highest { a.has(key) == b.has(key) }
+  }
 }
