@@ -72,6 +72,9 @@ fn Spread.could_be_at_quantiles(self, max_bins: BinCount) -> Bool {
   bin_count = min(max_bins, @size)
   var ranks = 0, steps = 0
   for at in 0..@edges.size {
+    invariant at == @edges.size or ranks == @counts[..at].sum()
+
+    prove @counts[..at + 1].sum() <= @size
     ranks = if at == @edges.size - 1 { @size } else { ranks + @counts[at] }
     steps_so_far = min(Int(i128(ranks) * bin_count / @size), bin_count - 1)
     if steps_so_far == steps { return false }

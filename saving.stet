@@ -113,6 +113,8 @@ LoadProblem is Shown {
 data Header is Json { format: Text, version: Int }
 
 pub fn load(text: Str) -> Baseline fails LoadProblem {
+  claim never panics
+
   header = json.decode<Header>(text) catch e { fail :malformed("{e}") }
   if header.format != format_name { fail :malformed("its format isn't \"{format_name}\"") }
   if header.version != format_version { fail :unknown_version(header.version) }
@@ -121,6 +123,8 @@ pub fn load(text: Str) -> Baseline fails LoadProblem {
   options = Options { max_bins: saved.max_bins, rare_below: saved.rare_below }
   var kept = List<Kept>()
   for field in saved.fields {
+    invariant every done in kept { done.summary.size() <= saved.records }
+
     loaded = load_field(field, saved.records, options) catch flaw {
       fail :impossible(field.path, flaw.reason)
     }
@@ -134,6 +138,8 @@ pub fn load(text: Str) -> Baseline fails LoadProblem {
 }
 
 fn load_field(field: SavedField, records: BatchSize, options: Options) -> Kept fails Flaw {
+  claim if succeeds { result.summary.size() <= records }
+
   place = Place {
     path: field.path,
     enforced: field.where_ranges.map(range => Range {
