@@ -82,3 +82,5 @@
 - A field counts as one that both sides have even if no record has a value for it.
 - Loading takes any spacing, and members, fields and categories in any order. It refuses a member that
   it doesn't know, and a number that isn't written just as a report prints it.
+- A printed table isn't lined up if that would make its first column over 100 MB. Otherwise one very
+  long path or category in a loaded text could fill the memory.

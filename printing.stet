@@ -71,6 +71,16 @@ fn label(kind: BinKind) -> Text {
 
 fn percent(count: Int, size: Int) -> Text { "{(100.0 * F64(count) / F64(size)).to_fixed(1)}%" }
 
+const max_aligned_bytes = 100_000_000
+
 fn table_of(rows: [List<Text>], alignments: [unicode.Align]) -> Text {
+  // Every row is padded to the longest path or category, so a loaded text of a few megabytes could
+  // make a table that fills the memory.
+  longest = rows.map(row => row[0].size).max() else 0
+  if i128(longest) * rows.size <= max_aligned_bytes { return aligned(rows, alignments) }
+  rows.chunks(1).map(row => aligned(row, alignments)).join("\n")
+}
+
+fn aligned(rows: [List<Text>], alignments: [unicode.Align]) -> Text {
   unicode.format_table(rows, alignments).trim_suffix("\n")
 }

@@ -75,9 +75,22 @@ fn check_saved_size() {
   }
 }
 
+// Lined up, each of these tables would take 50 GB.
+fn check_long_name() {
+  names = List.filled_by(50_000, at => if at == 0 { "x".repeat(1_000_000) } else { "{at}" })
+  keys = Baseline.load(Baseline.of([Set.of(names)]).save())
+  if "{keys.compare([true])}".size > 5_000_000 { panic("a long path padded every row") }
+
+  categories = Baseline.load(Baseline.of(names, stability.Options { rare_below: 0.0 }).save())
+  if "{categories.compare([true]).fields[0]}".size > 5_000_000 {
+    panic("a long category padded every row")
+  }
+}
+
 fn main() {
   check_wide()
   check_moved()
   check_deep()
   check_saved_size()
+  check_long_name()
 }

@@ -66,3 +66,10 @@ test "the data can't send escapes to a terminal" {
   expect not "{report}".contains("\u{1b}")
   expect report.fields.all(field => not "{field}".contains("\u{1b}"))
 }
+
+test "a table that's too large to line up still has each row, and no escapes" {
+  batch = [Set.of(List.filled_by(200, at => "\u{1b}{at}") + ["x".repeat(500_000)])]
+  lines = "{profile(batch, batch)}".lines().map(line => Text(line))
+  expect lines.size == 203
+  expect lines[..2] == ["field  psi  notes", "[\u{fffd}0]  0.0000"]
+}
