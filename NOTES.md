@@ -76,11 +76,11 @@
 - If a comparison with a baseline could be refused for several reasons, the first of these is given:
   an empty batch, an unsuitable range, a shared path, a changed field. Of several shared paths, the
   first in the order of paths is named.
-- A field's ranges are compared with a baseline's by the numbers of its kind that they allow, however
-  they're written. So `at_least(-F64.infinity())` is the same as no range. All integers are one kind,
-  so adding `at_least(0)` to a u8 is a change.
+- A field's ranges are compared with a baseline's by the numbers of its kind that they allow,
+  however they're written. So `at_least(-F64.infinity())` is the same as no range. All integers are
+  one kind, so adding `at_least(0)` to a u8 is a change.
 - A field counts as one that both sides have even if no record has a value for it.
-- Loading takes any spacing, and members, fields and categories in any order. It refuses a member that
-  it doesn't know, and a number that isn't written just as a report prints it.
+- Loading takes any spacing, and members, fields and categories in any order. It refuses a member
+  that it doesn't know, and a number that isn't written just as a report prints it.
 - A printed table isn't lined up if that would make its first column over 100 MB. Otherwise one very
   long path or category in a loaded text could fill the memory.

@@ -2,7 +2,8 @@
 
 A Stet package that says which inputs shifted. Give it a reference batch and a current batch of your
 own record type. It bins every field, scores it by the population stability index (PSI), and ranks
-the fields by drift. There's no schema to write.
+the fields by drift. There's no schema to write. The reference can also be saved as a small
+baseline, so that later checks don't need its records.
 
 Add it to a program with `stet add PATH/TO/THIS/FOLDER local/stability`.
 
@@ -82,6 +83,85 @@ that can be out of range, declare `between`, `at_least` or `at_most` in the reco
 Numbers outside that are counted in a violations bin. If a field's own type declares a range too,
 both hold.
 
+## Baselines
+
+A baseline keeps only what a report needs of the reference, so its size goes by its fields and bins,
+and not by its records. With the loans above:
+
+```stet
+import local/stability { Baseline }
+
+fn upper(_path: Str, raw: Str) -> Text? { raw.upper_ascii() }
+
+// Where the model is trained. Store the text wherever you like.
+fn keep(reference: [Loan]) -> Text { Baseline.of(reference, normalize: upper).save() }
+
+// Where it runs.
+fn check(stored: Str, current: [Loan]) {
+  baseline = Baseline.load(stored)
+  Console.print("{baseline.compare(current, normalize: upper)}")
+}
+```
+
+`Baseline.of(reference, options, normalize)` fails as `profile` does. `compare(current, normalize)`
+gives the report or the refusal that `profile` would, with the baseline's options, for any number of
+batches. `Baseline.load(text)` fails with a `LoadProblem` that says why, if the text is cut short,
+isn't a baseline, has an unknown version, or has a field that no reference could give.
+
+- **Give `compare` the same normalizer again.** It can't be saved, and a different one, or none,
+  shows as drift.
+- **Fields are matched by path alone.** So two keys that print alike are one field if they're in
+  different batches. If two fields of one batch share a path, making or comparing fails with
+  `:shared_path`.
+- **The current batch may be of any type.** A field that only one side has, such as one that was
+  added, removed or renamed, is missing in every record of the other. One that only the baseline has
+  shows the ranges that it had then, and the rest show today's.
+- **The saved counts can't be redone.** So `compare` fails with `:changed_field` if a field is now
+  another kind of value, or if the ranges in its lines allow different numbers. All integers are one
+  kind, and so are all categories. Each other sort of number is its own kind, as is each count of
+  decimal places. A field may become optional, and its `where` may change.
+
+### What a baseline reveals
+
+- How many records there were, the options, and each field's path, kind, ranges and counts.
+- Each numeric field's edges, and its smallest and largest numbers that aren't violations. These are
+  real records' exact values, and in a small batch they may be all of them.
+- The names of the common categories. With the default `rare_below`, that's every category of a
+  batch of up to 100 records.
+- Every Map key and Set member, even if only one record has it, since it's in a path. Paths also
+  show the longest list's size, and the names of a variant's cases that hold values.
+
+It has nothing of a skipped field, and doesn't list the categories that were pooled into the other
+bin. So skip a field whose numbers or keys are personal.
+
+### The format
+
+The text is one line of JSON, and the same records in any order give the same bytes. Here it's
+spaced out, and has two of the loans' three fields.
+
+```json
+{"format":"stability baseline","version":1,"records":3,"max_bins":10,"rare_below":0.01,"fields":[
+  {"path":"address.country","where_ranges":[],"line_ranges":[],
+    "values":{"categories":{"common":[{"name":"NO","count":2},{"name":"SE","count":1}],"other":0}},
+    "missing":0},
+  {"path":"age","where_ranges":[],"line_ranges":[{"low":"18","high":"120"}],
+    "values":{"numbers":{"kind":"whole",
+      "bins":{"smallest":"25","largest":"40","edges":["25"],"counts":[1,2]},"violations":0}},
+    "missing":0}]}
+```
+
+| Member | What it holds |
+|-|-|
+| `fields` | The fields, in the order of their paths. Each one's counts add up to `records` |
+| `where_ranges` | Each has a `unit` (`number`, `bytes`, `characters` or `items`), and a `low` and a `high` such as `{"value":"0","is_open":false}`. An end with no limit is left out |
+| `line_ranges` | The ranges from `between`, `at_least` and `at_most`. An end with no limit is left out |
+| `categories` | The `common` ones, from most common to least, and how many records have an `other` one |
+| `kind` | `"whole"`, `{"decimal":PLACES}`, `"float32"`, `"float64"`, `"duration"`, `"moment"`, `"timestamp"` or `"date"` |
+| `bins` | The numbers that aren't violations, or left out if there are none. There's a count for each side of each edge, from low to high. A constant has the same `smallest` and `largest` |
+
+A field's numbers are strings, written just as a report prints them, so none is rounded. Loading
+checks each field by itself. It can't tell that a text was changed into another plausible one.
+
 ## What's proved
 
 These hold for each field, given the values that were read for it, its range and its options. For a
@@ -121,13 +201,25 @@ optional number, a Bool, a nested text and an optional record, and no range or n
 batches of those are accepted unless one is empty, the report has just the record's six fields under
 their paths, and identical batches score zero in all six.
 
+These hold for baselines.
+
+- No text makes `load` panic, and no baseline has two fields with one path.
+- Whatever text was loaded, each field of a report has bins that add up to the size of each batch,
+  and each value that was read from the current batch is in exactly one. Its edges are strictly
+  increasing, and each bin of numbers, constant's bin and category's bin holds a reference record.
+- Summing up one field's reference values and then comparing its current ones gives exactly what
+  `profile` gives for that field. That leaves out text fields, and saving and loading in between.
+- A field is found to have changed just if its kind has, or if its ranges allow different numbers
+  between that kind's lowest and highest.
+
 The claims on generic code are proved for the record types and normalizers in this package. To have
 one proved for yours, put a claim on your own function that calls `profile`.
 
 ## What's checked on every call
 
 A field has no more values than its batch has records, it's measured against the real batches'
-sizes, and its score is finite and not negative. If a bug broke one of these, `profile` would panic.
+sizes, and its score is finite and not negative. If a bug broke one of these, `profile`,
+`Baseline.of` or `compare` would panic.
 
 ## What's only tested
 
@@ -142,3 +234,8 @@ Much of this is compared with a slow model, in tests/model.tests.
 - That a field scores above zero if a bin's share has changed.
 - The order of a field's bins, `edges()`, `violations()`, `beyond_reference`, the options' defaults
   and the printing.
+- That a baseline's whole report is the one that `profile` gives, also after saving and loading.
+  That includes fields that only one side has, and which refusal is given.
+- What the saved text holds, that the order of the records doesn't show in it, and which texts are
+  refused.
+- Each kind's lowest and highest number, and that no loaded text crashes comparing or printing.
