@@ -185,7 +185,6 @@ proof fn the_rest_are_pooled(common: [Category], names: [Str]) {
   if common.last() is some(last) {
     before = common[..common.size - 1]
     the_rest_are_pooled(before, names)
-    prove not is_named(before, last.name)
 
     // The last category takes its records out of the pool, and no others.
     prove unnamed(before, names) == unnamed(common, names) + names.count_of(last.name)

@@ -180,7 +180,6 @@ internal fn against_numbers(place: Place, kept: Numbers, current: [Key], sizes: 
       binned.count(bin => takes_number(bin.kind, key, allowed, constant)) == Int(allowed.has(key))
     }
   } by {
-    cases allowed.has(key)
     prove if allowed.has(key) { valid.has(key) or is_within(kept.spread, key) }
     prove if allowed.has(key) {
       binned.count(bin => takes_number(bin.kind, key, allowed, constant))
@@ -286,10 +285,6 @@ proof fn edges_are_quantiles(
   require if kept is some(spread) { spread.is_at_quantiles(reference, max_bins) }
 
   claim quantiles.splits_at_quantiles(among, reference, max_bins)
-
-  if kept is some(spread) {
-    prove reference.sorted()[reference.size - 1] == spread.largest
-  }
 }
 
 // A constant has no quantiles to split at, and one bin for all numbers could never show it moving.
@@ -413,16 +408,7 @@ internal fn against_categories(place: Place, kept: Tally, current: [Str], sizes:
   }
 
   present = categories.category_bins(kept, current)
-  spec without_missing = present
   all = present + missing_bin(kept.size, current.size, sizes)
-  prove every name: Str {
-    categories.has_own_bin(all, name) == categories.has_own_bin(without_missing, name)
-  }
-
-  prove every names: [Str] {
-    categories.pooled(all, names) == categories.pooled(without_missing, names)
-  }
-
   proof each_is_in_one_bin(all, current)
   Field {
     path: place.path,
@@ -446,12 +432,7 @@ spec fn has_a_bin_for_each(among: [Bin], names: [Str]) -> Bool {
 proof fn each_is_in_one_bin(among: [Bin], names: [Str]) {
   require among.all_distinct(bin => bin.kind), has_a_bin_for_each(among, names)
 
-  claim every name in names { among.count(bin => takes_name(bin.kind, name, among)) == 1 } by {
-    prove if not categories.has_own_bin(among, name) { categories.pooled(among, names) >= 1 }
-
-    spec at = among.find_where(bin => takes_name(bin.kind, name, among)) else 0
-    bins.just_one(among, at, bin => takes_name(bin.kind, name, among))
-  }
+  claim every name in names { among.count(bin => takes_name(bin.kind, name, among)) == 1 }
 }
 
 spec fn takes_name(kind: bins.BinKind, name: Str, among: [Bin]) -> Bool {

@@ -56,19 +56,6 @@ pub spec fn Numbers.may_have_had(self, key: Key) -> Bool {
 pub fn Numbers.suits(self, scale: Scale, allowed: Allowed) -> Bool {
   claim result == (@scale == scale and allow_the_same(@allowed, allowed, scale))
 
-  // If the ranges differ, they do so at one of these ends.
-  spec (lowest, highest) = scale.limits()
-  prove every end in [
-    max(@allowed.low, lowest),
-    min(@allowed.high, highest),
-    max(allowed.low, lowest),
-    min(allowed.high, highest),
-  ] {
-    if allow_the_same(@allowed, allowed, scale) and lowest <= end <= highest {
-      @allowed.has(end) == allowed.has(end)
-    }
-  }
-
   @scale == scale and @allowed.on(scale) == allowed.on(scale)
 }
 
