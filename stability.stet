@@ -160,6 +160,10 @@ internal fn report_of(take found: List<Field>, sizes: Sizes) -> Report {
     result.fields.any(field => field.path == path) == (old found).any(field => field.path == path)
   }
 
+  claim if (old found).all(field => field.psi == 0.0) {
+    every field in result.fields { field.psi == 0.0 }
+  }
+
   found.sort_by(field => (-field.psi, field.path[..]))
   Report { fields: found, sizes }
 }
