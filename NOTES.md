@@ -1,5 +1,14 @@
 # Notes
 
+## Open questions
+
+- What should `edge_digits` do to a field whose numbers are too close together for it? With two
+  digits, every edge of the years 2021 to 2026 rounds to 2000, which would leave a bin with no
+  reference record, against rule 3. Leaving them all out would give one bin, which could never show
+  that the numbers had drifted. So for now such a field keeps its exact edges.
+- Should a whole float print with `.0`? The ticket for `edge_digits` asks for `(24000.0, 28000.0]`.
+  A rounded edge prints as any other float does, so for now that's `(24000, 28000]`.
+
 ## Rules that must always hold
 
 1. No record is lost or counted twice: a field's bins add up to the size of each batch, and each
@@ -23,6 +32,8 @@
 13. A baseline holds nothing of a skipped field, and no name of a pooled category, apart from what a
     path spells. Its size goes by its fields and bins, and not by its records.
 14. The same records in any order save as the same text, and so does the baseline that it loads as.
+15. Each bin of numbers counts just the numbers between the edges that it shows, rounded or not.
+16. A text that an earlier release saved still loads.
 
 ## Other rules
 
@@ -36,6 +47,14 @@
   an edge is in the lower bin.
 - A quantile at the reference's largest value moves down to the value before, so that the last bin
   isn't empty.
+- With `edge_digits`, each of those edges of an integer, a decimal or a float is then rounded to
+  that many significant digits. It starts from the number as it prints and goes to the nearest, with
+  a half going away from zero. Zero and the infinities stay, and no other number is rounded.
+- A float's rounded edge is the nearest float of its own width. If the rounded number is too large
+  for a float, that's the largest finite one, and not an infinity.
+- Going from low to high, a rounded edge is left out if the bin that it ends would have no reference
+  record, or if no reference record is above it. If that leaves none, the field keeps its exact
+  edges.
 - A number is a constant if the reference has one or more that aren't violations, and they're all
   equal. That goes for every kind of number, for a collection's size, and for any `max_bins`. The
   field then has no edges, and the constant has a bin of its own, which prints as in `= 0`.
@@ -82,5 +101,8 @@
 - A field counts as one that both sides have even if no record has a value for it.
 - Loading takes any spacing, and members, fields and categories in any order. It refuses a member
   that it doesn't know, and a number that isn't written just as a report prints it.
+- A text has `edge_digits` only if it's set, and is of version 1 either way. Loading refuses edges
+  that aren't rounded as it says. Rounding moves records between bins, so the counts of rounded
+  edges needn't be those of quantiles.
 - A printed table isn't lined up if that would make its first column over 100 MB. Otherwise one very
   long path or category in a loaded text could fill the memory.
