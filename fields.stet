@@ -282,7 +282,7 @@ proof fn edges_are_quantiles(
   max_bins: BinCount,
 ) {
   require has_bins_for(among, kept, scale), quantiles.describes(kept, reference)
-  require if kept is some(spread) { spread.is_at_quantiles(reference, max_bins) }
+  require if kept is some(spread) { spread.is_at_quantiles(reference, max_bins, none) }
 
   claim quantiles.splits_at_quantiles(among, reference, max_bins)
 }

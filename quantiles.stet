@@ -3,6 +3,7 @@
 import ./bins { Bin }
 import ./flaws { Flaw }
 import ./number { Key, Number, Scale }
+import ./rounding { Rounding }
 
 pub type BinCount = Int where it >= 1
 
@@ -22,13 +23,17 @@ pub type Spread {
   claim every count in @counts { count >= 1 }
 
 // Returns none if there are no numbers.
-pub fn Spread.of(take reference: List<Key>, max_bins: BinCount) -> Spread? {
+pub fn Spread.of(
+  take reference: List<Key>,
+  max_bins: BinCount,
+  rounding: Rounding? = none,
+) -> Spread? {
   claim describes(result, old reference)
-  claim if result is some(spread) { spread.is_at_quantiles(old reference, max_bins) }
+  claim if result is some(spread) { spread.is_at_quantiles(old reference, max_bins, rounding) }
 
   if reference.is_empty() { return none }
   reference.sort()
-  edges = quantile_edges(reference, max_bins)
+  edges = round_edges(quantile_edges(reference, max_bins), reference, rounding)
   Spread {
     smallest: reference[0],
     largest: reference[reference.size - 1],
@@ -46,6 +51,7 @@ pub fn Spread.restore(
   take counts: List<Int>,
   size: Size,
   max_bins: BinCount,
+  rounding: Rounding? = none,
 ) -> Spread fails Flaw {
   if counts.size != edges.size + 1 { fail :wrong_bin_count }
   if counts.any(count => count < 1) { fail :empty_bin }
@@ -59,8 +65,22 @@ pub fn Spread.restore(
   }
 
   spread = Spread { smallest, largest, edges, counts, size }
-  if not spread.could_be_at_quantiles(max_bins) { fail :not_quantiles }
+  if rounding is some(asked) and spread.has_room_for(asked) {
+    if spread.edges.any(edge => asked.apply(edge) != edge) { fail :not_rounded }
+
+    // Rounding moves numbers between bins, so the counts needn't be those of quantiles.
+    if spread.edges.size >= max_bins { fail :not_quantiles }
+  } else if not spread.could_be_at_quantiles(max_bins) {
+    fail :not_quantiles
+  }
+
   spread
+}
+
+// Whether some edge still has numbers on both sides once it's rounded. Otherwise `round_edges`
+// would have kept the exact ones.
+fn Spread.has_room_for(self, rounding: Rounding) -> Bool {
+  @edges.any(edge => rounding.apply(edge) is some(rounded) and @smallest <= rounded < @largest)
 }
 
 // Whether `quantile_edges` would give these edges for some numbers that have these counts.
@@ -103,14 +123,22 @@ pub spec fn is_within(kept: Spread?, key: Key) -> Bool {
   kept is some(spread) and spread.smallest <= key <= spread.largest
 }
 
-// Whether the edges are the quantiles of these numbers, and make no more bins than were asked for.
-pub spec fn Spread.is_at_quantiles(self, reference: [Key], max_bins: BinCount) -> Bool {
+// Whether the edges make as many bins as they should and, unless they're rounded, are the quantiles
+// of these numbers.
+pub spec fn Spread.is_at_quantiles(
+  self,
+  reference: [Key],
+  max_bins: BinCount,
+  rounding: Rounding?,
+) -> Bool {
   sorted = reference.sorted()
   @edges.size < max_bins
     and (if max_bins >= 2 and varies(reference) { not @edges.is_empty() })
-    and every step in 1..max_bins {
-      quantile = nearest_rank(sorted, step, max_bins)
-      quantile == @largest or @edges.has(quantile)
+    and if rounding is none {
+      every step in 1..max_bins {
+        quantile = nearest_rank(sorted, step, max_bins)
+        quantile == @largest or @edges.has(quantile)
+      }
     }
 }
 
@@ -231,6 +259,29 @@ fn quantile_edges(sorted: [Key], max_bins: BinCount) -> List<Key> {
       or edge == nearest_rank(sorted, step, bin_count)
     if edges.last() is some(last) and edge <= last { continue }
     edges.push(edge)
+  }
+
+  edges
+}
+
+fn round_edges(take exact: List<Key>, sorted: [Key], rounding: Rounding?) -> List<Key> {
+  asked = rounding else return exact
+  rounded = without_empty_bins(exact.filter_map(edge => asked.apply(edge)), sorted)
+
+  // With all its numbers in one bin, a field could never show that they had drifted.
+  if rounded.is_empty() { exact } else { rounded }
+}
+
+// A rounded edge may tie with the one before, or move past all the numbers of a bin beside it. This
+// leaves those out.
+fn without_empty_bins(proposed: [Key], sorted: [Key]) -> List<Key> {
+  var edges = List<Key>(), binned = 0
+  for edge in proposed {
+    at_or_below = sorted.partition_point(key => key <= edge)
+    if binned < at_or_below < sorted.size {
+      edges.push(edge)
+      binned = at_or_below
+    }
   }
 
   edges

@@ -84,3 +84,60 @@ test "each flaw in a spread is named" {
   expect Spread.restore(1, 4, [2, each(1, 2, 4)], [2, 1, 1], 4, 4) fails :not_rising
   expect Spread.restore(1, 4, [2, 3], [2, 1, 1], 4, 2) fails :not_quantiles
 }
+
+fn one_digit() -> Rounding? { Rounding.of(:whole, 1) }
+
+// The edges and counts, with an edge for each number but the largest before they're rounded.
+fn rounded_bins(keys: List<Key>) -> (List<Key>, List<Int>) {
+  spread = Spread.of(keys, 10, one_digit()) else panic("there are numbers")
+  (spread.edges, spread.counts)
+}
+
+test "numbers are counted by the rounded edges, and the ends stay exact" {
+  expect Spread.of([11, 20, 21, 39], 2, one_digit())
+    == Spread { smallest: 11, largest: 39, edges: [20], counts: [2, 2], size: 4 }
+  expect Spread.of([11, 21, 22, 39], 2, one_digit())
+    == Spread { smallest: 11, largest: 39, edges: [20], counts: [1, 3], size: 4 }
+}
+
+test "edges that round to the same number are merged" {
+  expect rounded_bins([18, 19, 21, 35]) == ([20], [2, 2])
+}
+
+test "a rounded edge is left out if a bin would have no number" {
+  expect rounded_bins([11, 28, 35]) == ([30], [2, 1])
+  expect rounded_bins([10, 21, 38, 55]) == ([10, 40], [1, 2, 1])
+  expect rounded_bins([10, 28, each(29, 30)]) == ([10], [1, 2])
+  expect rounded_bins([i128.min_value(), 0, i128.max_value() - 1, i128.max_value()])
+    == ([0], [2, 2])
+}
+
+test "the exact edges are kept if no rounded one has numbers on both sides" {
+  expect rounded_bins([11, 12, 13]) == ([11, 12], [1, 1, 1])
+  expect rounded_bins([11, 18, 19]) == ([11, 18], [1, 1, 1])
+}
+
+test "a spread with rounded edges is restored" {
+  max_bins = each(1, 2, 3, 7)
+  for keys in lists_of<Key>([-15, 9, 11, 14, 15, 20, 26], 5) {
+    if keys.is_sorted() and Spread.of(keys, max_bins, one_digit()) is some(made) {
+      expect Spread.restore(
+        made.smallest,
+        made.largest,
+        made.edges,
+        made.counts,
+        made.size,
+        max_bins,
+        one_digit(),
+      ) == made
+    }
+  }
+}
+
+test "a spread is refused if rounding couldn't have given its edges" {
+  expect Spread.restore(11, 39, [21], [2, 2], 4, 2, one_digit()) fails :not_rounded
+  expect Spread.restore(11, 39, [12, 20], [1, 1, 1], 3, 3, one_digit()) fails :not_rounded
+  expect Spread.restore(11, 39, [20, 30], [1, 1, 1], 3, 2, one_digit()) fails :not_quantiles
+  expect Spread.restore(11, 39, [], [4], 4, 2, one_digit()) fails :not_quantiles
+  expect Spread.restore(11, 14, [12], [1, 3], 4, 2, one_digit()) fails :not_quantiles
+}

@@ -27,7 +27,7 @@ pub fn Numbers.of(keys: [Key], scale: Scale, allowed: Allowed, max_bins: BinCoun
   claim result.scale == scale and result.allowed == allowed and result.describes(keys)
   claim every key in keys { result.may_have_had(key) }
   claim if result.spread is some(spread) {
-    spread.is_at_quantiles(keys.filter(key => allowed.low <= key <= allowed.high), max_bins)
+    spread.is_at_quantiles(keys.filter(key => allowed.low <= key <= allowed.high), max_bins, none)
   }
 
   // Violations are set aside first, so that they can't move the edges either.
