@@ -76,7 +76,8 @@ internal fn summarize(
 ) -> Summary? {
   allowed = try values.allowed_by(place.expected)
   match values {
-    :numbers(scale, keys) => :numbers(Numbers.of(keys.reference, scale, allowed, options.max_bins))
+    :numbers(scale, keys) =>
+      :numbers(Numbers.of(keys.reference, scale, allowed, options.max_bins, options.edge_digits))
     :texts(raw) => {
       category_of = fields.ask_normalizer(place.path, raw, normalize)
       names = fields.normalized(raw, category_of)

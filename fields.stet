@@ -8,6 +8,7 @@ import ./places { Place }
 import ./printing
 import ./quantiles { BinCount, Spread, is_within }
 import ./ranges { Allowed, Range }
+import ./rounding { DigitCount, Rounding }
 import ./summaries { Numbers }
 
 pub type Field {
@@ -65,6 +66,7 @@ internal fn of_numbers(
   allowed: Allowed,
   sizes: Sizes,
   max_bins: BinCount,
+  edge_digits: DigitCount? = none,
 ) -> Field {
   require keys.reference.size <= sizes.reference, keys.current.size <= sizes.current
 
@@ -81,11 +83,13 @@ internal fn of_numbers(
     result.bins.count(bin => takes_number(bin.kind, key, allowed, constant)) == 1
   }
 
-  claim quantiles.splits_at_quantiles(
-    result.bins,
-    keys.reference.filter(key => allowed.low <= key <= allowed.high),
-    max_bins,
-  )
+  claim if edge_digits is none or scale is :duration | :moment | :timestamp | :date {
+    quantiles.splits_at_quantiles(
+      result.bins,
+      keys.reference.filter(key => allowed.low <= key <= allowed.high),
+      max_bins,
+    )
+  }
 
   claim result.bins.count(bin => bin.kind is :numbers(_, _)) <= max_bins
 
@@ -112,7 +116,7 @@ internal fn of_numbers(
     }
   }
 
-  kept = Numbers.of(keys.reference, scale, allowed, max_bins)
+  kept = Numbers.of(keys.reference, scale, allowed, max_bins, edge_digits)
   prove constant_in(kept.spread) == constant
   field = against_numbers(place, kept, keys.current, sizes)
   prove every key in keys.reference {
@@ -129,6 +133,7 @@ internal fn of_numbers(
     scale,
     keys.reference.filter(key => allowed.low <= key <= allowed.high),
     max_bins,
+    Rounding.of(scale, edge_digits),
   )
   field
 }
@@ -280,11 +285,12 @@ proof fn edges_are_quantiles(
   scale: Scale,
   reference: [Key],
   max_bins: BinCount,
+  rounding: Rounding?,
 ) {
   require has_bins_for(among, kept, scale), quantiles.describes(kept, reference)
-  require if kept is some(spread) { spread.is_at_quantiles(reference, max_bins, none) }
+  require if kept is some(spread) { spread.is_at_quantiles(reference, max_bins, rounding) }
 
-  claim quantiles.splits_at_quantiles(among, reference, max_bins)
+  claim if rounding is none { quantiles.splits_at_quantiles(among, reference, max_bins) }
 }
 
 // A constant has no quantiles to split at, and one bin for all numbers could never show it moving.

@@ -10,6 +10,7 @@ import ./number { Key, Number, Scale }
 import ./places { Place }
 import ./quantiles { BinCount, Spread }
 import ./ranges { Allowed, End, Expected, Range }
+import ./rounding { DigitCount, Rounding }
 import ./stability { Options }
 import ./summaries { Numbers }
 
@@ -22,6 +23,7 @@ data Saved {
   records: BatchSize,
   max_bins: BinCount,
   rare_below: Share,
+  edge_digits: DigitCount?,
   fields: List<SavedField>,
 }
 
@@ -55,6 +57,7 @@ pub fn save(baseline: Baseline) -> Text {
     records: baseline.records,
     max_bins: baseline.options.max_bins,
     rare_below: baseline.options.rare_below,
+    edge_digits: baseline.options.edge_digits,
     fields: baseline.kept.map(field => save_field(field, baseline.records)),
   })
 }
@@ -120,7 +123,12 @@ pub fn load(text: Str) -> Baseline fails LoadProblem {
   if header.version != format_version { fail :unknown_version(header.version) }
 
   saved = json.decode_strict<Saved>(text) catch e { fail :malformed("{e}") }
-  options = Options { max_bins: saved.max_bins, rare_below: saved.rare_below }
+  options = Options {
+    max_bins: saved.max_bins,
+    rare_below: saved.rare_below,
+    edge_digits: saved.edge_digits,
+  }
+
   var kept = List<Kept>()
   for field in saved.fields {
     invariant every done in kept { done.summary.size() <= saved.records }
@@ -152,7 +160,7 @@ fn load_field(field: SavedField, records: BatchSize, options: Options) -> Kept f
 
   size = Size.of(records - field.missing) else fail :wrong_total
   summary: summaries.Summary = match field.values {
-    :numbers(saved) => :numbers(load_numbers(saved, place, size, options.max_bins))
+    :numbers(saved) => :numbers(load_numbers(saved, place, size, options))
     :categories(_) if not place.expected.is_empty() => fail :unsuitable_range
     :categories(saved) =>
       :categories(Tally.restore(saved.common, saved.other, size, records, options.rare_below))
@@ -162,7 +170,7 @@ fn load_field(field: SavedField, records: BatchSize, options: Options) -> Kept f
 }
 
 // `size` is how many records have a number.
-fn load_numbers(saved: SavedNumbers, place: Place, size: Size, max_bins: BinCount) -> Numbers
+fn load_numbers(saved: SavedNumbers, place: Place, size: Size, options: Options) -> Numbers
     fails Flaw {
   scale = saved.kind
   allowed = ranges.allowed_by(place.expected, scale) else fail :unsuitable_range
@@ -176,7 +184,7 @@ fn load_numbers(saved: SavedNumbers, place: Place, size: Size, max_bins: BinCoun
     return Numbers { scale, allowed, violations: saved.violations }
   }
 
-  spread = load_spread(binned, scale, valid, max_bins)
+  spread = load_spread(binned, scale, valid, options)
   for key in [spread.smallest, spread.largest] {
     if not allowed.has(key) or place.enforced.any(range => range.rules_out(scale, key)) {
       fail :out_of_range
@@ -186,14 +194,15 @@ fn load_numbers(saved: SavedNumbers, place: Place, size: Size, max_bins: BinCoun
   Numbers { scale, allowed, spread, violations: saved.violations }
 }
 
-fn load_spread(saved: SavedSpread, scale: Scale, size: Size, max_bins: BinCount) -> Spread
+fn load_spread(saved: SavedSpread, scale: Scale, size: Size, options: Options) -> Spread
     fails Flaw {
   var edges = List<Key>()
   for edge in saved.edges { edges.push(load_number(edge, scale)) }
 
   smallest = load_number(saved.smallest, scale)
   largest = load_number(saved.largest, scale)
-  Spread.restore(smallest, largest, edges, saved.counts, size, max_bins)
+  rounding = Rounding.of(scale, options.edge_digits)
+  Spread.restore(smallest, largest, edges, saved.counts, size, options.max_bins, rounding)
 }
 
 fn load_number(text: Str, scale: Scale) -> Key fails Flaw {

@@ -12,6 +12,7 @@ import ./places
 import ./printing
 import ./quantiles
 import ./ranges
+import ./rounding
 import ./saving
 
 pub trait Profiled = columns.Profiled
@@ -28,6 +29,7 @@ pub type End = ranges.End
 pub type Sizes = bins.Sizes
 pub type BatchSize = bins.BatchSize
 pub type BinCount = quantiles.BinCount
+pub type DigitCount = rounding.DigitCount
 pub type Share = categories.Share
 
 pub data Options {
@@ -35,6 +37,8 @@ pub data Options {
   max_bins: BinCount = 10,
   // A category is pooled into the other bin if its share of the reference batch is less than this.
   rare_below: Share = 0.01,
+  // How many significant digits the edges of integers, decimals and floats are rounded to.
+  edge_digits: DigitCount? = none,
 }
 
 // These declare a field's range in its record's line, as in `age as stability.between(18, 120)`.
@@ -205,7 +209,8 @@ internal fn profile_column(
 
   allowed = try values.allowed_by(place.expected)
   match values {
-    :numbers(scale, keys) => fields.of_numbers(place, keys, scale, allowed, sizes, options.max_bins)
+    :numbers(scale, keys) =>
+      fields.of_numbers(place, keys, scale, allowed, sizes, options.max_bins, options.edge_digits)
     :texts(raw) => fields.of_texts(place, raw, sizes, options.rare_below, normalize)
     :labels(names) | :presence(names) =>
       fields.of_categories(place, names, sizes, options.rare_below)

@@ -4,6 +4,7 @@ import ./categories { Tally }
 import ./number { Key, Scale }
 import ./quantiles { BinCount, Spread }
 import ./ranges { Allowed }
+import ./rounding { DigitCount, Rounding }
 
 pub type Summary = numbers(Numbers) | categories(Tally)
 
@@ -23,17 +24,28 @@ pub data Numbers {
   violations: Size = 0,
 }
 
-pub fn Numbers.of(keys: [Key], scale: Scale, allowed: Allowed, max_bins: BinCount) -> Numbers {
+pub fn Numbers.of(
+  keys: [Key],
+  scale: Scale,
+  allowed: Allowed,
+  max_bins: BinCount,
+  edge_digits: DigitCount?,
+) -> Numbers {
   claim result.scale == scale and result.allowed == allowed and result.describes(keys)
   claim every key in keys { result.may_have_had(key) }
   claim if result.spread is some(spread) {
-    spread.is_at_quantiles(keys.filter(key => allowed.low <= key <= allowed.high), max_bins, none)
+    spread.is_at_quantiles(
+      keys.filter(key => allowed.low <= key <= allowed.high),
+      max_bins,
+      Rounding.of(scale, edge_digits),
+    )
   }
 
   // Violations are set aside first, so that they can't move the edges either.
   valid = keys.filter(key => allowed.has(key))
   violations = keys.size - valid.size
-  Numbers { scale, allowed, spread: Spread.of(valid, max_bins), violations }
+  spread = Spread.of(valid, max_bins, Rounding.of(scale, edge_digits))
+  Numbers { scale, allowed, spread, violations }
 }
 
 // How many records have a number.

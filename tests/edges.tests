@@ -1,0 +1,122 @@
+// Rounds the edges with `edge_digits`.
+
+import stability { Baseline, BinCount, DigitCount, Options, Profiled, Report, between, profile }
+import time
+import ./helpers { baseline_of, bins_of, ranking_of }
+
+// Profiles the batches, and checks that a saved baseline gives the same report.
+fn rounded<R: Profiled>(
+  reference: [R],
+  current: [R],
+  edge_digits: DigitCount?,
+  max_bins: BinCount = 10,
+) -> Report {
+  options = Options { max_bins, edge_digits }
+  report = profile(reference, current, options)
+  expect baseline_of(reference, options).compare(current) == report
+  report
+}
+
+// The bins of a batch of bare numbers that's compared with itself.
+fn own_bins<N: Profiled>(batch: [N], edge_digits: DigitCount, max_bins: BinCount = 10) -> Text {
+  report = rounded(batch, batch, edge_digits, max_bins)
+  expect report.fields[0].psi == 0.0
+  bins_of(report, "")
+}
+
+const before: List<Int> = [1234, 2345, 3456, 4567, 5678, 6789]
+const after: List<Int> = [1230, 2300, 2301, 4600, 4601, 6790]
+
+test "both batches are counted by the rounded edges" {
+  report = rounded(before, after, 2, max_bins: 3)
+  expect bins_of(report, "") == "to 2300 1/2, to 4600 3/2, rest 2/2"
+  expect ranking_of(report) == ["0.1831 2 beyond the reference"]
+  expect "{report.fields[0]}".contains(each("<= 2300 ", "(2300, 4600] ", "> 4600 "))
+}
+
+test "the edges are exact if the option is unset, or allows all of their digits" {
+  report = rounded(before, after, each(none, some(1000)), max_bins: 3)
+  expect bins_of(report, "") == "to 2345 2/3, to 4567 2/0, rest 2/3"
+  expect report.fields[0].psi.to_fixed(4) == "0.4817"
+  expect Options {}.edge_digits is none
+}
+
+test "a baseline's text has the option and the rounded edges" {
+  text = Baseline.of(before, Options { max_bins: 3, edge_digits: 2 }).save()
+  expect text.contains(`"version":1,"records":6,"max_bins":3,"rare_below":0.01,"edge_digits":2,`)
+  expect text.contains(`"smallest":"1234","largest":"6789","edges":["2300","4600"]`)
+  expect not text.contains(each("2345", "4567"))
+}
+
+test "a float's half goes away from zero, as it prints" {
+  batch = [-3.5, -1.25, 0.5, 2.675, 9.0, 10.0]
+  expect own_bins(batch, 2, max_bins: 3) == "to -1.3 1/1, to 2.7 3/3, rest 2/2"
+  expect own_bins(batch, 3, max_bins: 3) == "to -1.25 2/2, to 2.68 2/2, rest 2/2"
+}
+
+type Usd = Decimal(2)
+
+test "a decimal keeps its places" {
+  batch: List<Usd> = [5.00, 99.96, 250.00, 300.00]
+  expect own_bins(batch, 3, max_bins: 2) == "to 100.00 2/2, rest 2/2"
+}
+
+test "an F32's edge is an F32, so a record that prints as it does is on it" {
+  batch: List<F32> = [0.1, 0.123456, 0.5, 0.9]
+  expect own_bins(batch, 3, max_bins: 2) == "to 0.123 1/1, rest 3/3"
+
+  on_edge: List<F32> = [0.123]
+  expect bins_of(rounded(batch, on_edge, 3, max_bins: 2), "") == "to 0.123 1/1, rest 3/0"
+}
+
+test "an integer that no float holds is rounded exactly" {
+  batch = [0, 9007199254740993, 9100000000000000, 9200000000000000]
+  expect own_bins(batch, 15, max_bins: 2) == "to 9007199254740990 1/1, rest 3/3"
+  expect own_bins(batch, 16, max_bins: 2) == "to 9007199254740993 2/2, rest 2/2"
+}
+
+test "zero, an infinity and times keep their edges" {
+  expect own_bins([-F64.infinity(), 0.0, 1.0], 1) == "to -Infinity 1/1, to 0 1/1, rest 1/1"
+  expect own_bins([1234s, 5678s], 1) == "to 1234s 1/1, rest 1/1"
+
+  days = [try time.Date.of(2026, 3, 17), try time.Date.of(2026, 3, 18)]
+  expect own_bins(days, 1) == "to 2026-03-17 1/1, rest 1/1"
+}
+
+test "times keep their edges even where a rounded one would fit" {
+  expect own_bins([1s, 1234s, 5678s], 1) == "to 1s 1/1, to 1234s 1/1, rest 1/1"
+
+  days = [1, 1234, 5678].map(day => time.Date.from_day_number(day))
+  moments = [1s, 1234s, 5678s].map(since => Moment.epoch() + since)
+  stamps = moments.map(moment => time.Timestamp.of(moment))
+  expect rounded(days, days, 1) == profile(days, days)
+  expect rounded(moments, moments, 1) == profile(moments, moments)
+  expect rounded(stamps, stamps, 1) == profile(stamps, stamps)
+}
+
+data Reading { n: Int }
+Reading is Profiled { n as between(0, 4567) }
+
+fn readings(numbers: [Int]) -> List<Reading> { numbers.map(n => Reading { n }) }
+
+test "a constant, a range and its violations aren't rounded" {
+  report = rounded(readings([1234, 1234]), readings([1234, 4568]), 1)
+  expect bins_of(report, "n") == "= 1234 2/1, violations 0/1"
+  expect report.fields[0].ranges.map(range => "{range}") == ["0 <= value <= 4567"]
+}
+
+test "an edge never rounds to a number that its field can't hold" {
+  report = rounded(readings([10, 4500, 4567, 9000]), readings([4567]), 1)
+  expect bins_of(report, "n") == "to 10 1/0, rest 2/1, violations 1/0"
+
+  bytes: List<u8> = [10, 250, 255]
+  expect own_bins(bytes, 1) == "to 10 1/1, rest 2/2"
+
+  cents = [Int.min_value(), 100, Int.max_value() - 1, Int.max_value()].map(n => Usd.units(n))
+  expect own_bins(cents, 5) == "to 1.00 2/2, rest 2/2"
+}
+
+test "numbers that are too close together for the digits still show their drift" {
+  report = rounded([2021, 2022, 2023, 2024], [2024, 2024, 2024, 2024], 2, max_bins: 2)
+  expect bins_of(report, "") == "to 2022 2/0, rest 2/4"
+}
