@@ -120,3 +120,55 @@ test "numbers that are too close together for the digits still show their drift"
   report = rounded([2021, 2022, 2023, 2024], [2024, 2024, 2024, 2024], 2, max_bins: 2)
   expect bins_of(report, "") == "to 2022 2/0, rest 2/4"
 }
+
+// Counts each bin's records again, by its edges as they print.
+fn expect_counts_as_shown<N: Profiled + Owned + Copy + Ordered>(
+  reference: [N],
+  current: [N],
+  edge_digits: DigitCount,
+  parse: fn(Str) -> N,
+) {
+  if reference.is_empty() or current.is_empty() { return }
+  field = rounded(reference, current, edge_digits).fields[0]
+  for bin in field.bins {
+    :numbers(above, up_to) = bin.kind else continue
+    low = above.map(edge => parse("{edge}"))
+    high = up_to.map(edge => parse("{edge}"))
+    for (batch, count) in [(reference, bin.reference), (current, bin.current)] {
+      expect count == batch.count(
+        x => (low is none or (low is some(edge) and edge < x))
+          and (high is none or (high is some(edge) and x <= edge))
+      )
+    }
+
+    expect bin.reference >= 1 and field.bins.size >= 2
+  }
+}
+
+fn parse_float(text: Str) -> F64 {
+  text.to_inf_or_nan() else text.to_float() else panic("{text}")
+}
+
+type FewDigits = Int where 1 <= it <= 20
+
+test "each bin counts just the numbers between the edges that it shows" (
+  wholes: (List<i128>, List<i128>),
+  cents: (List<Usd>, List<Usd>),
+  singles: (List<F32>, List<F32>),
+  doubles: (List<F64>, List<F64>),
+  drawn: FewDigits,
+) {
+  digits = each(1, drawn)
+  expect_counts_as_shown(wholes.0, wholes.1, digits, text => i128.parse(text) catch e {
+    panic("{e}")
+  })
+
+  expect_counts_as_shown(cents.0, cents.1, digits, text => Usd.read(text) else panic("{text}"))
+  expect_counts_as_shown(
+    singles.0,
+    singles.1,
+    digits,
+    text => text.to_f32() else F32(parse_float(text)),
+  )
+  expect_counts_as_shown(doubles.0, doubles.1, digits, parse_float)
+}

@@ -49,6 +49,7 @@ test "options and sizes that couldn't have been given are refused" {
     (`"records":4`, `"records":0`),
     (`"max_bins":2`, `"max_bins":0`),
     (`"rare_below":0.01`, `"rare_below":"NaN"`),
+    (`"rare_below":0.01`, `"rare_below":0.01,"edge_digits":0`),
     (`"missing":0`, `"missing":-1`),
     (`"whole"`, `{"decimal":19}`),
   )
@@ -96,6 +97,22 @@ test "a field that no reference could give is refused, with its path and the rea
     (`[{"low":"18","high":"120"}]`, "[]", "age", "allow every number"),
   )
   expect Baseline.load(edited(saved_visits(), before, after)) fails :impossible(named, why)
+    and named == path
+    and why.contains(reason)
+}
+
+fn rounded_visits() -> Text {
+  Baseline.of(visits, Options { rare_below: 0.4, edge_digits: 1 }).save()
+}
+
+test "edges that the saved edge_digits couldn't give are refused" {
+  (before, after, path, reason) = each(
+    (`["20","30"]`, `["20","31"]`, "age", "aren't rounded"),
+    (`["0.3"]`, `["0.25"]`, "rate", "aren't rounded"),
+    (`"max_bins":10`, `"max_bins":2`, "age", "can't be quantiles"),
+    (`"edge_digits":1,`, "", "rate", "can't be quantiles"),
+  )
+  expect Baseline.load(edited(rounded_visits(), before, after)) fails :impossible(named, why)
     and named == path
     and why.contains(reason)
 }
@@ -188,14 +205,14 @@ fn expect_refused_or_sound(text: Str) {
 }
 
 test "a text with any one value changed is refused or sound" {
-  text = saved_visits()
+  text = each(saved_visits(), rounded_visits())
   for (start, end) in value_spans(text) {
     for value in odd_values { expect_refused_or_sound(text[..start] + value + text[end..]) }
   }
 }
 
 test "a text with several values changed is refused or sound" (changes: [(u8, u8); 3]) {
-  var text = saved_visits()
+  var text = each(saved_visits(), rounded_visits())
   for (place, choice) in changes {
     spans = value_spans(text)
     (start, end) = spans[place % spans.size]

@@ -6,10 +6,12 @@ import ./helpers { baseline_of, bins_of, paths }
 
 // There are few values, so that ties and repeats are common.
 type Small = Int where -2 <= it <= 9
+type Amount = Int where -300 <= it <= 1200
 type Word = a | b | c | d
 type Few<T> = List<T> where it.size <= 3
 type Rows = List<Row> where 1 <= it.size <= 40
 type MaxBins = Int where 1 <= it <= 12
+type Digits = Int where 1 <= it <= 4
 type Percent = Int where 0 <= it <= 100
 
 type Choice = plain | single(Small) | pair(left: Small, right: Bool)
@@ -19,6 +21,7 @@ data Inner { word: Word, marks: Few<Small> }
 // It has a field for each way that a type is taken apart.
 data Row {
   score: Small?,
+  amount: Amount?,
   inner: Inner?,
   text: Text?,
   axes: [Small; 3],
@@ -32,7 +35,7 @@ data Row {
 
 Row is Profiled { score as stability.between(0, 7) }
 
-data Settings { max_bins: MaxBins, rare_percent: Percent }
+data Settings { max_bins: MaxBins, rare_percent: Percent, edge_digits: Digits? }
 
 type Cell = number(Int?) | name(Text?)
 
@@ -45,6 +48,7 @@ fn normalized(raw: Str) -> Text? {
 fn cells(row: Row) -> Map<Text, Cell> {
   var found = Map<Text, Cell>()
   found["score"] = :number(row.score)
+  found["amount"] = :number(row.amount)
   found["inner"] = presence(row.inner is not none)
   found["inner.word"] = :name(row.inner.map(inner => Text(inner.word.name)))
   found["inner.marks.size"] = :number(row.inner?.marks.size)
@@ -104,9 +108,7 @@ fn names_at(batch: [Map<Text, Cell>], path: Str) -> List<Text?> {
   batch.map(row => if row.get(path) is some(:name(value)) { value } else { none })
 }
 
-// Each function below gives the name of the one bin that a value belongs in.
-
-fn edges(reference: [Int], max_bins: Int) -> List<Int> {
+fn exact_edges(reference: [Int], max_bins: Int) -> List<Int> {
   largest = reference.max() else return []
   var found = List<Int>()
   for step in 1..max_bins {
@@ -125,7 +127,33 @@ fn edges(reference: [Int], max_bins: Int) -> List<Int> {
   found
 }
 
-fn number_bin(value: Int?, reference: [Int?], range: (Int, Int), max_bins: Int) -> Text {
+// Steps outward until it meets a number with few enough digits, trying away from zero first.
+fn round(number: Int, digits: Int) -> Int {
+  var distance = 0
+  loop {
+    for near in [number + number.sign() * distance, number - number.sign() * distance] {
+      if "{near.abs()}".trim_end_chars("0").size <= digits { return near }
+    }
+
+    distance += 1
+  }
+}
+
+fn edges(reference: [Int], settings: Settings) -> List<Int> {
+  exact = exact_edges(reference, settings.max_bins)
+  digits = settings.edge_digits else return exact
+  var found = List<Int>()
+  for edge in exact.map(edge => round(edge, digits)).sorted() {
+    ends_a_record = reference.any(x => x <= edge and found.all(lower => lower < x))
+    if ends_a_record and reference.any(x => x > edge) { found.push(edge) }
+  }
+
+  if found.is_empty() { exact } else { found }
+}
+
+// Each function below gives the name of the one bin that a value belongs in.
+
+fn number_bin(value: Int?, reference: [Int?], range: (Int, Int), settings: Settings) -> Text {
   number = value else return "missing"
   if number < range.0 or number > range.1 { return "violations" }
   valid = reference.filter_map(x => x).filter(x => range.0 <= x <= range.1)
@@ -133,7 +161,7 @@ fn number_bin(value: Int?, reference: [Int?], range: (Int, Int), max_bins: Int) 
     return if valid.has(number) { "= {number}" } else { "other" }
   }
 
-  if edges(valid, max_bins).filter(edge => number <= edge).min() is some(edge) {
+  if edges(valid, settings).filter(edge => number <= edge).min() is some(edge) {
     "to {edge}"
   } else {
     "rest"
@@ -183,19 +211,25 @@ fn place_in_order(bin: stability.Bin) -> (Int, Int, Text) {
   }
 }
 
-fn expect_numbers(report: Report, path: Str, reference: [Int?], current: [Int?], max_bins: Int) {
+fn expect_numbers(
+  report: Report,
+  path: Str,
+  reference: [Int?],
+  current: [Int?],
+  settings: Settings,
+) {
   range = if path == "score" { (0, 7) } else { (Int.min_value(), Int.max_value()) }
   expect_field(
     report,
     path,
-    reference.map(value => number_bin(value, reference, range, max_bins)),
-    current.map(value => number_bin(value, reference, range, max_bins)),
+    reference.map(value => number_bin(value, reference, range, settings)),
+    current.map(value => number_bin(value, reference, range, settings)),
   )
 
   field = report.field(path) else panic("its bins were just found")
   before = reference.filter_map(x => x).filter(x => range.0 <= x <= range.1)
   after = current.filter_map(x => x).filter(x => range.0 <= x <= range.1)
-  expect field.edges().map(edge => "{edge}") == edges(before, max_bins).map(edge => "{edge}")
+  expect field.edges().map(edge => "{edge}") == edges(before, settings).map(edge => "{edge}")
   expect field.beyond_reference == after.count(
     x => not before.is_empty() and (before.all(y => x < y) or before.all(y => x > y))
   )
@@ -218,7 +252,12 @@ fn expect_names(
 }
 
 fn expect_agreement(reference: [Row], current: [Row], settings: Settings) {
-  options = Options { max_bins: settings.max_bins, rare_below: F64(settings.rare_percent) / 100.0 }
+  options = Options {
+    max_bins: settings.max_bins,
+    rare_below: F64(settings.rare_percent) / 100.0,
+    edge_digits: settings.edge_digits,
+  }
+
   report = profile(reference, current, options, (_, raw) => normalized(raw))
   baseline = baseline_of(reference, options, (_, raw) => normalized(raw))
   expect baseline.compare(current, (_, raw) => normalized(raw)) == report
@@ -234,13 +273,7 @@ fn expect_agreement(reference: [Row], current: [Row], settings: Settings) {
   expect paths(report) == is_numeric.keys().sorted()
   for path, has_numbers in is_numeric {
     if has_numbers {
-      expect_numbers(
-        report,
-        path,
-        numbers_at(before, path),
-        numbers_at(after, path),
-        settings.max_bins,
-      )
+      expect_numbers(report, path, numbers_at(before, path), numbers_at(after, path), settings)
     } else {
       expect_names(
         report,
@@ -257,6 +290,27 @@ fn expect_agreement(reference: [Row], current: [Row], settings: Settings) {
 
 test "a report agrees with the model" (reference: Rows, current: Rows, settings: Settings) {
   expect_agreement(reference, current, settings)
+}
+
+type Amounts = List<Amount> where 1 <= it.size <= 12
+
+// Few records have few edges, so that rounding often empties a bin or leaves no edge.
+test "rounded edges agree with the model" (
+  reference: Amounts,
+  current: Amounts,
+  max_bins: MaxBins,
+) {
+  settings = Settings { max_bins, rare_percent: 0, edge_digits: each(1, 2) }
+  options = Options { max_bins, edge_digits: settings.edge_digits }
+  report = profile(reference, current, options)
+  expect baseline_of(reference, options).compare(current) == report
+  expect_numbers(
+    report,
+    "",
+    reference.map(x => some(Int(x))),
+    current.map(x => some(Int(x))),
+    settings,
+  )
 }
 
 data Owner { row: Row, spare: Row?, more: List<Row> }
