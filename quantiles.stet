@@ -134,11 +134,9 @@ pub spec fn Spread.is_at_quantiles(
   sorted = reference.sorted()
   @edges.size < max_bins
     and (if max_bins >= 2 and varies(reference) { not @edges.is_empty() })
-    and if rounding is none {
-      every step in 1..max_bins {
-        quantile = nearest_rank(sorted, step, max_bins)
-        quantile == @largest or @edges.has(quantile)
-      }
+    and every step in 1..max_bins {
+      quantile = nearest_rank(sorted, step, max_bins)
+      rounding is not none or quantile == @largest or @edges.has(quantile)
     }
 }
 
@@ -265,6 +263,13 @@ fn quantile_edges(sorted: [Key], max_bins: BinCount) -> List<Key> {
 }
 
 fn round_edges(take exact: List<Key>, sorted: [Key], rounding: Rounding?) -> List<Key> {
+  proved require not sorted.is_empty() and sorted.is_sorted() and is_rising(exact)
+  proved require every edge in exact { sorted.has(edge) and edge < sorted[sorted.size - 1] }
+
+  claim if rounding is none { result == old exact }
+  claim result.size <= (old exact).size and result.is_empty() == (old exact).is_empty()
+  claim is_rising(result) and leaves_no_bin_empty(result, sorted)
+
   asked = rounding else return exact
   rounded = without_empty_bins(exact.filter_map(edge => asked.apply(edge)), sorted)
 
@@ -275,8 +280,17 @@ fn round_edges(take exact: List<Key>, sorted: [Key], rounding: Rounding?) -> Lis
 // A rounded edge may tie with the one before, or move past all the numbers of a bin beside it. This
 // leaves those out.
 fn without_empty_bins(proposed: [Key], sorted: [Key]) -> List<Key> {
+  proved require not sorted.is_empty() and sorted.is_sorted()
+
+  claim result.size <= proposed.size
+  claim is_rising(result) and leaves_no_bin_empty(result, sorted)
+
   var edges = List<Key>(), binned = 0
-  for edge in proposed {
+  for at, edge in proposed {
+    invariant edges.size <= at and is_rising(edges) and leaves_no_bin_empty(edges, sorted)
+    invariant 0 <= binned < sorted.size
+    invariant every kept in edges { kept < sorted[binned] }
+
     at_or_below = sorted.partition_point(key => key <= edge)
     if binned < at_or_below < sorted.size {
       edges.push(edge)
@@ -285,6 +299,13 @@ fn without_empty_bins(proposed: [Key], sorted: [Key]) -> List<Key> {
   }
 
   edges
+}
+
+// Each edge ends a bin that has a number, and has a number above it.
+spec fn leaves_no_bin_empty(edges: [Key], sorted: [Key]) -> Bool {
+  every at, edge in edges {
+    (any key in sorted { is_between(edges, at, key) }) and any key in sorted { edge < key }
+  }
 }
 
 // The quantile at `step / steps`: the smallest value with at least that share at or below it.
