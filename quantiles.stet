@@ -286,8 +286,7 @@ fn without_empty_bins(proposed: [Key], sorted: [Key]) -> List<Key> {
   claim is_rising(result) and leaves_no_bin_empty(result, sorted)
 
   var edges = List<Key>(), binned = 0
-  for at, edge in proposed {
-    invariant edges.size <= at and is_rising(edges) and leaves_no_bin_empty(edges, sorted)
+  for edge in proposed {
     invariant 0 <= binned < sorted.size
     invariant every kept in edges { kept < sorted[binned] }
 
