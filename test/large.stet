@@ -1,6 +1,6 @@
 // Profiles inputs that would be slow or crash if the work weren't in proportion to the data.
 
-import stability { Baseline, Profiled, Report, profile }
+import stability { Baseline, Options, Profiled, Report, profile }
 
 data Event { id: Text, amount: F64, items: List<Int> }
 data Charge { fee: Int, card: (Int, Bool)? }
@@ -21,9 +21,13 @@ fn events(shift: F64) -> List<Event> {
 }
 
 // Profiles the batches directly, and checks that a saved baseline gives the same report.
-fn profile_both_ways<R: Profiled>(reference: [R], current: [R]) -> Report {
-  report = profile(reference, current)
-  if Baseline.load(Baseline.of(reference).save()).compare(current) != report {
+fn profile_both_ways<R: Profiled>(
+  reference: [R],
+  current: [R],
+  options: Options = Options {},
+) -> Report {
+  report = profile(reference, current, options)
+  if Baseline.load(Baseline.of(reference, options).save()).compare(current) != report {
     panic("a baseline gave another report")
   }
 
@@ -48,6 +52,16 @@ fn check_moved() {
   report = profile_both_ways(reference, current)
   if report.fields.size != 4 or report.fields.any(field => field.psi < 1.0) {
     panic("a constant that moved or a tuple that appeared hasn't drifted")
+  }
+}
+
+// Every amount starts as an edge, and nine in ten of those are then merged.
+fn check_rounded() {
+  amounts = List.filled_by(batch_size, at => F64(1_000_000 + at * 7919 % batch_size) + 0.25)
+  report = profile_both_ways(amounts, amounts, Options { max_bins: batch_size, edge_digits: 6 })
+  bins = report.fields[0].bins
+  if bins.size != batch_size / 10 or bins.any(bin => bin.reference != 10 or bin.current != 10) {
+    panic("the amounts weren't binned by tens")
   }
 }
 
@@ -81,7 +95,7 @@ fn check_long_name() {
   keys = Baseline.load(Baseline.of([Set.of(names)]).save())
   if "{keys.compare([true])}".size > 5_000_000 { panic("a long path padded every row") }
 
-  categories = Baseline.load(Baseline.of(names, stability.Options { rare_below: 0.0 }).save())
+  categories = Baseline.load(Baseline.of(names, Options { rare_below: 0.0 }).save())
   if "{categories.compare([true]).fields[0]}".size > 5_000_000 {
     panic("a long category padded every row")
   }
@@ -90,6 +104,7 @@ fn check_long_name() {
 fn main() {
   check_wide()
   check_moved()
+  check_rounded()
   check_deep()
   check_saved_size()
   check_long_name()
