@@ -57,8 +57,8 @@ optional. It fails if a batch is empty, or if a declared range doesn't suit its 
 - `report.fields` has the most drifted first. Each has its `path`, `psi`, `bins`, `ranges`,
   `edges()`, `violations()` and `beyond_reference`. A constant's bin has the kind
   `:constant(number)`.
-- `Options { max_bins: 10, rare_below: 0.01 }` are the defaults. A category that's in less than
-  `rare_below` of the reference's records is pooled into the other bin.
+- `Options { max_bins: 10, rare_below: 0.01, edge_digits: none }` are the defaults. A category
+  that's in less than `rare_below` of the reference's records is pooled into the other bin.
 - `normalize` gets a text field's path and a raw value. It returns the category, or none to count
   the value as missing.
 - A record with private fields lends them with `T is Profiled { may read }`.
@@ -82,6 +82,43 @@ A field's `ranges` has those in its type's `where`, which Stet never lets a valu
 that can be out of range, declare `between`, `at_least` or `at_most` in the record's line, as above.
 Numbers outside that are counted in a violations bin. If a field's own type declares a range too,
 both hold.
+
+## Rounding the edges
+
+An edge is some record's exact number, as in `(23563.14, 27622.01]`. Set `edge_digits` to 1 or more,
+and each edge is rounded to that many significant digits.
+
+```stet
+import local/stability { Options }
+
+data Pay { income: F64 }
+
+fn pay(income: F64) -> Pay { Pay { income } }
+
+fn main() {
+  reference = [18250.75, 23563.14, 25104.5, 27622.01, 31870.2, 44015.9].map(pay)
+  current = [23800.45, 27950.1, 28000.0, 28000.5, 35400.6, 39120.3].map(pay)
+
+  report = stability.profile(reference, current, Options { max_bins: 3, edge_digits: 2 })
+  Console.print("{report.fields[0]}")
+}
+```
+```
+income  psi 0.1831
+bin             reference         current           term
+<= 24000                2  33.3%        1  16.7%  0.1155
+(24000, 28000]          2  33.3%        2  33.3%  0.0000
+> 28000                 2  33.3%        3  50.0%  0.0676
+```
+
+- The rounded edges are the real ones. Both batches are counted by them, so the score may change.
+- Rounding starts from the number as it prints, and a half goes away from zero.
+- It's for the edges of integers, decimals and floats. Durations, moments, timestamps and dates keep
+  theirs. Constants, ranges, violations and "beyond the reference" go by exact numbers.
+- Edges that round alike are merged, and one that would leave a bin with no reference record is left
+  out. So a field may have fewer bins.
+- **If that would leave a field no edge, it keeps its exact ones,** since a single bin can't show
+  drift. That happens to the years 2021 to 2026 with two digits.
 
 ## Baselines
 
@@ -125,7 +162,8 @@ isn't a baseline, has an unknown version, or has a field that no reference could
 
 - How many records there were, the options, and each field's path, kind, ranges and counts.
 - Each numeric field's edges, and its smallest and largest numbers that aren't violations. These are
-  real records' exact values, and in a small batch they may be all of them.
+  real records' exact values, and in a small batch they may be all of them. `edge_digits` rounds
+  only the edges, and not always those, so don't rely on it to hide a number.
 - The names of the common categories. With the default `rare_below`, that's every category of a
   batch of up to 100 records.
 - Every Map key and Set member, even if only one record has it, since it's in a path. Paths also
@@ -152,6 +190,7 @@ spaced out, and has two of the loans' three fields.
 
 | Member | What it holds |
 |-|-|
+| `edge_digits` | That option, which comes after `rare_below`. It's left out if it's unset |
 | `fields` | The fields, in the order of their paths. Each one's counts add up to `records` |
 | `where_ranges` | Each has a `unit` (`number`, `bytes`, `characters` or `items`), and a `low` and a `high` such as `{"value":"0","is_open":false}`. An end with no limit is left out |
 | `line_ranges` | The ranges from `between`, `at_least` and `at_most`. An end with no limit is left out |
@@ -159,8 +198,9 @@ spaced out, and has two of the loans' three fields.
 | `kind` | `"whole"`, `{"decimal":PLACES}`, `"float32"`, `"float64"`, `"duration"`, `"moment"`, `"timestamp"` or `"date"` |
 | `bins` | The numbers that aren't violations, or left out if there are none. There's a count for each side of each edge, from low to high. A constant has the same `smallest` and `largest` |
 
-A field's numbers are strings, written just as a report prints them, so none is rounded. Loading
-checks each field by itself. It can't tell that a text was changed into another plausible one.
+A field's numbers are strings, written just as a report prints them, so no digit is lost. Loading
+checks each field by itself. It can't tell that a text was changed into another plausible one, and
+where edges were rounded, it doesn't check that the counts could have come from quantiles.
 
 ## What's proved
 
@@ -170,7 +210,9 @@ text field, the values are the categories that the normalizer gave.
 - Its bins add up to the size of each batch, and each value is in exactly one of them. Violations
   and missing values are counted apart.
 - Its edges are strictly increasing, and each bin of numbers counts just the numbers between its
-  edges. Each quantile of the reference is an edge, unless it's the largest value.
+  edges, whether or not they're rounded.
+- If `edge_digits` is unset, or the field is a duration, a moment, a timestamp or a date, each
+  quantile of the reference is an edge, unless it's the largest value.
 - It has at most `max_bins` bins of numbers. If that allows two, and the reference has two different
   numbers that aren't violations, it has at least two.
 - It has a constant's bin just if the reference has numbers that aren't violations, and they're all
@@ -231,6 +273,7 @@ Much of this is compared with a slow model, in tests/model.tests.
 - Putting each kind of number in order, reading a range's ends, and which ranges are unsuitable.
 - Applying the normalizer.
 - Where a quantile at the largest value moves to, and that there are no other edges.
+- What an edge is rounded to, which rounded edges are left out, and when the exact ones are kept.
 - That a field scores above zero if a bin's share has changed.
 - The order of a field's bins, `edges()`, `violations()`, `beyond_reference`, the options' defaults
   and the printing.
