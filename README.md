@@ -204,8 +204,11 @@ where edges were rounded, it doesn't check that the counts could have come from 
 
 ## What's proved
 
-These hold for each field, given the values that were read for it, its range and its options. For a
-text field, the values are the categories that the normalizer gave.
+The proofs cover what's done with a field's values once they've been read. Reading them from your
+records, which is called the walk below, is only tested. So is reading a range's ends.
+
+These hold for each field, given its values, its range and its options. For a text field, the values
+are the categories that the normalizer gave.
 
 - Its bins add up to the size of each batch, and each value is in exactly one of them. Violations
   and missing values are counted apart.
@@ -214,54 +217,50 @@ text field, the values are the categories that the normalizer gave.
 - If `edge_digits` is unset, or the field is a duration, a moment, a timestamp or a date, each
   quantile of the reference is an edge, unless it's the largest value.
 - It has at most `max_bins` bins of numbers. If that allows two, and the reference has two different
-  numbers that aren't violations, it has at least two.
-- It has a constant's bin just if the reference has numbers that aren't violations, and they're all
-  equal. It then has no edges, that bin counts just that number, and the other bin counts the rest
-  of the numbers that aren't violations. If there are any of those, some bin's share has changed.
-- A category has a bin just if it's in the reference and isn't rare there, and it never has two.
-  That bin counts just that category, and the other bin counts just the categories that have none.
+  numbers that aren't violations, it has at least two. With rounded edges, one of those may hold
+  nearly every record, so drift can still be hidden.
+- Violations aside, it has a constant's bin when the reference has just one number, however often,
+  and never otherwise. It then has no edges. That bin counts that number, and the other bin counts
+  the rest. If there are any of those, some bin's share has changed.
+- A category has one bin if it's in the reference and isn't rare there, and otherwise none. That bin
+  counts just that category, and the other bin counts just the categories that have none.
 - Each bin of numbers, constant's bin and category's bin holds a reference record. The other,
   missing and violations bins may hold only current records (NOTES.md says why).
 - Its `psi` is the sum of (c - r) ln(c / r) over its bins, as floats work that out, where r and c
   are a bin's shares of the two batches. An empty side counts as half a record of the larger batch.
 - It scores zero if the two batches have the same values, in any order, or if no bin's share has
   changed.
+- If it has several ranges, a number is allowed when it's in all of them, and never otherwise.
 
-Combining the ranges that were found for a field allows just the numbers that are in all of them.
-Reading their ends is only tested.
+These hold for `profile`. They're proved only for this package's own sample records and normalizers.
+To have one proved for yours, put a claim on your own function that calls `profile`.
 
-`profile` gives its walk over the record type the caller's batches and options, and these hold for
-what the walk found.
+- The walk is given your batches and options.
+- The report has just the fields that the walk found, with the most drifted first and ties in the
+  order of their paths.
+- It fails when a batch is empty or the walk found a range that doesn't suit its field, and never
+  otherwise. It says which.
+- For the sample record in proved.stet, any two batches that aren't empty are accepted, the report
+  has just that record's six fields, and identical batches score zero. Even there, it isn't proved
+  that the right values are read, or that a change is noticed.
 
-- The report has just the fields that were found, with the most drifted first and ties in the order
-  of their paths.
-- It fails just if a batch is empty or the walk found a range that doesn't suit its field, and it
-  says which.
-
-The walk itself is proved for just one sample record, in proved.stet, which has a number, an
-optional number, a Bool, a nested text and an optional record, and no range or normalizer. Any two
-batches of those are accepted unless one is empty, the report has just the record's six fields under
-their paths, and identical batches score zero in all six.
-
-These hold for baselines.
+These hold for baselines. That a saved text loads again is only tested.
 
 - No text makes `load` panic, and no baseline has two fields with one path.
-- Whatever text was loaded, each field of a report has bins that add up to the size of each batch,
-  and each value that was read from the current batch is in exactly one. Its edges are strictly
-  increasing, and each bin of numbers, constant's bin and category's bin holds a reference record.
-- Summing up one field's reference values and then comparing its current ones gives exactly what
-  `profile` gives for that field. That leaves out text fields, and saving and loading in between.
-- A field is found to have changed just if its kind has, or if its ranges allow different numbers
-  between that kind's lowest and highest.
-
-The claims on generic code are proved for the record types and normalizers in this package. To have
-one proved for yours, put a claim on your own function that calls `profile`.
+- Whatever text was loaded, each field of a report has bins that add up to the sizes that the report
+  gives, and each value that was read from the current batch is in exactly one. Its edges are
+  strictly increasing, and each bin of numbers, constant's bin and category's bin holds a reference
+  record.
+- From the same values, a baseline that hasn't been through saving and loading gives a field the
+  same bins and score as `profile` does. For text fields, that's only tested.
+- A field counts as changed when it's of another kind, or its ranges allow different numbers of its
+  kind, and never otherwise.
 
 ## What's checked on every call
 
-A field has no more values than its batch has records, it's measured against the real batches'
-sizes, and its score is finite and not negative. If a bug broke one of these, `profile`,
-`Baseline.of` or `compare` would panic.
+A field has no more values than its batch has records, it's measured against the same batch sizes as
+the rest of its report, and its score is finite and not negative. If a bug broke one of these,
+`profile`, `Baseline.of` or `compare` would panic.
 
 ## What's only tested
 
@@ -278,7 +277,7 @@ Much of this is compared with a slow model, in tests/model.tests.
 - The order of a field's bins, `edges()`, `violations()`, `beyond_reference`, the options' defaults
   and the printing.
 - That a baseline's whole report is the one that `profile` gives, also after saving and loading.
-  That includes fields that only one side has, and which refusal is given.
+  That includes the batches' sizes, fields that only one side has, and when and why it's refused.
 - What the saved text holds, that the order of the records doesn't show in it, and which texts are
   refused.
 - Each kind's lowest and highest number, and that no loaded text crashes comparing or printing.
