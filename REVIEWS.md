@@ -78,3 +78,77 @@ These follow the written rules, or fall in a gap that they name, but could misle
 6. **Some constant limits in a `where` are left out of `ranges`,** though NOTES.md doesn't list
    them. These were: a limit on a Date or a Moment, `it <= 2.0 / 3.0`, `it >= Usd(5)`,
    `it is 1..=9`, and a constant such as `24h * 30`. No count is affected.
+
+## 2027-01-07, at 07e2746, second review
+
+The code is as it was for the review above, so its three bugs are still open. They aren't repeated.
+
+### What I tried
+
+All of it was done from a separate project that imports the package.
+
+- Loading, exhaustively: all 47,982 texts for an Int from 0 to 4, with up to 10 records and 11 bins,
+  written by another JSON tool. It took just the 25,167 that some reference gives.
+- 100,000 random batches of times and dates through saved baselines, 200 comparisons that shared one
+  baseline on several cores, and a saved text as a category. All agreed with `profile`.
+- Library types as fields: F16, BF16, SortedMap, Heap, BitSet, Uuid, Addr and big.Integer. Also
+  `skip`, ranges and `where` on distinct types, stand-ins, variants, collections and keys.
+- About 100 range ends, most of them texts, on eight kinds of number.
+- A baseline of six million keys and 1.2 GB, which saved in 10 s and loaded in 5 s. A chain 20,000
+  deep took 2 s.
+- A caller's own claims about `profile`, as README.md suggests, and `stet prove deps`. Both passed.
+
+### Bugs
+
+**1. A skipped field is saved in a baseline, if its record is a Set's member or a Map's key.**
+
+```stet
+data Person { role: Text, ssn: Text }
+Person is Profiled { skip ssn }
+data Deed { owners: Set<Person> }
+
+text = Baseline.of([Deed { owners: Set.of([Person { role: "buyer", ssn: "078-05-1120" }]) }]).save()
+```
+
+The text shouldn't have the number. README.md says that a baseline "has nothing of a skipped field",
+and gives `skip` as the way to keep personal data out. But the text has it, in the path
+`owners[Person { role: "buyer", ssn: "078-05-1120" }]`, and so does a printed report. The skipped
+field also counts as drift: a current deed that differs only in `ssn` gives two fields of 0.6931.
+
+Rule 13's "apart from what a path spells" may be meant to allow this, and README.md does say that
+members are revealed. If the owner wants it so, then it's README.md's sentence that's wrong.
+
+**2. A baseline can give another refusal than `profile` does.** This one is minor. The field is
+`m: Map<Text, List<Text>>`, declared `at_least(0)`. The reference is one record of {b: [], a: []},
+and the current batch is one of {a: ["x"], b: ["x"]}, with the keys inserted in those orders.
+README.md says that `compare` gives the refusal that `profile` would. But `profile` names `m[a][0]`
+as unsuitable, and `compare` names `m[b][0]`.
+
+**3. Some ends that aren't numbers are taken as zero.** This one is minor too. Each should be
+refused as an unsuitable range, as `at_most("-")` is on an Int, and as `at_most((1, 2))` is.
+
+- A `Decimal(2)` with `at_most("-")` is accepted, shows `value <= -`, and counts 5.00 as a
+  violation. "+" and "-." are accepted too.
+- An Int with `at_most(List<Int>())` is accepted, shows `value <= 0`, and counts 5 as a violation.
+
+### For the owner to decide
+
+These follow the written rules, but in each a large change scores 0.0000.
+
+1. **A very common number shares its bin with the few below it.** Days late is -1 for "unknown" in
+   20 reference records, 0 in 900, and 1 to 80 in the rest. In the current batch, all 900 zeros have
+   become -1. With the defaults, the bins are `<= 0` 920/920 and `> 0` 80/80, with no note. With
+   every number negated, the same change scores 5.7008. Should a number that several quantiles tie
+   on get an edge below it too, as the largest value does?
+2. **A field that's usually missing has all its categories pooled.** A `Text?` is set in 400 of
+   10,000 records, evenly over five reasons, and in the current batch all 400 are one reason. Its
+   bins are other 400/400 and missing 9600/9600, with no note. This is like question 2 above, but
+   takes only five categories. Should `rare_below` go by the records that have a value?
+3. **A Map's key isn't seen if it holds no value.** With `Map<Text, Moment?>`, 1,000 records of
+   {email: none} against 1,000 of {sms: none} score zero in every field. The same goes for a value
+   that's a record of nones. A `Map<Text, ()>` has no field for its keys at all, though README.md
+   says that each key has one. Should a key have a field for whether it's there?
+4. **A BitSet is binned by its 64-bit words, and not by its members,** since those are its stand-in.
+   For 1,000 different sets, adding the member 0 to every one gives only "1 beyond the reference".
+   A Heap has the opposite trouble: 1, 2 and 3 pushed in another order show as drift. Should these
+   be profiled as a Set is, or be refused?
