@@ -91,6 +91,15 @@ internal fn of_numbers(
     )
   }
 
+  // A common number could otherwise turn into a lower one, and stay in its bin.
+  claim if edge_digits is none or scale is :duration | :moment | :timestamp | :date {
+    quantiles.sets_ties_apart(
+      result.bins,
+      keys.reference.filter(key => allowed.low <= key <= allowed.high),
+      max_bins,
+    )
+  }
+
   claim result.bins.count(bin => bin.kind is :numbers(_, _)) <= max_bins
 
   // With all its numbers in one bin, a field could never show that they had drifted.

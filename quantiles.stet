@@ -190,6 +190,22 @@ pub spec fn splits_at_quantiles(among: [Bin], reference: [Key], max_bins: BinCou
   }
 }
 
+// A number that two quantiles tie on has no lower number of the reference in its bin.
+pub spec fn sets_ties_apart(among: [Bin], reference: [Key], max_bins: BinCount) -> Bool {
+  sorted = reference.sorted()
+  every at in 1..sorted.size {
+    if starts_a_tie(sorted, at, max_bins) { ends_a_bin(among, sorted[at - 1]) }
+  }
+}
+
+// Whether two quantiles are the number at this position, and the number before it is lower.
+spec fn starts_a_tie(sorted: [Key], at: Int, max_bins: BinCount) -> Bool {
+  1 <= at < sorted.size and sorted[at - 1] < sorted[at] and any step in 2..max_bins {
+    nearest_rank(sorted, step - 1, max_bins) == sorted[at]
+      and nearest_rank(sorted, step, max_bins) == sorted[at]
+  }
+}
+
 pub spec fn varies(keys: [Key]) -> Bool {
   any key in keys { key != keys[0] }
 }

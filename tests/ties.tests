@@ -36,3 +36,22 @@ test "a violation isn't the number below a common one" {
   expect bins_of(compared(batch, batch), "days_late")
     == "to 0 900/900, rest 80/80, violations 20/20"
 }
+
+type Others = List<i8> where 1 <= it.size <= 30
+type MaxBins = Int where 3 <= it <= 40
+
+test "a number that would fill two bins can't turn into another of the reference's unseen" (
+  others: Others,
+  common: i8,
+  max_bins: MaxBins,
+) {
+  var reference = others + [common]
+  while reference.count(number => number == common) * max_bins < 2 * reference.size {
+    reference.push(common)
+  }
+
+  for other in others.filter(other => other != common) {
+    current = reference.map(number => if number == common { other } else { number })
+    expect compared(reference, current, Options { max_bins }).fields[0].psi > 0.0
+  }
+}
