@@ -47,6 +47,8 @@
   an edge is in the lower bin.
 - A quantile at the reference's largest value moves down to the value before, so that the last bin
   isn't empty.
+- Where two or more quantiles are the same number, the reference's next lower number is an edge too,
+  if there is one. Violations don't count.
 - With `edge_digits`, each of those edges of an integer, a decimal or a float is then rounded to
   that many significant digits. It starts from the number as it prints and goes to the nearest, with
   a half going away from zero. Zero and the infinities stay, and no other number is rounded.
@@ -101,6 +103,7 @@
 - A field counts as one that both sides have even if no record has a value for it.
 - Loading takes any spacing, and members, fields and categories in any order. It refuses a member
   that it doesn't know, and a number that isn't written just as a report prints it.
+- A text that has no edge below a tie still loads, and keeps the bins that it was saved with.
 - A text has `edge_digits` only if it's set, and is of version 1 either way. Loading refuses edges
   that aren't rounded as it says. Rounding moves records between bins, so the counts of rounded
   edges needn't be those of quantiles.

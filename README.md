@@ -76,6 +76,9 @@ optional. It fails if a batch is empty, or if a declared range doesn't suit its 
 | A list or an array | `debts[0]`, `debts[1]` and so on, and for a list, `debts.size` |
 | A Map or a Set | `marks.size`, and a field for each key, as in `marks[math]` |
 
+A number that two quantiles tie on gets a bin that no other number of the reference shares. So if
+nearly every record is 0 and a few are -1, the bins start with `<= -1` and `(-1, 0]`.
+
 A field of another type, such as a Path, a Url or a function, doesn't compile until it's skipped.
 
 A field's `ranges` has those in its type's `where`, which Stet never lets a value break. For data
@@ -215,7 +218,8 @@ are the categories that the normalizer gave.
 - Its edges are strictly increasing, and each bin of numbers counts just the numbers between its
   edges, whether or not they're rounded.
 - If `edge_digits` is unset, or the field is a duration, a moment, a timestamp or a date, each
-  quantile of the reference is an edge, unless it's the largest value.
+  quantile of the reference is an edge, unless it's the largest value. Where two quantiles are the
+  same number, the reference's next lower number is an edge too.
 - It has at most `max_bins` bins of numbers. If that allows two, and the reference has two different
   numbers that aren't violations, it has at least two. With rounded edges, one of those may hold
   nearly every record, so drift can still be hidden.
@@ -271,7 +275,7 @@ Much of this is compared with a slow model, in tests/model.tests.
   which records count as present.
 - Putting each kind of number in order, reading a range's ends, and which ranges are unsuitable.
 - Applying the normalizer.
-- Where a quantile at the largest value moves to, and that there are no other edges.
+- Where a lone quantile at the largest value moves to, and that there are no other edges.
 - What an edge is rounded to, which rounded edges are left out, and when the exact ones are kept.
 - That a field scores above zero if a bin's share has changed.
 - The order of a field's bins, `edges()`, `violations()`, `beyond_reference`, the options' defaults

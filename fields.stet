@@ -300,6 +300,7 @@ proof fn edges_are_quantiles(
   require if kept is some(spread) { spread.is_at_quantiles(reference, max_bins, rounding) }
 
   claim if rounding is none { quantiles.splits_at_quantiles(among, reference, max_bins) }
+  claim if rounding is none { quantiles.sets_ties_apart(among, reference, max_bins) }
 }
 
 // A constant has no quantiles to split at, and one bin for all numbers could never show it moving.

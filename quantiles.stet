@@ -83,26 +83,42 @@ fn Spread.has_room_for(self, rounding: Rounding) -> Bool {
   @edges.any(edge => rounding.apply(edge) is some(rounded) and @smallest <= rounded < @largest)
 }
 
-// Whether `quantile_edges` would give these edges for some numbers that have these counts.
+// Whether some numbers that have these counts would get these edges from `quantile_edges`, or from
+// an earlier release, which put no edge below a tie unless that was on the largest number.
 fn Spread.could_be_at_quantiles(self, max_bins: BinCount) -> Bool {
   if @is_constant() { return true }
   if @edges.is_empty() { return max_bins == 1 and @size >= 2 }
 
-  // Each bin ends at a quantile, but the last edge's may have moved down from the bin above.
+  // Each bin holds a quantile, unless the bin above holds a tie.
   bin_count = min(max_bins, @size)
-  var ranks = 0, steps = 0
-  for at in 0..@edges.size {
-    invariant at == @edges.size or ranks == @counts[..at].sum()
+  held = @quantiles_in_each_bin(bin_count)
+  for at in 1..held.size {
+    if held[at - 1] == 0 and held[at] < 2 { return false }
+  }
+
+  // If the smallest number isn't an edge, it shares its bin, and isn't a quantile itself. Only an
+  // earlier release let it share with a tie.
+  could_be_earlier = not held[..@edges.size - 1].has(0)
+  @smallest == @edges[0]
+    or (@counts[0] >= 2 and bin_count < @size and (held[0] < 2 or could_be_earlier))
+}
+
+// The largest number counts as the last quantile.
+fn Spread.quantiles_in_each_bin(self, bin_count: Size) -> List<Int> {
+  claim result.size == @counts.size
+
+  var held = List<Int>(), ranks = 0, steps = 0
+  for at, count in @counts {
+    invariant ranks == @counts[..at].sum() and held.size == at
 
     prove @counts[..at + 1].sum() <= @size
-    ranks = if at == @edges.size - 1 { @size } else { ranks + @counts[at] }
-    steps_so_far = min(Int(i128(ranks) * bin_count / @size), bin_count - 1)
-    if steps_so_far == steps { return false }
+    ranks += count
+    steps_so_far = Int(i128(ranks) * bin_count / @size)
+    held.push(steps_so_far - steps)
     steps = steps_so_far
   }
 
-  // If the smallest number isn't an edge, it shares its bin, and isn't a quantile itself.
-  @smallest == @edges[0] or (@counts[0] >= 2 and bin_count < @size)
+  held
 }
 
 pub fn Spread.is_constant(self) -> Bool { @smallest == @largest }
@@ -123,8 +139,8 @@ pub spec fn is_within(kept: Spread?, key: Key) -> Bool {
   kept is some(spread) and spread.smallest <= key <= spread.largest
 }
 
-// Whether the edges make as many bins as they should and, unless they're rounded, are the quantiles
-// of these numbers.
+// Whether the edges make as many bins as they should and, unless they're rounded, are at the
+// quantiles of these numbers and below their ties.
 pub spec fn Spread.is_at_quantiles(
   self,
   reference: [Key],
@@ -134,9 +150,12 @@ pub spec fn Spread.is_at_quantiles(
   sorted = reference.sorted()
   @edges.size < max_bins
     and (if max_bins >= 2 and varies(reference) { not @edges.is_empty() })
-    and every step in 1..max_bins {
+    and (every step in 1..max_bins {
       quantile = nearest_rank(sorted, step, max_bins)
       rounding is not none or quantile == @largest or @edges.has(quantile)
+    })
+    and every at in 1..sorted.size {
+      if rounding is none and starts_a_tie(sorted, at, max_bins) { @edges.has(sorted[at - 1]) }
     }
 }
 
@@ -227,8 +246,8 @@ spec fn is_rising(edges: [Key]) -> Bool {
   }
 }
 
-// Returns the nearest-rank quantiles, with those that tie merged. Each is a reference value, so the
-// bin that it ends isn't empty.
+// Returns the nearest-rank quantiles, with those that tie merged, and the value below each tie.
+// Each is a reference value, so the bin that it ends isn't empty.
 fn quantile_edges(sorted: [Key], max_bins: BinCount) -> List<Key> {
   proved require not sorted.is_empty() and sorted.is_sorted()
 
@@ -244,38 +263,60 @@ fn quantile_edges(sorted: [Key], max_bins: BinCount) -> List<Key> {
     prove nearest_rank(sorted, rank, sorted.size) == nearest_rank(sorted, step, max_bins)
   }
 
-  claim if max_bins >= 2 and sorted[0] != sorted[sorted.size - 1] { not result.is_empty() }
+  claim every at in 1..sorted.size {
+    if starts_a_tie(sorted, at, max_bins) { result.has(sorted[at - 1]) }
+  } by {
+    prove nearest_rank(sorted, at, sorted.size) == sorted[at - 1]
+  }
 
-  // An edge at the largest value would leave the last bin empty, so it moves down to the value
-  // before. Dropping it would leave a field that's nearly always at its maximum with a single bin.
-  largest = sorted[sorted.size - 1]
-  below_largest = sorted.partition_point(key => key < largest)
-  if below_largest == 0 { return [] }
+  claim if max_bins >= 2 and sorted[0] != sorted[sorted.size - 1] { not result.is_empty() }
 
   // With a bin for each value every rank is an edge, so asking for more changes nothing.
   bin_count = min(max_bins, sorted.size)
   var edges = List<Key>()
   for step in 1..bin_count {
+    invariant is_rising(edges)
+
     // This is why no bin is empty.
-    invariant every edge in edges { sorted.has(edge) and edge < largest }
-    invariant every edge in edges { edge <= nearest_rank(sorted, step, bin_count) }
+    invariant every edge in edges {
+      sorted.has(edge) and edge < nearest_rank(sorted, step, bin_count)
+    }
+
     invariant every done in 1..step {
-      nearest_rank(sorted, done, bin_count) == largest
+      nearest_rank(sorted, done, bin_count) == nearest_rank(sorted, step, bin_count)
         or edges.has(nearest_rank(sorted, done, bin_count))
     }
 
-    invariant step == 1 or not edges.is_empty()
+    invariant every done in 1..step {
+      every at in 1..sorted.size {
+        if sorted[at - 1] < sorted[at]
+            and nearest_rank(sorted, done, bin_count) == sorted[at]
+            and nearest_rank(sorted, done + 1, bin_count) == sorted[at] {
+          edges.has(sorted[at - 1])
+        }
+      }
+    }
 
-    rank = Int((i128(step) * sorted.size + bin_count - 1) / bin_count)
-    edge = sorted[min(rank, below_largest) - 1]
-    prove sorted[rank - 1] == nearest_rank(sorted, step, bin_count)
-    prove nearest_rank(sorted, step, bin_count) == largest
-      or edge == nearest_rank(sorted, step, bin_count)
-    if edges.last() is some(last) and edge <= last { continue }
-    edges.push(edge)
+    invariant not edges.is_empty()
+      or step == 1
+      or nearest_rank(sorted, step, bin_count) == sorted[0]
+
+    // A quantile that ties with the next moves down to the value before, which gives the tie a bin
+    // of its own. The largest value counts as the last quantile, so the last bin isn't empty.
+    next = sorted[rank_at(step + 1, bin_count, sorted.size) - 1]
+    below = sorted[..rank_at(step, bin_count, sorted.size)].partition_point(key => key < next)
+    prove next == nearest_rank(sorted, step + 1, bin_count)
+    prove every at in below..sorted.size { sorted[at] >= nearest_rank(sorted, step, bin_count) }
+    prove every edge in edges { below >= 1 and edge <= sorted[below - 1] }
+    if below >= 1 and edges.last() != sorted[below - 1] { edges.push(sorted[below - 1]) }
   }
 
   edges
+}
+
+// Counts from 1.
+fn rank_at(step: Size, steps: BinCount, size: Size) -> Int {
+  Int((i128(step) * size + steps - 1) / steps)
 }
 
 fn round_edges(take exact: List<Key>, sorted: [Key], rounding: Rounding?) -> List<Key> {

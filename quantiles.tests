@@ -18,6 +18,7 @@ test "a constant has no edges" {
 test "a few values on either side of a common one get their own bin" {
   expect quantile_edges(repeated(0, 97) + counting_to(3), 10) == [0]
   expect quantile_edges(counting_to(3) + repeated(100, 97), 10) == [3]
+  expect quantile_edges(counting_to(3) + repeated(50, 96) + [99], 10) == [3, 50]
 }
 
 test "a value on an edge is in the lower bin, and the outer bins have no limit" {
@@ -43,12 +44,26 @@ fn lists_of<T: Copy>(choices: [T], longest: Int) -> List<List<T>> {
   [List<T>()] + longer
 }
 
-test "a spread is restored just if some numbers would give it" {
+// What a release that put no edge below a tie made of these numbers. Its texts still have to load.
+fn earlier_spread(sorted: [Key], max_bins: Int) -> Spread {
+  largest = sorted[sorted.size - 1]
+  var edges = List<Key>()
+  for step in 1..max_bins {
+    up_to_quantile = sorted[..(step * sorted.size).ceil_div(max_bins)]
+    if up_to_quantile.last_where(key => key < largest) is some(edge) { edges.push_unique(edge) }
+  }
+
+  counts = count_between(edges, sorted)
+  Spread { smallest: sorted[0], largest, edges, counts, size: sorted.size }
+}
+
+test "a spread is restored just if some numbers would give it, or once did" {
   max_bins = each(1, 2, 3, 4, 5, 7)
   var possible = List<Spread>()
   for keys in lists_of(counting_to(4), 6) {
     if keys.is_sorted() and Spread.of(keys, max_bins) is some(spread) {
       possible.push_unique(spread)
+      possible.push_unique(earlier_spread(keys, max_bins))
     }
   }
 
@@ -83,6 +98,11 @@ test "each flaw in a spread is named" {
   expect Spread.restore(1, 4, [2], [2, each(3, Int.max_value())], 4, 2) fails :wrong_total
   expect Spread.restore(1, 4, [2, each(1, 2, 4)], [2, 1, 1], 4, 4) fails :not_rising
   expect Spread.restore(1, 4, [2, 3], [2, 1, 1], 4, 2) fails :not_quantiles
+}
+
+test "a spread is refused if it has an edge below one tie and not below another" {
+  expect Spread.restore(2, 5, [2, 3, 4], [30, 1, 60, 9], 100, 10).size == 100
+  expect Spread.restore(1, 5, [2, 3, 4], [30, 1, 60, 9], 100, 10) fails :not_quantiles
 }
 
 fn one_digit() -> Rounding? { Rounding.of(:whole, 1) }

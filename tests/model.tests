@@ -110,7 +110,7 @@ fn names_at(batch: [Map<Text, Cell>], path: Str) -> List<Text?> {
 
 fn exact_edges(reference: [Int], max_bins: Int) -> List<Int> {
   largest = reference.max() else return []
-  var found = List<Int>()
+  var found = List<Int>(), quantiles = List<Int>()
   for step in 1..max_bins {
     is_enough =
       reference.filter(x => reference.count(y => y <= x) * max_bins >= step * reference.size)
@@ -122,9 +122,14 @@ fn exact_edges(reference: [Int], max_bins: Int) -> List<Int> {
     }
 
     if edge is some(value) { found.push_unique(value) }
+    if quantiles.has(quantile) and reference.filter(x => x < quantile).max() is some(lower) {
+      found.push_unique(lower)
+    }
+
+    quantiles.push(quantile)
   }
 
-  found
+  found.sorted()
 }
 
 // Steps outward until it meets a number with few enough digits, trying away from zero first.
