@@ -121,6 +121,23 @@ test "numbers that are too close together for the digits still show their drift"
   expect bins_of(report, "") == "to 2022 2/0, rest 2/4"
 }
 
+test "one stray record doesn't hide a large drift" {
+  years = [1999] + List.filled_by(600, at => 2021 + at / 100)
+  latest = List.filled(600, 2026)
+  field = rounded(years, latest, 2).fields[0]
+  expect field.edges().map(edge => "{edge}") == ["2021", "2022", "2023", "2024", "2025"]
+  expect field.psi.to_fixed(4) == "5.8914"
+
+  halves = rounded(years, latest, 2, max_bins: 2)
+  expect bins_of(halves, "") == "to 2023 301/0, rest 300/600"
+  expect halves.fields[0].psi.to_fixed(4) == "3.5481"
+}
+
+test "each edge takes the digits that it needs" {
+  batch = [1234, 2345, 2351, 2362, 5678, 6789]
+  expect own_bins(batch, 1, max_bins: 3) == "to 2000 1/1, to 2400 3/3, rest 2/2"
+}
+
 // Counts each bin's records again, by its edges as they print.
 fn expect_counts_as_shown<N: Profiled + Owned + Copy + Ordered>(
   reference: [N],
