@@ -102,6 +102,14 @@ internal fn of_numbers(
 
   claim result.bins.count(bin => bin.kind is :numbers(_, _)) <= max_bins
 
+  // Rounding never costs a bin, since this count doesn't depend on `edge_digits`.
+  claim if quantiles.varies(keys.reference.filter(key => allowed.low <= key <= allowed.high)) {
+    result.bins.count(bin => bin.kind is :numbers(_, _)) == 1 + quantiles.exact_edge_count(
+      keys.reference.filter(key => allowed.low <= key <= allowed.high),
+      max_bins,
+    )
+  }
+
   // With all its numbers in one bin, a field could never show that they had drifted.
   claim if max_bins >= 2
       and quantiles.varies(keys.reference.filter(key => allowed.low <= key <= allowed.high)) {

@@ -225,6 +225,11 @@ spec fn starts_a_tie(sorted: [Key], at: Int, max_bins: BinCount) -> Bool {
   }
 }
 
+// How many edges these numbers get if nothing is rounded.
+pub spec fn exact_edge_count(reference: [Key], max_bins: BinCount) -> Int {
+  if reference.is_empty() { 0 } else { quantile_edges(reference.sorted(), max_bins).size }
+}
+
 pub spec fn varies(keys: [Key]) -> Bool {
   any key in keys { key != keys[0] }
 }

@@ -189,3 +189,30 @@ test "each bin counts just the numbers between the edges that it shows" (
   )
   expect_counts_as_shown(doubles.0, doubles.1, digits, parse_float)
 }
+
+// The numbers are close together, apart from a few strays.
+fn expect_no_bin_lost<N: Profiled + Copy>(
+  offsets: [i8],
+  strays: [i32],
+  max_bins: BinCount,
+  convert: fn(Int) -> N,
+) {
+  batch =
+    (offsets.map(offset => 20_000 + Int(offset)) + strays.map(stray => Int(stray))).map(convert)
+  exact = rounded(batch, batch, none, max_bins).fields[0].bins
+  bins = rounded(batch, batch, each(1, 2, 4), max_bins).fields[0].bins
+  expect bins.size == exact.size and bins.size <= max_bins
+  expect bins.all(bin => bin.reference >= 1)
+}
+
+type Offsets = List<i8> where it.size >= 1
+type Strays = List<i32> where it.size <= 3
+
+test "rounding never costs a field a bin" (offsets: Offsets, strays: Strays, max_bins: BinCount) {
+  match each(0..4) {
+    0 => expect_no_bin_lost(offsets, strays, max_bins, n => n)
+    1 => expect_no_bin_lost(offsets, strays, max_bins, n => Usd.units(n))
+    2 => expect_no_bin_lost(offsets, strays, max_bins, n => F32(n) / 7.0)
+    else => expect_no_bin_lost(offsets, strays, max_bins, n => F64(n) / 7.0)
+  }
+}
