@@ -2,12 +2,7 @@
 
 ## Open questions
 
-- What should `edge_digits` do to a field whose numbers are too close together for it? With two
-  digits, every edge of the years 2021 to 2026 rounds to 2000, which would leave a bin with no
-  reference record, against rule 3. Leaving them all out would give one bin, which could never show
-  that the numbers had drifted. So for now such a field keeps its exact edges.
-- Should a whole float print with `.0`? The ticket for `edge_digits` asks for `(24000.0, 28000.0]`.
-  A rounded edge prints as any other float does, so for now that's `(24000, 28000]`.
+None.
 
 ## Rules that must always hold
 
@@ -33,7 +28,9 @@
     path spells. Its size goes by its fields and bins, and not by its records.
 14. The same records in any order save as the same text, and so does the baseline that it loads as.
 15. Each bin of numbers counts just the numbers between the edges that it shows, rounded or not.
-16. A text that an earlier release saved still loads.
+16. A text that an earlier release saved still loads, and keeps its edges and counts.
+17. A field has as many bins of numbers with `edge_digits` as without it, and never more than
+    `max_bins`.
 
 ## Other rules
 
@@ -49,14 +46,11 @@
   isn't empty.
 - Where two or more quantiles are the same number, the reference's next lower number is an edge too,
   if there is one. Violations don't count.
-- With `edge_digits`, each of those edges of an integer, a decimal or a float is then rounded to
-  that many significant digits. It starts from the number as it prints and goes to the nearest, with
-  a half going away from zero. Zero and the infinities stay, and no other number is rounded.
+- With `edge_digits`, each of those edges of an integer, a decimal or a float is then rounded by
+  itself, as README.md says. Each try starts from the exact edge as it prints, and goes to the
+  nearest. Zero and the infinities stay, and a whole float prints without `.0`.
 - A float's rounded edge is the nearest float of its own width. If the rounded number is too large
   for a float, that's the largest finite one, and not an infinity.
-- Going from low to high, a rounded edge is left out if the bin that it ends would have no reference
-  record, or if no reference record is above it. If that leaves none, the field keeps its exact
-  edges.
 - A number is a constant if the reference has one or more that aren't violations, and they're all
   equal. That goes for every kind of number, for a collection's size, and for any `max_bins`. The
   field then has no edges, and the constant has a bin of its own, which prints as in `= 0`.
@@ -104,8 +98,8 @@
 - Loading takes any spacing, and members, fields and categories in any order. It refuses a member
   that it doesn't know, and a number that isn't written just as a report prints it.
 - A text that has no edge below a tie still loads, and keeps the bins that it was saved with.
-- A text has `edge_digits` only if it's set, and is of version 1 either way. Loading refuses edges
-  that aren't rounded as it says. Rounding moves records between bins, so the counts of rounded
-  edges needn't be those of quantiles.
+- A text has `edge_digits` only if it's set, and is of version 1 either way. Loading doesn't check
+  an edge's digits. Rounding moves records between bins, so the counts of rounded edges needn't be
+  those of quantiles.
 - A printed table isn't lined up if that would make its first column over 100 MB. Otherwise one very
   long path or category in a loaded text could fill the memory.

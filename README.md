@@ -76,8 +76,9 @@ optional. It fails if a batch is empty, or if a declared range doesn't suit its 
 | A list or an array | `debts[0]`, `debts[1]` and so on, and for a list, `debts.size` |
 | A Map or a Set | `marks.size`, and a field for each key, as in `marks[math]` |
 
-A number that two quantiles tie on gets a bin that no other number of the reference shares. So if
-nearly every record is 0 and a few are -1, the bins start with `<= -1` and `(-1, 0]`.
+A number that two quantiles tie on gets a bin that no other number of the reference shares, unless
+rounding moves its edges. So if nearly every record is 0 and a few are -1, the bins start with
+`<= -1` and `(-1, 0]`.
 
 A field of another type, such as a Path, a Url or a function, doesn't compile until it's skipped.
 
@@ -89,7 +90,7 @@ both hold.
 ## Rounding the edges
 
 An edge is some record's exact number, as in `(23563.14, 27622.01]`. Set `edge_digits` to 1 or more,
-and each edge is rounded to that many significant digits.
+and each edge is rounded to that many significant digits, or to more where it needs them.
 
 ```stet
 import local/stability { Options }
@@ -118,10 +119,11 @@ bin             reference         current           term
 - Rounding starts from the number as it prints, and a half goes away from zero.
 - It's for the edges of integers, decimals and floats. Durations, moments, timestamps and dates keep
   theirs. Constants, ranges, violations and "beyond the reference" go by exact numbers.
-- Edges that round alike are merged, and one that would leave a bin with no reference record is left
-  out. So a field may have fewer bins.
-- **If that would leave a field no edge, it keeps its exact ones,** since a single bin can't show
-  drift. That happens to the years 2021 to 2026 with two digits.
+- **Rounding never costs a field a bin.** Each exact bin has a middle number, which is the median of
+  its reference records, or the lower of the two middle ones. An edge takes the fewest digits, from
+  `edge_digits` up, that leave the middle numbers beside it on their own sides.
+- So one field's edges may have different counts of digits, and some may stay exact. With two
+  digits, the years 2021 to 2026 keep all four.
 
 ## Baselines
 
@@ -203,7 +205,8 @@ spaced out, and has two of the loans' three fields.
 
 A field's numbers are strings, written just as a report prints them, so no digit is lost. Loading
 checks each field by itself. It can't tell that a text was changed into another plausible one, and
-where edges were rounded, it doesn't check that the counts could have come from quantiles.
+where edges were rounded, it doesn't check their digits, or that the counts could have come from
+quantiles.
 
 ## What's proved
 
@@ -221,8 +224,7 @@ are the categories that the normalizer gave.
   quantile of the reference is an edge, unless it's the largest value. Where two quantiles are the
   same number, the reference's next lower number is an edge too.
 - It has at most `max_bins` bins of numbers. If that allows two, and the reference has two different
-  numbers that aren't violations, it has at least two. With rounded edges, one of those may hold
-  nearly every record, so drift can still be hidden.
+  numbers that aren't violations, it has at least two. It has as many with `edge_digits` as without.
 - Violations aside, it has a constant's bin when the reference has just one number, however often,
   and never otherwise. It then has no edges. That bin counts that number, and the other bin counts
   the rest. If there are any of those, some bin's share has changed.
@@ -276,7 +278,7 @@ Much of this is compared with a slow model, in tests/model.tests.
 - Putting each kind of number in order, reading a range's ends, and which ranges are unsuitable.
 - Applying the normalizer.
 - Where a lone quantile at the largest value moves to, and that there are no other edges.
-- What an edge is rounded to, which rounded edges are left out, and when the exact ones are kept.
+- What an edge is rounded to, and that each bin keeps its middle number.
 - That a field scores above zero if a bin's share has changed.
 - The order of a field's bins, `edges()`, `violations()`, `beyond_reference`, the options' defaults
   and the printing.

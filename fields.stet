@@ -104,10 +104,11 @@ internal fn of_numbers(
 
   // Rounding never costs a bin, since this count doesn't depend on `edge_digits`.
   claim if quantiles.varies(keys.reference.filter(key => allowed.low <= key <= allowed.high)) {
-    result.bins.count(bin => bin.kind is :numbers(_, _)) == 1 + quantiles.exact_edge_count(
-      keys.reference.filter(key => allowed.low <= key <= allowed.high),
-      max_bins,
-    )
+    result.bins.count(bin => bin.kind is :numbers(_, _))
+      == 1 + quantiles.exact_edge_count(
+        keys.reference.filter(key => allowed.low <= key <= allowed.high),
+        max_bins,
+      )
   }
 
   // With all its numbers in one bin, a field could never show that they had drifted.

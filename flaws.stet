@@ -6,7 +6,6 @@ pub table Flaw        | reason: Str {
   wrong_bin_count     | "its edges don't match its bins"
   not_rising          | "its edges don't rise from its smallest number to its largest"
   not_quantiles       | "its edges can't be quantiles, given its counts and max_bins"
-  not_rounded         | "its edges aren't rounded as edge_digits says"
   repeated_category   | "a category is repeated"
   wrongly_pooled      | "its categories don't agree with rare_below"
   repeated_path       | "it's repeated"

@@ -65,9 +65,7 @@ pub fn Spread.restore(
   }
 
   spread = Spread { smallest, largest, edges, counts, size }
-  if rounding is some(asked) and spread.has_room_for(asked) {
-    if spread.edges.any(edge => asked.apply(edge) != edge) { fail :not_rounded }
-
+  if rounding is not none and not spread.edges.is_empty() {
     // Rounding moves numbers between bins, so the counts needn't be those of quantiles.
     if spread.edges.size >= max_bins { fail :not_quantiles }
   } else if not spread.could_be_at_quantiles(max_bins) {
@@ -75,12 +73,6 @@ pub fn Spread.restore(
   }
 
   spread
-}
-
-// Whether some edge still has numbers on both sides once it's rounded. Otherwise `round_edges`
-// would have kept the exact ones.
-fn Spread.has_room_for(self, rounding: Rounding) -> Bool {
-  @edges.any(edge => rounding.apply(edge) is some(rounded) and @smallest <= rounded < @largest)
 }
 
 // Whether some numbers that have these counts would get these edges from `quantile_edges`, or from
@@ -149,6 +141,7 @@ pub spec fn Spread.is_at_quantiles(
 ) -> Bool {
   sorted = reference.sorted()
   @edges.size < max_bins
+    and @edges.size == exact_edge_count(reference, max_bins)
     and (if max_bins >= 2 and varies(reference) { not @edges.is_empty() })
     and (every step in 1..max_bins {
       quantile = nearest_rank(sorted, step, max_bins)
@@ -324,42 +317,29 @@ fn rank_at(step: Size, steps: BinCount, size: Size) -> Int {
   Int((i128(step) * size + steps - 1) / steps)
 }
 
+// Each bin keeps its middle number, so rounding can't empty one.
 fn round_edges(take exact: List<Key>, sorted: [Key], rounding: Rounding?) -> List<Key> {
   proved require not sorted.is_empty() and sorted.is_sorted() and is_rising(exact)
   proved require every edge in exact { sorted.has(edge) and edge < sorted[sorted.size - 1] }
 
   claim if rounding is none { result == old exact }
-  claim result.size <= (old exact).size and result.is_empty() == (old exact).is_empty()
+  claim result.size == (old exact).size
   claim is_rising(result) and leaves_no_bin_empty(result, sorted)
 
   asked = rounding else return exact
-  rounded = without_empty_bins(exact.filter_map(edge => asked.apply(edge)), sorted)
-
-  // With all its numbers in one bin, a field could never show that they had drifted.
-  if rounded.is_empty() { exact } else { rounded }
+  middles = List.filled_by(exact.size + 1, at => middle_of_bin(exact, at, sorted))
+  List.filled_by(exact.size, at => asked.apply_within(exact[at], middles[at], middles[at + 1]))
 }
 
-// A rounded edge may tie with the one before, or move past all the numbers of a bin beside it. This
-// leaves those out.
-fn without_empty_bins(proposed: [Key], sorted: [Key]) -> List<Key> {
-  proved require not sorted.is_empty() and sorted.is_sorted()
+// Returns the median of the numbers in one of the edges' intervals, or the lower of the middle two.
+fn middle_of_bin(edges: [Key], at: Int, sorted: [Key]) -> Key {
+  proved require sorted.is_sorted() and any key in sorted { is_between(edges, at, key) }
 
-  claim result.size <= proposed.size
-  claim is_rising(result) and leaves_no_bin_empty(result, sorted)
+  claim sorted.has(result) and is_between(edges, at, result)
 
-  var edges = List<Key>(), binned = 0
-  for edge in proposed {
-    invariant 0 <= binned < sorted.size
-    invariant every kept in edges { kept < sorted[binned] }
-
-    at_or_below = sorted.partition_point(key => key <= edge)
-    if binned < at_or_below < sorted.size {
-      edges.push(edge)
-      binned = at_or_below
-    }
-  }
-
-  edges
+  start = if at > 0 { sorted.partition_point(key => key <= edges[at - 1]) } else { 0 }
+  end = if at < edges.size { sorted.partition_point(key => key <= edges[at]) } else { sorted.size }
+  sorted[(start + end - 1) / 2]
 }
 
 // Each edge ends a bin that has a number, and has a number above it.

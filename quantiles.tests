@@ -120,19 +120,27 @@ test "numbers are counted by the rounded edges, and the ends stay exact" {
     == Spread { smallest: 11, largest: 39, edges: [20], counts: [1, 3], size: 4 }
 }
 
-test "edges that round to the same number are merged" {
-  expect rounded_bins([18, 19, 21, 35]) == ([20], [2, 2])
+test "edges that would round to the same number take more digits" {
+  expect rounded_bins([18, 19, 21, 35]) == ([18, 20, 21], [1, 1, 1, 1])
 }
 
-test "a rounded edge is left out if a bin would have no number" {
-  expect rounded_bins([11, 28, 35]) == ([30], [2, 1])
-  expect rounded_bins([10, 21, 38, 55]) == ([10, 40], [1, 2, 1])
-  expect rounded_bins([10, 28, each(29, 30)]) == ([10], [1, 2])
+test "an edge takes more digits if a bin would lose its middle number" {
+  expect rounded_bins([11, 28, 35]) == ([11, 30], [1, 1, 1])
+  expect rounded_bins([10, 21, 38, 55]) == ([10, 21, 40], [1, 1, 1, 1])
+  expect rounded_bins([10, 28, each(29, 30)]) == ([10, 28], [1, 1, 1])
   expect rounded_bins([i128.min_value(), 0, i128.max_value() - 1, i128.max_value()])
-    == ([0], [2, 2])
+    == (
+      [-170_000_000_000_000_000_000_000_000_000_000_000_000, 0, i128.max_value() - 1],
+      [1, 1, 1, 1],
+    )
 }
 
-test "the exact edges are kept if no rounded one has numbers on both sides" {
+test "a bin's middle number is the lower of two" {
+  expect Spread.of([10, 20, 21, 22, 31, 32, 33, 34], 2, one_digit())?.edges == [20]
+  expect Spread.of([10, 11, 12, 28, 30, 30, 31, 32], 2, one_digit())?.edges == [28]
+}
+
+test "numbers that are too close together for the digits keep their exact edges" {
   expect rounded_bins([11, 12, 13]) == ([11, 12], [1, 1, 1])
   expect rounded_bins([11, 18, 19]) == ([11, 18], [1, 1, 1])
 }
@@ -154,10 +162,9 @@ test "a spread with rounded edges is restored" {
   }
 }
 
-test "a spread is refused if rounding couldn't have given its edges" {
-  expect Spread.restore(11, 39, [21], [2, 2], 4, 2, one_digit()) fails :not_rounded
-  expect Spread.restore(11, 39, [12, 20], [1, 1, 1], 3, 3, one_digit()) fails :not_rounded
+test "a spread with rounded edges is refused if it has too many or none, whatever their digits" {
+  expect Spread.restore(11, 39, [21], [2, 2], 4, 2, one_digit()).edges == [21]
+  expect Spread.restore(11, 39, [12, 20], [1, 1, 1], 3, 3, one_digit()).edges == [12, 20]
   expect Spread.restore(11, 39, [20, 30], [1, 1, 1], 3, 2, one_digit()) fails :not_quantiles
   expect Spread.restore(11, 39, [], [4], 4, 2, one_digit()) fails :not_quantiles
-  expect Spread.restore(11, 14, [12], [1, 3], 4, 2, one_digit()) fails :not_quantiles
 }

@@ -15,8 +15,21 @@ pub fn Rounding.of(scale: Scale, digits: DigitCount?) -> Rounding? {
   }
 }
 
+// Rounds with as few more digits as it takes to be at least `low` and under `high`.
+pub fn Rounding.apply_within(self, key: Key, low: Key, high: Key) -> Key {
+  claim if low <= key < high { low <= result < high }
+
+  for digits in @digits..powers_of_ten.size {
+    finer = Rounding { scale: @scale, digits }
+    if finer.apply(key) is some(rounded) and low <= rounded < high { return rounded }
+  }
+
+  // No number has more digits than that, so there's nothing left to round.
+  key
+}
+
 // Returns none if the rounded number is beyond every key.
-pub fn Rounding.apply(self, key: Key) -> Key? {
+fn Rounding.apply(self, key: Key) -> Key? {
   // A decimal's key has the same digits as it does.
   if @scale is not :float32 | :float64 { return round_whole(key, @digits) }
 

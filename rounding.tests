@@ -13,6 +13,17 @@ expect rounded(each(Scale.whole, Scale.float32, Scale.float64), "0", 1) == "0"
 expect rounded(:decimal(2), "99.96", 3) == "100.00"
 expect rounded(:decimal(4), "-0.0125", 2) == "-0.0130"
 
+test "a number takes more digits until it's within its limits" {
+  rounding = Rounding { scale: :whole, digits: 2 }
+  expect rounding.apply_within(2362, 0, 2401) == 2400
+  expect rounding.apply_within(2362, 2360, 2400) == 2360
+  expect rounding.apply_within(2362, 2361, 2400) == 2362
+
+  widest = i128.max_value()
+  expect rounding.apply_within(widest - 3, widest - 7, widest) == widest - 7
+  expect rounding.apply_within(widest - 3, widest - 6, widest) == widest - 3
+}
+
 test "an integer that would round past the widest one has no key" {
   widest = "{each(i128.min_value(), i128.max_value())}"
   expect rounded(:whole, widest, each(1, 38)) is none
@@ -79,7 +90,6 @@ fn expect_as_on_paper(scale: Scale, key: Key) {
       expect found == on_paper
     }
 
-    // Loading relies on this to know a rounded edge.
     if found is some(edge) { expect rounding.apply(edge) == edge }
   }
 }

@@ -37,7 +37,7 @@ pub data Options {
   max_bins: BinCount = 10,
   // A category is pooled into the other bin if its share of the reference batch is less than this.
   rare_below: Share = 0.01,
-  // How many significant digits the edges of integers, decimals and floats are rounded to.
+  // The fewest significant digits that the edges of integers, decimals and floats are rounded to.
   edge_digits: DigitCount? = none,
 }
 

@@ -55,13 +55,18 @@ fn check_moved() {
   }
 }
 
-// Every amount starts as an edge, and nine in ten of those are then merged.
+// Every amount is an edge, and nine in ten of those need two more digits.
 fn check_rounded() {
   amounts = List.filled_by(batch_size, at => F64(1_000_000 + at * 7919 % batch_size) + 0.25)
   report = profile_both_ways(amounts, amounts, Options { max_bins: batch_size, edge_digits: 6 })
   bins = report.fields[0].bins
-  if bins.size != batch_size / 10 or bins.any(bin => bin.reference != 10 or bin.current != 10) {
-    panic("the amounts weren't binned by tens")
+  if bins.size != batch_size or bins.any(bin => bin.reference != 1 or bin.current != 1) {
+    panic("the amounts didn't each keep a bin")
+  }
+
+  if report.fields[0].edges()[8..11].map(edge => "{edge}")
+      != ["1000008.3", "1000010", "1000010.3"] {
+    panic("the edges weren't rounded")
   }
 }
 

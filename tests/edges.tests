@@ -107,13 +107,14 @@ test "a constant, a range and its violations aren't rounded" {
 
 test "an edge never rounds to a number that its field can't hold" {
   report = rounded(readings([10, 4500, 4567, 9000]), readings([4567]), 1)
-  expect bins_of(report, "n") == "to 10 1/0, rest 2/1, violations 1/0"
+  expect bins_of(report, "n") == "to 10 1/0, to 4500 1/0, rest 1/1, violations 1/0"
 
   bytes: List<u8> = [10, 250, 255]
-  expect own_bins(bytes, 1) == "to 10 1/1, rest 2/2"
+  expect own_bins(bytes, 1) == "to 10 1/1, to 250 1/1, rest 1/1"
 
   cents = [Int.min_value(), 100, Int.max_value() - 1, Int.max_value()].map(n => Usd.units(n))
-  expect own_bins(cents, 5) == "to 1.00 2/2, rest 2/2"
+  expect own_bins(cents, 5)
+    == "to -92233700000000000.00 1/1, to 1.00 1/1, to 92233720368547758.06 1/1, rest 1/1"
 }
 
 test "numbers that are too close together for the digits still show their drift" {

@@ -107,8 +107,6 @@ fn rounded_visits() -> Text {
 
 test "edges that the saved edge_digits couldn't give are refused" {
   (before, after, path, reason) = each(
-    (`["20","30"]`, `["20","31"]`, "age", "aren't rounded"),
-    (`["0.3"]`, `["0.25"]`, "rate", "aren't rounded"),
     (`"max_bins":10`, `"max_bins":2`, "age", "can't be quantiles"),
     (`"edge_digits":1,`, "", "rate", "can't be quantiles"),
   )

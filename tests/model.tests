@@ -148,12 +148,19 @@ fn edges(reference: [Int], settings: Settings) -> List<Int> {
   exact = exact_edges(reference, settings.max_bins)
   digits = settings.edge_digits else return exact
   var found = List<Int>()
-  for edge in exact.map(edge => round(edge, digits)).sorted() {
-    ends_a_record = reference.any(x => x <= edge and found.all(lower => lower < x))
-    if ends_a_record and reference.any(x => x > edge) { found.push(edge) }
+  for at, edge in exact {
+    below = middle(reference.filter(x => exact.count(other => other < x) == at))
+    above = middle(reference.filter(x => exact.count(other => other < x) == at + 1))
+    var enough = digits
+    while not (below <= round(edge, enough) < above) { enough += 1 }
+    found.push(round(edge, enough))
   }
 
-  if found.is_empty() { exact } else { found }
+  found
+}
+
+fn middle(bin: [Int]) -> Int {
+  bin.filter(x => 2 * bin.count(y => y <= x) >= bin.size).min() else panic("no bin is empty")
 }
 
 // Each function below gives the name of the one bin that a value belongs in.
@@ -299,7 +306,7 @@ test "a report agrees with the model" (reference: Rows, current: Rows, settings:
 
 type Amounts = List<Amount> where 1 <= it.size <= 12
 
-// Few records have few edges, so that rounding often empties a bin or leaves no edge.
+// Few records have few edges, so that an edge often needs more digits.
 test "rounded edges agree with the model" (
   reference: Amounts,
   current: Amounts,
