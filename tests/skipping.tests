@@ -1,0 +1,27 @@
+// Checks that a skipped field shows nowhere. test/skipped_keys.sh has the types that are refused.
+
+import stability { Baseline, Profiled, profile }
+import ./helpers { baseline_of, paths }
+
+data Person { role: Text, ssn: Text }
+Person is Profiled { skip ssn }
+
+const buyer = Person { role: "buyer", ssn: "078-05-1120" }
+
+data Deed { owners: Set<Person>, shares: Map<(Int, Person), Int>, price: Int }
+Deed is Profiled { skip owners, shares }
+
+test "a Set or a Map that's itself skipped may have such keys" {
+  deeds = [Deed { owners: Set.of([buyer]), shares: Map.of_pairs([((1, buyer), 100)]), price: 5 }]
+  expect paths(profile(deeds, deeds)) == ["price"]
+  expect baseline_of(deeds).compare(deeds) == profile(deeds, deeds)
+}
+
+data Sale { listed: List<Person>, named: Map<Text, Person> }
+
+test "a list's items and a Map's values may have a skipped field" {
+  sales = [Sale { listed: [buyer], named: Map.of_pairs([(Text("first"), buyer)]) }]
+  expect paths(profile(sales, sales))
+    == ["listed.size", "listed[0].role", "named.size", "named[first].role"]
+  expect not Baseline.of(sales).save().contains(each("ssn", buyer.ssn))
+}
