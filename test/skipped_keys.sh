@@ -13,10 +13,36 @@ data Person { role: Text, ssn: Text }
 Person is Profiled { skip ssn }
 data Deed { owners: Set<Person> }
 
+// Each of these holds a value in another way.
+data Plain<T> { first: Int = 0, held: T }
+data Lined<T> { first: Int = 0, held: T }
+data Borrowing { held: read Person }
+data Slicing { held: [Person] }
+data Chain { next: Box<Chain>? = none, held: Person }
+type Case<T> = nobody | one(Int, T)
+type Other<T> = distinct T
+type Buyer = Person where it.role == "buyer"
+type Lent<T> { held: T }
+type Hidden { held: Person }
+type Opaque { n: Int }
+data Unprofiled { first: Opaque, held: Person }
+
+Lined<T: Profiled> is Profiled
+Lent<T: Profiled> is Profiled { may read }
+Lent<T: Shown> is Shown { fn text(self) -> Text { "{@held}" } }
+Hidden is Shown { fn text(self) -> Text { "{@held}" } }
+Opaque is Shown { fn text(self) -> Text { "{@n}" } }
+
+Hidden is StandIn {
+  fn stand_in(self) -> Map<Int, Person> { Map.of_pairs([(0, @held)]) }
+  fn from_stand_in(take _held: Map<Int, Person>) -> Hidden? { none }
+}
+
 const buyer = Person { role: "buyer", ssn: "078-05-1120" }
 const deeds = [Deed { owners: Set.of([buyer]) }]
 
 fn main() {
+  people = [buyer]
   shown = $1
   Console.print("{shown}")
 }
@@ -35,5 +61,42 @@ expect_refused 'profile(deeds, deeds)'
 expect_refused 'Baseline.of(deeds).save()'
 expect_refused 'Baseline.of([true]).compare(deeds)'
 expect_refused 'Baseline.of([Map.of_pairs([((1, buyer), 100)])]).save()'
+
+# However the key holds the record.
+while read -r key; do
+  expect_refused "Baseline.of([Set.of([$key])]).save()"
+  expect_refused "Baseline.of([Map.of_pairs([($key, 1)])]).save()"
+done <<'END'
+buyer
+(1, some(buyer))
+[buyer]
+[buyer].list()
+Box.of(buyer)
+Frozen.of(buyer)
+Plain { held: buyer }
+Lined { held: buyer }
+Borrowing { held: people[0] }
+Slicing { held: people[..] }
+Chain { held: buyer }
+Case<Person>.one(1, buyer)
+Other<Person>(buyer)
+Buyer(buyer)
+Lent { held: buyer }
+Hidden { held: buyer }
+Unprofiled { first: Opaque { n: 1 }, held: buyer }
+Lent { held: Case<List<Person>>.one(1, [buyer]) }
+Lent { held: Hidden { held: buyer } }
+Plain { held: Lent { held: Plain { held: Box.of(buyer) } } }
+END
+
+# Wherever the Set is, and even if no record reaches it.
+while read -r record; do
+  expect_refused "Baseline.of([$record]).save()"
+done <<'END'
+Set<Person>()
+List<Deed>()
+Map.of_pairs([(1, deeds[0])])
+Case<Deed>.nobody
+END
 
 exit $status

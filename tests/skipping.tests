@@ -25,3 +25,38 @@ test "a list's items and a Map's values may have a skipped field" {
     == ["listed.size", "listed[0].role", "named.size", "named[first].role"]
   expect not Baseline.of(sales).save().contains(each("ssn", buyer.ssn))
 }
+
+type Party = nobody | person(Person) | pair(Person, Box<Person>)
+
+data File {
+  person: Person,
+  spare: Person?,
+  party: Party,
+  row: [Frozen<Person>; 1],
+  list: List<(Int, Person)>,
+  queue: Deque<Person>,
+  map: Map<Text, Person>,
+}
+
+fn file(person: Person) -> File {
+  var queue = Deque<Person>()
+  queue.push_back(person)
+  File {
+    person,
+    spare: person,
+    party: :pair(person, Box.of(person)),
+    row: [Frozen.of(person)],
+    list: [(1, person)],
+    queue,
+    map: Map.of_pairs([(person.role, person)]),
+  }
+}
+
+type People = List<Person> where 1 <= it.size <= 5
+
+test "a skipped field makes no difference to a report or a saved text" (people: People, ssn: Text) {
+  files = people.map(file)
+  others = people.map(person => file(Person { ..person, ssn }))
+  expect profile(files, others) == profile(others, others)
+  expect Baseline.of(files).save() == Baseline.of(others).save()
+}
