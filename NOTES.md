@@ -2,7 +2,9 @@
 
 ## Open questions
 
-None.
+- What should become of a text that an earlier release saved with a skipped field in a path? By rule
+  16 it loads, and by rule 13 nothing should show that value, but the text doesn't say what was
+  skipped. For now it loads as it is, and README.md says to make such a baseline again.
 
 ## Rules that must always hold
 
@@ -24,8 +26,9 @@ None.
     would, also after saving and loading.
 12. Rules 1 and 2 hold whatever text a baseline was loaded from, and no text crashes loading,
     comparing or printing.
-13. A baseline holds nothing of a skipped field, and no name of a pooled category, apart from what a
-    path spells. Its size goes by its fields and bins, and not by its records.
+13. No report or saved text shows the value of a skipped field. A baseline holds no name of a pooled
+    category, apart from what a path spells. Its size goes by its fields and bins, and not by its
+    records.
 14. The same records in any order save as the same text, and so does the baseline that it loads as.
 15. Each bin of numbers counts just the numbers between the edges that it shows, rounded or not.
 16. A text that an earlier release saved still loads, and keeps its edges and counts.
@@ -73,6 +76,8 @@ None.
   then take memory by the square of that depth.
 - In a path, each `]` of a Map's key or a Set's member is doubled, so the key `a]` gives
   `marks[a]]]`. Two fields only share a path if a type of the caller's prints two keys alike.
+- A Set or a Map whose keys have a skipped field is refused by its type, so even if it's always empty
+  or its keys' own text leaves that field out.
 - A range in a line includes its ends, and covers every number inside its field, apart from a
   collection's size. The field for whether an optional is there neither shows it nor has it refused.
 - A range is refused if it covers anything but numbers, if it's on a case that holds nothing, if its

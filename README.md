@@ -87,6 +87,20 @@ that can be out of range, declare `between`, `at_least` or `at_most` in the reco
 Numbers outside that are counted in a violations bin. If a field's own type declares a range too,
 both hold.
 
+### Skipped fields in keys
+
+A Set's member or a Map's key is printed whole in its path. So if it has a skipped field anywhere
+inside it, the program doesn't build until the Set or Map is skipped too. The error names the field.
+
+- **Two kinds of type can't be looked into,** so a skipped field inside one shows if it prints it.
+  One hides its fields, and is FromText or has no stand-in. The other is a record that skips a field
+  for another trait, such as Json. Give either a line for Profiled, with `may read` if it hides its
+  fields, and it's looked into.
+- A key's type needn't be Profiled, unless it has a stand-in or is FromText. As for a field, the
+  calling code has to be able to see the type and its lines.
+- Code that's generic in a key's type asks that it's Profiled or `stability.Searchable`, which every
+  type meets.
+
 ## Rounding the edges
 
 An edge is some record's exact number, as in `(23563.14, 27622.01]`. Set `edge_digits` to 1 or more,
@@ -175,7 +189,9 @@ isn't a baseline, has an unknown version, or has a field that no reference could
   show the longest list's size, and the names of a variant's cases that hold values.
 
 It has nothing of a skipped field, and doesn't list the categories that were pooled into the other
-bin. So skip a field whose numbers or keys are personal.
+bin. So skip a field whose numbers or keys are personal, and mind the limits under "Skipped fields
+in keys". A field that was saved stays in the text and its reports, even if it's skipped later. That
+includes keys with a skipped field, which earlier releases saved, so make such a baseline again.
 
 ### The format
 
@@ -277,6 +293,7 @@ Much of this is compared with a slow model, in tests/model.tests.
   which records count as present.
 - Putting each kind of number in order, reading a range's ends, and which ranges are unsuitable.
 - Applying the normalizer.
+- That a skipped field shows nowhere, and which Sets and Maps are refused for one.
 - Where a lone quantile at the largest value moves to, and that there are no other edges.
 - What an edge is rounded to, and that each bin keeps its middle number.
 - That a field scores above zero if a bin's share has changed.

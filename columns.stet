@@ -8,6 +8,7 @@ import ./batches { Batches }
 import ./number { Numeric, Scale }
 import ./places { Place }
 import ./ranges
+import ./skips { Search, Searchable }
 
 pub type Values =
   | numbers(Scale, Batches<number.Key>)
@@ -25,7 +26,7 @@ internal fn Values.allowed_by(self, declared: [ranges.Expected]) -> ranges.Allow
 }
 
 // A type whose fields can be profiled. A `data` record or a variant needs no line for it.
-pub trait Profiled reads {
+pub trait Profiled: Searchable reads {
   else "A record's line for Profiled can lend its private fields with `may read`, or `skip` one."
 
   note ranges.Expected
@@ -34,6 +35,9 @@ pub trait Profiled reads {
   type Link: Profiled = Bool
 
   internal columns(values: Batches<read Self>, place: Place, visit: fn(Place, Values))
+
+  // Searches a type's parts with the rights that its line gives this trait.
+  internal search_by_line(edit _found: Search) {}
 }
 
 internal fn each_column<R: Profiled>(reference: [R], current: [R], visit: fn(Place, Values)) {
@@ -143,7 +147,7 @@ Array<T: Profiled, n> is Profiled {
 }
 
 // Each key is a field, which is missing in the maps that lack it.
-Map<K: Key + Copy + Shown, V: Profiled> is Profiled {
+Map<K: Key + Copy + Shown + Searchable, V: Profiled> is Profiled {
   fn columns(values: Batches<read Self>, place: Place, visit: fn(Place, Values)) {
     size_column(values.map(map => map.size), place, visit)
 
@@ -156,12 +160,12 @@ Map<K: Key + Copy + Shown, V: Profiled> is Profiled {
       for key, value in map { by_key.get_or_insert(key, Batches {}).current.push(value) }
     }
 
-    for key, held in by_key { V.columns(held, place.item("{key}"), visit) }
+    for key, held in by_key { V.columns(held, keyed(place, key), visit) }
   }
 }
 
 // Each member is a field, which is either present or missing.
-Set<K: Key + Copy + Shown> is Profiled {
+Set<K: Key + Copy + Shown + Searchable> is Profiled {
   fn columns(values: Batches<read Self>, place: Place, visit: fn(Place, Values)) {
     size_column(values.map(set => set.size), place, visit)
 
@@ -178,8 +182,13 @@ Set<K: Key + Copy + Shown> is Profiled {
       }
     }
 
-    for member, marks in by_member { visit(place.item("{member}"), :labels(marks)) }
+    for member, marks in by_member { visit(keyed(place, member), :labels(marks)) }
   }
+}
+
+fn keyed<K: Shown + Searchable>(place: Place, key: K) -> Place {
+  skips.refusal<K>
+  place.item("{key}")
 }
 
 // The first of these blocks that fits a type is the one that's used.
@@ -208,6 +217,11 @@ every record of Profiled is Profiled {
       F.columns(values.map<read F>(record => record[part]), inner, visit)
     }
   }
+
+  fn search_by_line(edit found: Search) {
+    for name in Self.facts.skipped { found.skipped.push("{Self.facts.name}.{name}") }
+    for part<F> in Self { F.search(edit found) }
+  }
 }
 
 // The case is a category, and each value that a case holds is a field that the other cases lack.
@@ -232,6 +246,12 @@ every variant of Profiled is Profiled {
     }
   }
 
+  fn search_by_line(edit found: Search) {
+    for case in Self {
+      for part<F> in case { F.search(edit found) }
+    }
+  }
+
   fn case_name(value: Self) -> Str {
     match value {
       for case(_) => case.name
@@ -248,6 +268,10 @@ every wrapper of Profiled is Profiled {
     for part<F> in Self {
       F.columns(values.map<read F>(wrapper => wrapper[part]), inner, visit)
     }
+  }
+
+  fn search_by_line(edit found: Search) {
+    for part<F> in Self { F.search(edit found) }
   }
 }
 
@@ -272,4 +296,6 @@ every StandIn of Profiled is Profiled {
     stand_ins = values.map(value => value.stand_in())
     Self.As.columns(stand_ins.map<read Self.As>(stand_in => stand_in), inner, visit)
   }
+
+  fn search_by_line(edit found: Search) { Self.As.search(edit found) }
 }

@@ -14,8 +14,12 @@ import ./quantiles
 import ./ranges
 import ./rounding
 import ./saving
+import ./skips
 
 pub trait Profiled = columns.Profiled
+
+// Every type meets this. Generic code asks for it of a Set's members or a Map's keys.
+pub trait Searchable = skips.Searchable
 
 pub type Baseline = baselines.Baseline
 pub type LoadProblem = saving.LoadProblem

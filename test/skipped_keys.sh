@@ -21,13 +21,18 @@ data Slicing { held: [Person] }
 data Chain { next: Box<Chain>? = none, held: Person }
 type Case<T> = nobody | one(Int, T)
 type Other<T> = distinct T
+type LinedCase = nobody | one(Person)
+type LinedOther = distinct Person
 type Buyer = Person where it.role == "buyer"
 type Lent<T> { held: T }
 type Hidden { held: Person }
 type Opaque { n: Int }
+data Refined { first: Int where it >= 0 = 0, held: Person where it.role == "buyer" }
 data Unprofiled { first: Opaque, held: Person }
 
 Lined<T: Profiled> is Profiled
+LinedCase is Profiled
+LinedOther is Profiled
 Lent<T: Profiled> is Profiled { may read }
 Lent<T: Shown> is Shown { fn text(self) -> Text { "{@held}" } }
 Hidden is Shown { fn text(self) -> Text { "{@held}" } }
@@ -80,12 +85,18 @@ Slicing { held: people[..] }
 Chain { held: buyer }
 Case<Person>.one(1, buyer)
 Other<Person>(buyer)
+LinedCase.one(buyer)
+LinedOther(buyer)
 Buyer(buyer)
+Refined { held: buyer }
 Lent { held: buyer }
 Hidden { held: buyer }
 Unprofiled { first: Opaque { n: 1 }, held: buyer }
 Lent { held: Case<List<Person>>.one(1, [buyer]) }
 Lent { held: Hidden { held: buyer } }
+((1, 1), (1, buyer))
+(Box.of(1), Box.of(buyer))
+(Plain { held: [1] }, Plain { held: [buyer] })
 Plain { held: Lent { held: Plain { held: Box.of(buyer) } } }
 END
 
@@ -99,4 +110,5 @@ Map.of_pairs([(1, deeds[0])])
 Case<Deed>.nobody
 END
 
+rm -r tmp/skipped_keys
 exit $status

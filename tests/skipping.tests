@@ -26,6 +26,29 @@ test "a list's items and a Map's values may have a skipped field" {
   expect not Baseline.of(sales).save().contains(each("ssn", buyer.ssn))
 }
 
+data Seat { row: Int, holder: Opaque? }
+data Lined { n: Int }
+type Opaque { n: Int }
+type Tree = leaf | fork(Tree, Tree)
+
+Lined is Profiled { n as stability.at_least(0) }
+
+Opaque is Shown {
+  fn text(self) -> Text { "#{@n}" }
+}
+
+fn path_of<K: Key + Copy + Shown + stability.Searchable>(member: K) -> Text {
+  batch = [Set.of([member])]
+  paths(profile(batch, batch))[0]
+}
+
+test "a key with no skipped field is accepted, even if it couldn't be profiled itself" {
+  expect path_of(Opaque { n: 1 }) == "[#1]"
+  expect path_of(Seat { row: 1, holder: Opaque { n: 2 } }) == "[Seat \{ row: 1, holder: some(#2) }]"
+  expect path_of(Lined { n: 1 }) == "[Lined \{ n: 1 }]"
+  expect path_of(Tree.fork(:leaf, :leaf)) == "[fork(leaf, leaf)]"
+}
+
 type Party = nobody | person(Person) | pair(Person, Box<Person>)
 
 data File {
