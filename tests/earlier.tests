@@ -1,4 +1,4 @@
-// Loads texts that earlier releases saved, and that today's wouldn't.
+// Loads texts that earlier releases saved.
 
 import stability { Baseline, Profiled, Report }
 import ./helpers { bins_of }
@@ -31,4 +31,47 @@ test "a text that lost its edges to rounding keeps its bins" {
         "missing":0}]}
     `
   expect bins_of(compare(text, List.filled(600, 2026)), "") == "to 2000 1/0, rest 600/600"
+}
+
+type Fraction = Decimal(18)
+type Usd = Decimal(2)
+data Stake { part: Fraction }
+data Dose { level: F32 }
+data Fund { worth: Usd }
+
+test "a text with a record on a limit that's only approximate loads" {
+  stakes = `
+    {"format":"stability baseline","version":1,"records":2,"max_bins":10,"rare_below":0.01,
+      "fields":[{"path":"part",
+        "where_ranges":[{"unit":"number","high":{"value":"0.3333333333333333","is_open":false}}],
+        "line_ranges":[],"values":{"numbers":{"kind":{"decimal":18},
+          "bins":{"smallest":"0.100000000000000000","largest":"0.333333333333333333",
+            "edges":["0.100000000000000000"],"counts":[1,1]},"violations":0}},
+        "missing":0}]}
+    `
+  expect bins_of(compare(stakes, [Stake { part: 0.1 }]), "part")
+    == "to 0.100000000000000000 1/1, rest 1/0"
+
+  doses = `
+    {"format":"stability baseline","version":1,"records":2,"max_bins":10,"rare_below":0.01,
+      "fields":[{"path":"level",
+        "where_ranges":[{"unit":"number","high":{"value":"0.09999999999999998","is_open":false}}],
+        "line_ranges":[],"values":{"numbers":{"kind":"float32",
+          "bins":{"smallest":"0","largest":"0.100000024","edges":["0"],"counts":[1,1]},
+          "violations":0}},
+        "missing":0}]}
+    `
+  expect bins_of(compare(doses, [Dose { level: 0.0 }]), "level") == "to 0 1/1, rest 1/0"
+
+  funds = `
+    {"format":"stability baseline","version":1,"records":1,"max_bins":10,"rare_below":0.01,
+      "fields":[{"path":"worth",
+        "where_ranges":[{"unit":"number","low":{"value":"12345678901234568","is_open":false}}],
+        "line_ranges":[],"values":{"numbers":{"kind":{"decimal":2},
+          "bins":{"smallest":"12345678901234567.89","largest":"12345678901234567.89",
+            "edges":[],"counts":[1]},"violations":0}},
+        "missing":0}]}
+    `
+  expect bins_of(compare(funds, [Fund { worth: 12345678901234567.89 }]), "worth")
+    == "= 12345678901234567.89 1/1"
 }

@@ -124,6 +124,28 @@ test "a float still loads if its where has an end of the other width" {
   expect baseline_of(batch).compare(batch) == profile(batch, batch)
 }
 
+type Fraction = Decimal(18)
+type Usd = Decimal(2)
+const cap: Fraction = 0.333333333333333333
+const top: F32 = 1.0 - 0.9
+const floor: Usd = 12345678901234567.89
+data Stake { part: Fraction where it <= cap }
+data Dose { level: F32 where it <= top }
+data Fund { worth: Usd where it >= floor }
+
+fn expect_reloaded<R: Profiled>(batch: [R]) {
+  report = baseline_of(batch).compare(batch)
+  expect report == profile(batch, batch) and report.fields[0].psi == 0.0
+}
+
+test "a baseline loads if a record is on a where's limit that no float gives exactly" {
+  match each(0..3) {
+    0 => expect_reloaded([Stake { part: 0.1 }, Stake { part: cap }])
+    1 => expect_reloaded([Dose { level: 0.0 }, Dose { level: top }])
+    else => expect_reloaded([Fund { worth: floor }])
+  }
+}
+
 expect "{stability.LoadProblem.malformed("why")}" == "the text isn't a baseline: why"
 expect "{stability.LoadProblem.unknown_version(7)}" == "the baseline has the unknown version 7"
 
