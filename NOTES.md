@@ -22,8 +22,8 @@
    baseline, it's also refused if two of its fields share a path, or if a field has changed.
 9. A number outside any range that a line declares for it is a violation.
 10. A constant's bin holds just the records with that number.
-11. With the same record type and normalizer, a baseline gives exactly the report that its reference
-    would, also after saving and loading.
+11. Every baseline that's saved loads again. With the same record type and normalizer, a baseline
+    gives exactly the report that its reference would, also after saving and loading.
 12. Rules 1 and 2 hold whatever text a baseline was loaded from, and no text crashes loading,
     comparing or printing.
 13. No report or saved text shows the value of a skipped field. A baseline holds no name of a pooled

@@ -87,6 +87,10 @@ that can be out of range, declare `between`, `at_least` or `at_most` in the reco
 Numbers outside that are counted in a violations bin. If a field's own type declares a range too,
 both hold.
 
+A `where`'s limit may be shown only approximately if it names a constant that isn't an integer, since
+Stet gives that to the package by way of an F64. So 0.333333333333333333 shows as
+0.3333333333333333. No count depends on it, and loading a baseline doesn't check numbers against it.
+
 ### Skipped fields in keys
 
 A Set's member or a Map's key is printed whole in its path. So if it has a skipped field anywhere

@@ -3,7 +3,8 @@
 import type_parts
 import ./number { Key, Scale }
 
-// One end of a range. If it's open, its own value is outside the range.
+// One end of a range. If it's open, its own value is outside the range. One from a `where` may be
+// approximate, so it's only for showing.
 pub data End { value: Text, is_open: Bool = false }
 
 // Limits on a number, or on a count of bytes, characters or items. None means no limit.
@@ -23,20 +24,6 @@ Range is Shown {
 
 fn less(end: End) -> Str {
   if end.is_open { "<" } else { "<=" }
-}
-
-// Whether a number is certainly outside a range from a `where`.
-internal fn Range.rules_out(self, scale: Scale, key: Key) -> Bool {
-  // A float can be limited by a constant of the other width, and the end's text doesn't say which.
-  widths: List<Scale> = if scale is :float32 | :float64 { [:float32, :float64] } else { [scale] }
-  widths.all(width => {
-    (@low is some(end) and width.read(end.value) is some(low) and is_past(low, key, end))
-      or (@high is some(end) and width.read(end.value) is some(high) and is_past(key, high, end))
-  })
-}
-
-fn is_past(above: Key, below: Key, end: End) -> Bool {
-  above > below or (above == below and end.is_open)
 }
 
 // Returns the ranges that a type's `where` puts on one of its fields, or for "", on its own value.

@@ -185,12 +185,7 @@ fn load_numbers(saved: SavedNumbers, place: Place, size: Size, options: Options)
   }
 
   spread = load_spread(binned, scale, valid, options)
-  for key in [spread.smallest, spread.largest] {
-    if not allowed.has(key) or place.enforced.any(range => range.rules_out(scale, key)) {
-      fail :out_of_range
-    }
-  }
-
+  if not allowed.has(spread.smallest) or not allowed.has(spread.largest) { fail :out_of_range }
   Numbers { scale, allowed, spread, violations: saved.violations }
 }
 

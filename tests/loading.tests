@@ -89,9 +89,6 @@ test "a field that no reference could give is refused, with its path and the rea
     (`"0.75"`, `"0.7500000001"`, "rate", "isn't of its kind"),
     (`"largest":"40"`, `"largest":"121"`, "age", "outside its ranges"),
     (`"low":"18"`, `"low":"21"`, "age", "outside its ranges"),
-    (`"largest":"2"`, `"largest":"51"`, "level", "outside its ranges"),
-    (`"0.75"`, `"1"`, "rate", "outside its ranges"),
-    (`"value":"0.0"`, `"value":"0.25"`, "rate", "outside its ranges"),
     (`"low":"18"`, `"low":"121"`, "age", "doesn't suit"),
     (`[],"values":{"categories"`, `[{"low":"1"}],"values":{"categories"`, "city", "doesn't suit"),
     (`[{"low":"18","high":"120"}]`, "[]", "age", "allow every number"),

@@ -65,6 +65,24 @@ test "a field has both its type's range and its line's" {
     == "age  psi 0.0000  0 <= value <= 150  18 <= value <= 65"
 }
 
+type Fraction = Decimal(18)
+const third: Fraction = 0.333333333333333333
+const most = 9007199254740993
+
+data Limits {
+  named: Fraction where it <= third = 0,
+  written: Fraction where it <= 0.333333333333333333 = 0,
+  whole: Int where it <= most = 0,
+}
+
+// type_parts gives a named constant that isn't an integer by way of a float.
+test "a limit is exact if it's written out or is an integer" {
+  report = profile([Limits {}], [Limits {}])
+  expect ranges_of(report, "named") == "value <= 0.3333333333333333"
+  expect ranges_of(report, "written") == "value <= 0.333333333333333333"
+  expect ranges_of(report, "whole") == "value <= 9007199254740993"
+}
+
 data Point { x: Int, y: Int }
 type RightHalf = Point where it.x >= 0
 
