@@ -227,6 +227,31 @@ test "an end's two numbers aren't run together into one" {
   expect profile([Digits { n: 5 }], [Digits { n: 13 }]) fails :unsuitable_range("n")
 }
 
+data TooFine { wait: Duration }
+data FineEnough { wait: Duration }
+data Instant { at: time.Timestamp }
+TooFine is Profiled { wait as at_least("1500ns") }
+FineEnough is Profiled { wait as at_least("2000ns") }
+Instant is Profiled { at as at_least("1970-01-01T00:00:00.0000000005Z") }
+
+test "an end that's finer than its field is refused" {
+  expect profile([TooFine { wait: 2us }], [TooFine { wait: 1us }]) fails :unsuitable_range("wait")
+  expect profile([FineEnough { wait: 2us }], [FineEnough { wait: 1us }]).fields[0].violations() == 1
+  expect profile_one(Instant { at: time.Timestamp.from_nanos(0) }) fails :unsuitable_range("at")
+}
+
+data Signed { price: Usd }
+data Listed { n: Int }
+Signed is Profiled { price as at_most("-") }
+Listed is Profiled { n as at_most(List<Int>()) }
+
+test "an end with no number in it isn't taken for zero" {
+  match each(0..2) {
+    0 => expect profile_one(Signed { price: 5 }) fails :unsuitable_range("price")
+    else => expect profile_one(Listed { n: 5 }) fails :unsuitable_range("n")
+  }
+}
+
 const far_future = Moment.epoch() + 24h * 365 * 9000
 
 data Lease { ends: Moment }
