@@ -81,3 +81,86 @@ test "a range doesn't depend on how its ends print" (
   expect_exact_range(distances.0, distances.1)
   expect_exact_range(scores.0, scores.1)
 }
+
+// Returns the key that an end is taken for in a field like `sample`, or none if it's refused.
+fn key_of_end<E: Profiled, N: Profiled>(end: E, sample: N) -> i128? {
+  var found = List<i128?>()
+  columns.each_column_of(sample, (_, values) => {
+    key = values.allowed_by([at_least(end)])?.low
+    expect values.allowed_by([at_most(end)])?.high == key
+    found.push(key)
+  })
+
+  found[0]
+}
+
+fn exact_quotient(dividend: i128, divisor: i128) -> i128? {
+  if dividend % divisor == 0 { dividend / divisor } else { none }
+}
+
+// Writes `digits` with that many of them after the point.
+fn with_places(digits: u16, places: Int) -> Text {
+  padded = "{digits}".pad_start(places + 1, '0')
+  "{padded[..padded.size - places]}.{padded[padded.size - places..]}"
+}
+
+test "a Duration's end is taken just if it's a whole number of microseconds" (drawn: u8) {
+  digits = u16(drawn) * each<u16>(1, 125)
+  (before, after, unit, rest) = each(
+    ("", "ns", 1, 0),
+    ("", "µs", 1000, 0),
+    ("-", "ms", -1_000_000, 0),
+    ("1h", "m", 60_000_000_000, 3_600_000_000_000),
+    ("2 days ", " hours", 3_600_000_000_000, 172_800_000_000_000),
+    ("P1DT", "S", 1_000_000_000, 86_400_000_000_000),
+    ("", "y", 31_536_000_000_000_000, 0),
+  )
+  for places in 0..=22 {
+    scale = i128.parse("1" + "0".repeat(places))
+    expect key_of_end("{before}{with_places(digits, places)}{after}", 1s)
+      == exact_quotient(i128(digits) * unit + rest * scale, 1000 * scale)
+  }
+}
+
+test "a time's end is taken just if its field has that fraction of a second" (digits: u16) {
+  for zeros in 0..=12 {
+    fraction = "0".repeat(zeros) + digits.zero_pad(5)
+    scale = i128(10.pow(fraction.size))
+    stamp = "1970-01-01T01:00:00.{fraction}+01:00"
+    expect key_of_end(stamp, time.Timestamp.from_nanos(0))
+      == exact_quotient(i128(digits) * 1_000_000_000, scale)
+
+    for moment in [stamp, "+00{stamp}"] {
+      expect key_of_end(moment, Moment.epoch()) == exact_quotient(i128(digits) * 1_000_000, scale)
+    }
+  }
+}
+
+type Figure = Int where 0 <= it < 6
+
+test "a decimal's end is only taken for the number that it spells" (figures: [Figure; 4]) {
+  for size in 0..=4 {
+    text = figures[..size].map(at => Text("+-.e09"[at..at + 1])).join("")
+    if key_of_end(text, Dollars(1)) is some(key) {
+      expect text.to_float() == F64(key) / 100.0 and Int.of(key) is not none
+    }
+  }
+}
+
+test "an end is refused if its field has no such value" {
+  expect key_of_end(each("92233720368547758.08", "-92233720368547758.09"), Dollars(1)) is none
+  expect key_of_end("92233720368547758.07", Dollars(1)) == Int.max_value()
+  expect key_of_end("2016-12-31T23:59:60Z", Moment.epoch()) is none
+  expect key_of_end("2016-12-31T23:59:60Z", time.Timestamp.from_nanos(0)) is none
+}
+
+test "a collection is never an end" (numbers: List<Int?>, set: Set<Int>, map: Map<Int, Int?>) {
+  expect key_of_end(numbers, 1) is none
+  expect key_of_end(set, 1) is none
+  expect key_of_end(map, 1) is none
+}
+
+test "zero needs no unit, and a Duration's parts may add up to a microsecond" {
+  expect key_of_end(each("0", "-0"), 1s) == 0
+  expect key_of_end("0.5us500ns", 1s) == 1
+}
