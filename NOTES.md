@@ -82,10 +82,12 @@
   collection's size. The field for whether an optional is there neither shows it nor has it refused.
 - A range is refused if it covers anything but numbers, if it's on a case that holds nothing, if its
   ends are the wrong way around, if it has nothing in common with a number's other ranges, or if the
-  field's kind of number can't express an end, such as 2.5 for an Int. For a float, an end is
-  rounded to the nearest one.
+  field's kind of number can't express an end, such as 2.5 for an Int, 1500ns for a Duration, a leap
+  second, or a number beyond a Decimal's largest. For a float, an end is rounded to the nearest one.
+- A text that an earlier release saved with such an end still loads. Its counts go by the end as it
+  was read then, so 1500ns is compared with today's range as 1us.
 - An end counts as the one number that it holds, however its type prints. It can also be a text,
-  such as "2026-01-01".
+  such as "2026-01-01", but not a list, a Map or a Set.
 - A range on a list, a Map or a Set is only refused once a batch has an item for it to cover.
 - A `where` condition is only reported if it puts constant bounds on one value, or on one of its
   record's own fields. So `a >= 0, b <= 3` is, and `a >= 0 and b <= 3` and `point.x >= 0` aren't.

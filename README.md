@@ -85,7 +85,8 @@ A field of another type, such as a Path, a Url or a function, doesn't compile un
 A field's `ranges` has those in its type's `where`, which Stet never lets a value break. For data
 that can be out of range, declare `between`, `at_least` or `at_most` in the record's line, as above.
 Numbers outside that are counted in a violations bin. If a field's own type declares a range too,
-both hold.
+both hold. An end has to be a value of its field's kind, so 2.5 doesn't suit an integer, nor "1500ns"
+a Duration. A float's end goes to the nearest float.
 
 A `where`'s limit may be shown only approximately if it names a constant that isn't an integer, since
 Stet gives that to the package by way of an F64. So 0.333333333333333333 shows as

@@ -21,7 +21,10 @@ pub type Values =
 
 // Returns the numbers that aren't violations, or none if the ranges don't suit the column.
 internal fn Values.allowed_by(self, declared: [ranges.Expected]) -> ranges.Allowed? {
-  if self is :numbers(scale, _) { return ranges.allowed_by(declared, scale) }
+  if self is :numbers(scale, _) and declared.all(expected => expected.is_on(scale)) {
+    return ranges.allowed_by(declared, scale)
+  }
+
   if declared.is_empty() { ranges.Allowed {} } else { none }
 }
 

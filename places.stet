@@ -12,6 +12,8 @@ pub data Place {
   absent_types: List<Text> = [],
   // Whether an optional has this same path. That doesn't hold for the places inside.
   is_optional: Bool = false,
+  // Whether this is a collection's size, and not a value that it holds.
+  is_size: Bool = false,
 }
 
 pub fn Place.field(self, name: Str) -> Place {
@@ -32,7 +34,9 @@ fn Place.inside(self, take path: Text) -> Place {
 }
 
 // A collection's own ranges are limits on its size, but what's expected of it is about its items.
-pub fn Place.size(self) -> Place { Place { path: @field("size").path, enforced: @enforced } }
+pub fn Place.size(self) -> Place {
+  Place { path: @field("size").path, enforced: @enforced, is_size: true }
+}
 
 pub fn Place.within(self, enforced: [Range]) -> Place {
   Place { ..self, enforced: @enforced + enforced }

@@ -47,7 +47,13 @@ internal fn Expected.range(self) -> Range {
   Range { low: @low.map(value => End { value }), high: @high.map(value => End { value }) }
 }
 
-// Returns none if an end isn't a value on the scale, or if the ends are the wrong way around.
+// Whether each end is a value on the scale. Loading doesn't ask, since an earlier release took ends
+// such as 1500ns, and counted by what they're rounded to.
+internal fn Expected.is_on(self, scale: Scale) -> Bool {
+  [@low, @high].all(end => if end is some(text) { scale.has(text) } else { true })
+}
+
+// Returns none if an end can't be read on the scale, or if the ends are the wrong way around.
 internal fn Expected.keys(self, scale: Scale) -> Allowed? {
   var allowed = Allowed {}
   if @low is some(text) { allowed.low = try scale.read(text) }

@@ -52,10 +52,11 @@ pub fn at_least<N: Profiled>(low: N) -> Expected { Expected(as_end(low), none) }
 pub fn at_most<N: Profiled>(high: N) -> Expected { Expected(none, as_end(high)) }
 
 // An end is taken apart as a field's values are, since its type may print as some other number. One
-// that doesn't hold exactly one value gives a text that suits no field.
+// that's a collection, or doesn't hold exactly one value, gives a text that suits no field.
 fn as_end<N: Profiled>(end: N) -> Text {
-  var held = List<Text>()
-  columns.each_column_of(end, (_, values) => {
+  var held = List<Text>(), has_size = false
+  columns.each_column_of(end, (place, values) => {
+    if place.is_size { has_size = true }
     held.append(match values {
       :numbers(scale, keys) => keys.reference.map(key => "{Number { scale, key }}")
       :texts(names) | :labels(names) => names.reference.map(name => Text(name))
@@ -63,7 +64,7 @@ fn as_end<N: Profiled>(end: N) -> Text {
     })
   })
 
-  held.join(", ")
+  if has_size { "" } else { held.join(", ") }
 }
 
 pub type Problem =
@@ -228,10 +229,12 @@ spec fn is_unchanged(values: columns.Values, sizes: Sizes) -> Bool {
   }
 }
 
-// Ranges suit only numbers, and only if some number of their kind is in all of them.
+// Ranges suit only numbers, and only if their ends are of that kind and some number is in them all.
 spec fn suits(declared: [Expected], values: columns.Values) -> Bool {
   declared.is_empty()
-    or (values is :numbers(scale, _) and ranges.allowed_by(declared, scale) is not none)
+    or (values is :numbers(scale, _)
+      and declared.all(expected => expected.is_on(scale))
+      and ranges.allowed_by(declared, scale) is not none)
 }
 
 // The default normalizer, which makes each text its own category.

@@ -1,6 +1,6 @@
 // Loads texts that earlier releases saved.
 
-import stability { Baseline, Profiled, Report }
+import stability { Baseline, Profiled, Report, at_least }
 import ./helpers { bins_of }
 
 fn compare<R: Profiled>(text: Str, current: [R]) -> Report {
@@ -74,4 +74,23 @@ test "a text with a record on a limit that's only approximate loads" {
     `
   expect bins_of(compare(funds, [Fund { worth: 12345678901234567.89 }]), "worth")
     == "= 12345678901234567.89 1/1"
+}
+
+data Call { wait: Duration }
+data Amended { wait: Duration }
+Call is Profiled { wait as at_least("1500ns") }
+Amended is Profiled { wait as at_least(1us) }
+
+test "a text with an end that's now refused keeps the counts that it was given" {
+  text = `
+    {"format":"stability baseline","version":1,"records":3,"max_bins":10,"rare_below":0.01,
+      "fields":[{"path":"wait","where_ranges":[],"line_ranges":[{"low":"1500ns"}],
+        "values":{"numbers":{"kind":"duration",
+          "bins":{"smallest":"0.001ms","largest":"0.002ms","edges":["0.001ms"],"counts":[1,1]},
+          "violations":1}},
+        "missing":0}]}
+    `
+  expect bins_of(compare(text, [Amended { wait: 1us }]), "wait")
+    == "to 0.001ms 1/1, rest 1/0, violations 1/0"
+  expect compare(text, [Call { wait: 1us }]) fails :unsuitable_range("wait")
 }
