@@ -34,6 +34,12 @@ pub fn Spread.of(
   if reference.is_empty() { return none }
   reference.sort()
   edges = round_edges(quantile_edges(reference, max_bins), reference, rounding)
+
+  // This is why each count is at least one.
+  prove every at in 0..=edges.size {
+    any key in reference { is_between(edges, at, key) }
+  }
+
   Spread {
     smallest: reference[0],
     largest: reference[reference.size - 1],

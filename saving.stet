@@ -172,6 +172,8 @@ fn load_field(field: SavedField, records: BatchSize, options: Options) -> Kept f
 // `size` is how many records have a number.
 fn load_numbers(saved: SavedNumbers, place: Place, size: Size, options: Options) -> Numbers
     fails Flaw {
+  claim if succeeds { result.size() == size }
+
   scale = saved.kind
   allowed = ranges.allowed_by(place.expected, scale) else fail :unsuitable_range
   if saved.violations >= 1 and allowed.on(scale) == Allowed {}.on(scale) {
