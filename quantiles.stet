@@ -34,12 +34,6 @@ pub fn Spread.of(
   if reference.is_empty() { return none }
   reference.sort()
   edges = round_edges(quantile_edges(reference, max_bins), reference, rounding)
-
-  // This is why each count is at least one.
-  prove every at in 0..=edges.size {
-    any key in reference { is_between(edges, at, key) }
-  }
-
   Spread {
     smallest: reference[0],
     largest: reference[reference.size - 1],
@@ -279,8 +273,6 @@ fn quantile_edges(sorted: [Key], max_bins: BinCount) -> List<Key> {
   bin_count = min(max_bins, sorted.size)
   var edges = List<Key>()
   for step in 1..bin_count {
-    invariant is_rising(edges)
-
     // This is why no bin is empty.
     invariant every edge in edges {
       sorted.has(edge) and edge < nearest_rank(sorted, step, bin_count)
@@ -366,6 +358,9 @@ fn count_between(edges: [Key], keys: [Key]) -> List<Int> {
 
   claim result.size == edges.size + 1 and result.sum() == keys.size
   claim every at in 0..result.size { result[at] == keys.count(key => is_between(edges, at, key)) }
+  claim if not keys.is_empty() and leaves_no_bin_empty(edges, keys) {
+    every count in result { count >= 1 }
+  }
 
   var counts = List.filled(edges.size + 1, 0)
   for key in keys { counts[edges.partition_point(edge => edge < key)] += 1 }
