@@ -76,8 +76,8 @@
   then take memory by the square of that depth.
 - In a path, each `]` of a Map's key or a Set's member is doubled, so the key `a]` gives
   `marks[a]]]`. Two fields only share a path if a type of the caller's prints two keys alike.
-- A Set or a Map whose keys have a skipped field is refused by its type, so even if it's always empty
-  or its keys' own text leaves that field out.
+- A Set or a Map whose keys have a skipped field is refused by its type, so even if it's always
+  empty or its keys' own text leaves that field out.
 - A range in a line includes its ends, and covers every number inside its field, apart from a
   collection's size. The field for whether an optional is there neither shows it nor has it refused.
 - A range is refused if it covers anything but numbers, if it's on a case that holds nothing, if its

@@ -76,20 +76,20 @@ optional. It fails if a batch is empty, or if a declared range doesn't suit its 
 | A list or an array | `debts[0]`, `debts[1]` and so on, and for a list, `debts.size` |
 | A Map or a Set | `marks.size`, and a field for each key, as in `marks[math]` |
 
+A field of another type, such as a Path, a Url or a function, doesn't compile until it's skipped.
+
 A number that two quantiles tie on gets a bin that no other number of the reference shares, unless
 rounding moves its edges. So if nearly every record is 0 and a few are -1, the bins start with
-`<= -1` and `(-1, 0]`.
-
-A field of another type, such as a Path, a Url or a function, doesn't compile until it's skipped.
+`<= -1` and `(-1, 0]`. A lower number that the reference never had can still fall in that bin.
 
 A field's `ranges` has those in its type's `where`, which Stet never lets a value break. For data
 that can be out of range, declare `between`, `at_least` or `at_most` in the record's line, as above.
 Numbers outside that are counted in a violations bin. If a field's own type declares a range too,
-both hold. An end has to be a value of its field's kind, so 2.5 doesn't suit an integer, nor "1500ns"
-a Duration. A float's end goes to the nearest float.
+both hold. An end has to be a value of its field's kind, so 2.5 doesn't suit an integer, nor
+"1500ns" a Duration. A float's end goes to the nearest float.
 
-A `where`'s limit may be shown only approximately if it names a constant that isn't an integer, since
-Stet gives that to the package by way of an F64. So 0.333333333333333333 shows as
+A `where`'s limit may be shown only approximately if it names a constant that isn't an integer,
+since Stet gives that to the package by way of an F64. So 0.333333333333333333 shows as
 0.3333333333333333. No count depends on it, and loading a baseline doesn't check numbers against it.
 
 ### Skipped fields in keys

@@ -7,6 +7,7 @@ status=0
 # Takes an expression to print.
 expect_refused() {
   cat > tmp/skipped_keys/main.stet <<END
+import json { Json }
 import stability { Baseline, Profiled, profile }
 
 data Person { role: Text, ssn: Text }
@@ -27,10 +28,13 @@ type Buyer = Person where it.role == "buyer"
 type Lent<T> { held: T }
 type Hidden { held: Person }
 type Opaque { n: Int }
+data Formatted { first: Int = 0, held: Person? }
 data Refined { first: Int where it >= 0 = 0, held: Person where it.role == "buyer" }
 data Unprofiled { first: Opaque, held: Person }
 
 Lined<T: Profiled> is Profiled
+Formatted is Json { skip held }
+Formatted is Profiled
 LinedCase is Profiled
 LinedOther is Profiled
 Lent<T: Profiled> is Profiled { may read }
@@ -89,6 +93,7 @@ LinedCase.one(buyer)
 LinedOther(buyer)
 Buyer(buyer)
 Refined { held: buyer }
+Formatted { held: buyer }
 Lent { held: buyer }
 Hidden { held: buyer }
 Unprofiled { first: Opaque { n: 1 }, held: buyer }

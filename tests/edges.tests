@@ -134,6 +134,14 @@ test "one stray record doesn't hide a large drift" {
   expect halves.fields[0].psi.to_fixed(4) == "3.5481"
 }
 
+test "an edge takes no more digits if it has room, as in README.md" {
+  reference = [18250.75, 23563.14, 25104.5, 27622.01, 31870.2, 44015.9]
+  current = [23800.45, 27950.1, 28000.0, 28000.5, 35400.6, 39120.3]
+  report = rounded(reference, current, 2, max_bins: 3)
+  expect bins_of(report, "") == "to 24000 2/1, to 28000 2/2, rest 2/3"
+  expect report.fields[0].psi.to_fixed(4) == "0.1831"
+}
+
 test "each edge takes the digits that it needs" {
   batch = [1234, 2345, 2351, 2362, 5678, 6789]
   expect own_bins(batch, 1, max_bins: 3) == "to 2000 1/1, to 2400 3/3, rest 2/2"
