@@ -305,6 +305,7 @@ proof fn edges_are_quantiles(
   max_bins: BinCount,
   rounding: Rounding?,
 ) {
+  require reference.size <= Size.max_items()
   require has_bins_for(among, kept, scale), quantiles.describes(kept, reference)
   require if kept is some(spread) { spread.is_at_quantiles(reference, max_bins, rounding) }
 

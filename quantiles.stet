@@ -326,7 +326,25 @@ fn round_edges(take exact: List<Key>, sorted: [Key], rounding: Rounding?) -> Lis
 
   asked = rounding else return exact
   middles = List.filled_by(exact.size + 1, at => middle_of_bin(exact, at, sorted))
-  List.filled_by(exact.size, at => asked.apply_within(exact[at], middles[at], middles[at + 1]))
+  rounded =
+    List.filled_by(exact.size, at => asked.apply_within(exact[at], middles[at], middles[at + 1]))
+
+  // This is why the edges still rise, and no bin is empty.
+  proof each_bin_has_its_middle(rounded, middles, sorted)
+  rounded
+}
+
+proof fn each_bin_has_its_middle(edges: [Key], middles: [Key], sorted: [Key]) {
+  require middles.size == edges.size + 1, is_rising(middles)
+  require every middle in middles { sorted.has(middle) }
+  require every at, edge in edges { middles[at] <= edge < middles[at + 1] }
+
+  claim is_rising(edges) and leaves_no_bin_empty(edges, sorted)
+
+  // These are the numbers that the bins are sure to have.
+  prove every at in 0..edges.size {
+    is_between(edges, at, middles[at]) and sorted.has(middles[at]) and sorted.has(middles[at + 1])
+  }
 }
 
 // Returns the median of the numbers in one of the edges' intervals, or the lower of the middle two.
