@@ -2,7 +2,7 @@
 
 import stability { Baseline, Options, Profiled, at_least, between, profile }
 import time
-import ./helpers { baseline_of, bins_of, ranking_of }
+import ./helpers { baseline_of, bins_of, profile_both_ways, ranges_of, ranking_of }
 
 data Address { country: Text }
 data Loan { id: Int, age: Int, income: F64?, address: Address }
@@ -45,15 +45,14 @@ fn student(debts: List<Int>, subject: Text, mark: Int) -> Student {
 test "a position or a key that only one side has is missing in the other" {
   reference = [student([5, 7], "art", 1), student([5], "art", 1)]
   current = [student([5], "math", 2), student([-1], "art", 1)]
-  report = baseline_of(reference).compare(current)
+  report = profile_both_ways(reference, current)
 
-  expect report == profile(reference, current)
   expect bins_of(report, "debts.size") == "to 1 1/2, rest 1/0"
   expect bins_of(report, "debts[0]") == "= 5 2/1, violations 0/1"
   expect bins_of(report, "debts[1]") == "= 7 1/0, missing 1/2"
   expect bins_of(report, "marks[art]") == "= 1 2/1, missing 0/1"
   expect bins_of(report, "marks[math]") == "other 0/1, missing 2/1"
-  expect (try report.field("debts[1]")).ranges.map(range => "{range}") == ["value >= 0"]
+  expect ranges_of(report, "debts[1]") == "value >= 0"
   expect report.fields.map(field => "{field.path} {field.psi.to_fixed(4)}") == [
     "debts.size 0.5199", "debts[0] 0.5199", "debts[1] 0.5199", "marks[art] 0.5199",
     "marks[math] 0.5199", "marks.size 0.0000",
@@ -77,8 +76,7 @@ test "numbers and categories are kept exactly" {
     text: "a\nb",
   }
 
-  report = baseline_of([first, second]).compare([second, second])
-  expect report == profile([first, second], [second, second])
+  report = profile_both_ways([first, second], [second, second])
   expect bins_of(report, "whole") == "to 9007199254740992 1/0, rest 1/2"
   expect bins_of(report, "float") == "to -Infinity 1/0, rest 1/2"
   expect bins_of(report, "at") == "to 2026-01-01T00:00:00Z 1/0, rest 1/2"

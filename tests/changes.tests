@@ -2,7 +2,7 @@
 
 import stability { Profiled, Report, at_least, at_most, between }
 import time
-import ./helpers { baseline_of, bins_of, ranking_of }
+import ./helpers { baseline_of, bins_of, ranges_of, ranking_of }
 
 data Before { age: Int, fee: Int }
 data After<Age> { age: Age, city: Text = "Oslo" }
@@ -107,14 +107,9 @@ Spelled is Profiled { n as between("0", "1e2") }
 Endless is Profiled { n as between(-F64.infinity(), F64.infinity()) }
 Finite is Profiled { n as at_most(F64.max_value()) }
 
-fn ranges_of(report: Report, path: Str) -> List<Text> {
-  field = report.field(path) else panic("there's no field {path}")
-  field.ranges.map(range => "{range}")
-}
-
 test "ranges are compared by the numbers that they allow, and today's are shown" {
-  expect ranges_of(compare(Percent { n: 1 }, Spelled { n: 1 }), "n") == ["0 <= value <= 1e2"]
-  expect ranges_of(compare(Endless { n: 1.0 }, Free { n: 1.0 }), "n").is_empty()
+  expect ranges_of(compare(Percent { n: 1 }, Spelled { n: 1 }), "n") == "0 <= value <= 1e2"
+  expect ranges_of(compare(Endless { n: 1.0 }, Free { n: 1.0 }), "n") == ""
   expect compare(Endless { n: 1.0 }, Finite { n: 1.0 }) fails :changed_field("n")
 }
 
@@ -124,8 +119,8 @@ type Large = Int where it >= 100
 test "a where range may change, and a field that's gone shows the ranges that it had" {
   report = compare(Free<Digit> { n: 1 }, Free<Large> { n: 100 })
   expect bins_of(report, "n") == "= 1 1/0, other 0/1"
-  expect ranges_of(report, "n") == ["value >= 100"]
-  expect ranges_of(compare(Free<Digit> { n: 1 }, true), "n") == ["0 <= value <= 9"]
+  expect ranges_of(report, "n") == "value >= 100"
+  expect ranges_of(compare(Free<Digit> { n: 1 }, true), "n") == "0 <= value <= 9"
 }
 
 test "a record may become optional" {

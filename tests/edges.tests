@@ -2,19 +2,15 @@
 
 import stability { Baseline, BinCount, DigitCount, Options, Profiled, Report, between, profile }
 import time
-import ./helpers { baseline_of, bins_of, ranking_of }
+import ./helpers { bins_of, profile_both_ways, ranges_of, ranking_of }
 
-// Profiles the batches, and checks that a saved baseline gives the same report.
 fn rounded<R: Profiled>(
   reference: [R],
   current: [R],
   edge_digits: DigitCount?,
   max_bins: BinCount = 10,
 ) -> Report {
-  options = Options { max_bins, edge_digits }
-  report = profile(reference, current, options)
-  expect baseline_of(reference, options).compare(current) == report
-  report
+  profile_both_ways(reference, current, Options { max_bins, edge_digits })
 }
 
 // The bins of a batch of bare numbers that's compared with itself.
@@ -102,7 +98,7 @@ fn readings(numbers: [Int]) -> List<Reading> { numbers.map(n => Reading { n }) }
 test "a constant, a range and its violations aren't rounded" {
   report = rounded(readings([1234, 1234]), readings([1234, 4568]), 1)
   expect bins_of(report, "n") == "= 1234 2/1, violations 0/1"
-  expect report.fields[0].ranges.map(range => "{range}") == ["0 <= value <= 4567"]
+  expect ranges_of(report, "n") == "0 <= value <= 4567"
 }
 
 test "an edge never rounds to a number that its field can't hold" {

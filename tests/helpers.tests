@@ -33,6 +33,24 @@ pub fn baseline_of<R: Profiled>(
   loaded
 }
 
+// Profiles the batches directly, and checks that a saved baseline gives the same report.
+pub fn profile_both_ways<R: Profiled>(
+  reference: [R],
+  current: [R],
+  options: Options = Options {},
+  normalize: readonly fn(path: Str, raw: Str) -> Text? = stability.as_written,
+) -> Report {
+  report = stability.profile(reference, current, options, normalize)
+  expect baseline_of(reference, options, normalize).compare(current, normalize) == report
+  report
+}
+
+// A field's ranges on one line.
+pub fn ranges_of(report: Report, path: Str) -> Text {
+  field = report.field(path) else panic("there's no field {path}")
+  field.ranges.map(range => "{range}").join(", ")
+}
+
 // A report's lines without their heading, and with one space between words.
 pub fn ranking_of(report: Report) -> List<Text> {
   "{report}".lines()[1..].map(line => line.words().list().join(" "))

@@ -1,6 +1,7 @@
 // Checks numbers that several lines declare a range for, one inside another.
 
 import stability { Profiled, at_least, at_most, between, profile }
+import ./helpers { ranges_of }
 
 type Small = Int where -12 <= it <= 12
 
@@ -31,9 +32,8 @@ test "a number outside any range that's declared around it is a violation" (valu
 
 test "every range that's declared around a number is reported, from the outside in" {
   report = profile([holding(0)], [holding(0)])
-  field = try report.field("reading.items[0].open")
-  expect field.ranges.map(range => "{range}")
-    == ["-12 <= value <= 12", "-8 <= value <= 8", "value <= 6", "value >= -4"]
+  expect ranges_of(report, "reading.items[0].open")
+    == "-12 <= value <= 12, -8 <= value <= 8, value <= 6, value >= -4"
 }
 
 data Clashing { inner: Inner }

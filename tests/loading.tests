@@ -1,7 +1,7 @@
 // Loads texts that have been cut short or changed.
 
-import stability { Baseline, Options, Profiled, between, profile }
-import ./helpers { baseline_of }
+import stability { Baseline, Options, Profiled, between }
+import ./helpers { profile_both_ways }
 
 data Count { n: Int }
 
@@ -118,7 +118,7 @@ data Mixed { wide: F64 where it <= narrow_tenth, narrow: F32 where it < wide_end
 
 test "a float still loads if its where has an end of the other width" {
   batch = [Mixed { wide: narrow_tenth, narrow: 0.7 }]
-  expect baseline_of(batch).compare(batch) == profile(batch, batch)
+  expect_reloaded(batch)
 }
 
 type Fraction = Decimal(18)
@@ -131,8 +131,7 @@ data Dose { level: F32 where it <= top }
 data Fund { worth: Usd where it >= floor }
 
 fn expect_reloaded<R: Profiled>(batch: [R]) {
-  report = baseline_of(batch).compare(batch)
-  expect report == profile(batch, batch) and report.fields[0].psi == 0.0
+  expect profile_both_ways(batch, batch).fields[0].psi == 0.0
 }
 
 test "a baseline loads if a record is on a where's limit that no float gives exactly" {

@@ -2,7 +2,7 @@
 // nothing of the package's.
 
 import stability { Options, Profiled, Report, profile }
-import ./helpers { baseline_of, bins_of, paths }
+import ./helpers { baseline_of, bins_of, paths, profile_both_ways }
 
 // There are few values, so that ties and repeats are common.
 type Small = Int where -2 <= it <= 9
@@ -270,9 +270,7 @@ fn expect_agreement(reference: [Row], current: [Row], settings: Settings) {
     edge_digits: settings.edge_digits,
   }
 
-  report = profile(reference, current, options, (_, raw) => normalized(raw))
-  baseline = baseline_of(reference, options, (_, raw) => normalized(raw))
-  expect baseline.compare(current, (_, raw) => normalized(raw)) == report
+  report = profile_both_ways(reference, current, options, (_, raw) => normalized(raw))
 
   before = reference.map(cells)
   after = current.map(cells)
@@ -314,8 +312,7 @@ test "rounded edges agree with the model" (
 ) {
   settings = Settings { max_bins, rare_percent: 0, edge_digits: each(1, 2) }
   options = Options { max_bins, edge_digits: settings.edge_digits }
-  report = profile(reference, current, options)
-  expect baseline_of(reference, options).compare(current) == report
+  report = profile_both_ways(reference, current, options)
   expect_numbers(
     report,
     "",
@@ -359,9 +356,8 @@ test "a baseline gives the report that its reference would" (
   current: Wilds,
   options: Options,
 ) {
-  report = profile(reference, current, options)
+  report = profile_both_ways(reference, current, options)
   expect stability.Baseline.of(reference, options).compare(current) == report
-  expect baseline_of(reference, options).compare(current) == report
 }
 
 test "the order of the records doesn't show in a saved baseline" (batch: Wilds, options: Options) {

@@ -1,7 +1,7 @@
 // Profiles types that contain themselves, which can only be followed as deep as the data goes.
 
 import stability { Profiled, profile }
-import ./helpers { baseline_of, bins_of, paths }
+import ./helpers { bins_of, paths, profile_both_ways }
 
 type Retries = distinct Box<Retries>?
 data Job { size: Int, retries: Retries }
@@ -75,9 +75,7 @@ Numbered is StandIn {
 }
 
 fn count_fields<T: Profiled>(make: fn(Int) -> T, reference: Depth, current: Depth) -> Int {
-  report = profile([make(reference)], [make(current)])
-  expect baseline_of([make(reference)]).compare([make(current)]) == report
-  report.fields.size
+  profile_both_ways([make(reference)], [make(current)]).fields.size
 }
 
 test "each level has its field, however the type contains itself" (before: Depth, after: Depth) {

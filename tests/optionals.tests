@@ -1,15 +1,11 @@
 // Checks the field that says whether an optional record, tuple or array is there.
 
 import stability { Options, Profiled, at_least, at_most, profile }
-import ./helpers { bins_of, paths }
+import ./helpers { bins_of, paths, ranking_of }
 
 data Point { x: Int, y: Int }
 
 const point = Point { x: 1, y: 1 }
-
-fn ranking(report: stability.Report) -> List<Text> {
-  report.fields.map(field => "{field.path} {field.psi.to_fixed(4)}")
-}
 
 data Bureau { score: Int?, debts: Int? }
 data Applicant { bureau: Bureau? }
@@ -18,7 +14,8 @@ test "a record that appears has drifted, even if it holds only nones" {
   reference = List.filled(10, Applicant { bureau: none })
   current = List.filled(10, Applicant { bureau: Bureau { score: none, debts: none } })
   report = profile(reference, current)
-  expect ranking(report) == ["bureau 5.6919", "bureau.debts 0.0000", "bureau.score 0.0000"]
+  expect ranking_of(report)
+    == ["bureau 5.6919 10 never seen before", "bureau.debts 0.0000", "bureau.score 0.0000"]
   expect bins_of(report, "bureau") == "other 0/10, missing 10/0"
 }
 
@@ -31,7 +28,7 @@ fn people(housed: Size, others: Size) -> List<Person> {
 
 test "neither the normalizer nor a range applies to whether a record is there" {
   report = profile(people(9, 1), people(6, 4), normalize: (_, _) => none)
-  expect ranking(report) == ["home 0.5375", "home.x 0.5375", "home.y 0.5375"]
+  expect ranking_of(report) == ["home 0.5375", "home.x 0.5375", "home.y 0.5375"]
   expect bins_of(report, "home") == "'present' 9/6, missing 1/4"
   expect report.field("home")?.ranges.size == 0
 }

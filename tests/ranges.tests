@@ -1,9 +1,5 @@
-import stability { Profiled, Report, profile }
-
-fn ranges_of(report: Report, path: Str) -> Text {
-  field = report.field(path) else panic("there's no field {path}")
-  field.ranges.map(range => "{range}").join(", ")
-}
+import stability { Profiled, profile }
+import ./helpers { ranges_of }
 
 type Age = Int where 0 <= it <= 150
 type Adult = Age where it >= 18

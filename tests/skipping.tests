@@ -1,7 +1,7 @@
 // Checks that a skipped field shows nowhere. test/skipped_keys.sh has the types that are refused.
 
 import stability { Baseline, Profiled, profile }
-import ./helpers { baseline_of, paths }
+import ./helpers { paths, profile_both_ways }
 
 data Person { role: Text, ssn: Text }
 Person is Profiled { skip ssn }
@@ -13,8 +13,7 @@ Deed is Profiled { skip owners, shares }
 
 test "a Set or a Map that's itself skipped may have such keys" {
   deeds = [Deed { owners: Set.of([buyer]), shares: Map.of_pairs([((1, buyer), 100)]), price: 5 }]
-  expect paths(profile(deeds, deeds)) == ["price"]
-  expect baseline_of(deeds).compare(deeds) == profile(deeds, deeds)
+  expect paths(profile_both_ways(deeds, deeds)) == ["price"]
 }
 
 data Sale { listed: List<Person>, named: Map<Text, Person> }

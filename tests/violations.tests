@@ -1,6 +1,6 @@
 import stability { Options, Profiled, at_least, at_most, between, profile }
 import time
-import ./helpers { bins_of }
+import ./helpers { bins_of, ranges_of }
 
 data Patient { age: Int? }
 Patient is Profiled { age as between(0, 120) }
@@ -13,7 +13,7 @@ test "a number outside its range is a violation, and one on an end isn't" {
 
   age = try report.field("age")
   expect age.violations() == 3 and age.beyond_reference == 2
-  expect age.ranges.map(range => "{range}") == ["0 <= value <= 120"]
+  expect ranges_of(report, "age") == "0 <= value <= 120"
 }
 
 test "the reference's violations don't move the edges" {
