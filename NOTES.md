@@ -84,7 +84,7 @@
 - An end is the one number or text that it holds, whatever a type around that prints as. That value
   is written out as a report would print it, and read as its field's kind of number, so a float end
   on a field of another kind goes by how it prints. An end is refused if it's a list, a Map or a
-  Set, or if its field has no such value, as with a leap second or a number past a Decimal's largest.
+  Set, or if its field has no such value, such as a leap second or more than a Decimal's largest.
 - A `where` condition is only shown if it puts constant bounds on one value, or on one of its
   record's own fields. So `a >= 0, b <= 3` is, and `a >= 0 and b <= 3` and `point.x >= 0` aren't.
 

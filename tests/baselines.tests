@@ -84,6 +84,36 @@ test "numbers and categories are kept exactly" {
   expect report.fields.map(field => field.psi.to_fixed(4)) == List.filled(4, Text("0.5199"))
 }
 
+fn expect_reloaded<R: Profiled>(batch: [R]) {
+  expect profile_both_ways(batch, batch).fields[0].psi == 0.0
+}
+
+const narrow_tenth: F32 = 0.1
+const wide_end: F64 = 0.7
+data Mixed { wide: F64 where it <= narrow_tenth, narrow: F32 where it < wide_end }
+
+test "a float still loads if its where has an end of the other width" {
+  batch = [Mixed { wide: narrow_tenth, narrow: 0.7 }]
+  expect_reloaded(batch)
+}
+
+type Fraction = Decimal(18)
+type Usd = Decimal(2)
+const cap: Fraction = 0.333333333333333333
+const top: F32 = 1.0 - 0.9
+const floor: Usd = 12345678901234567.89
+data Stake { part: Fraction where it <= cap }
+data Dose { level: F32 where it <= top }
+data Fund { worth: Usd where it >= floor }
+
+test "a baseline loads if a record is on a where's limit that no float gives exactly" {
+  match each(0..3) {
+    0 => expect_reloaded([Stake { part: 0.1 }, Stake { part: cap }])
+    1 => expect_reloaded([Dose { level: 0.0 }, Dose { level: top }])
+    else => expect_reloaded([Fund { worth: floor }])
+  }
+}
+
 data Count { n: Int }
 
 fn counts(numbers: [Int]) -> List<Count> { numbers.map(n => Count { n }) }

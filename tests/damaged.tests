@@ -1,7 +1,6 @@
 // Loads texts that have been cut short or changed.
 
 import stability { Baseline, Options, Profiled, between }
-import ./helpers { profile_both_ways }
 
 data Count { n: Int }
 
@@ -102,7 +101,7 @@ fn rounded_visits() -> Text {
   Baseline.of(visits, Options { rare_below: 0.4, edge_digits: 1 }).save()
 }
 
-test "edges that the saved edge_digits couldn't give are refused" {
+test "rounded edges are refused if there are too many, or if the text says that they're exact" {
   (before, after, path, reason) = each(
     (`"max_bins":10`, `"max_bins":2`, "age", "can't be quantiles"),
     (`"edge_digits":1,`, "", "rate", "can't be quantiles"),
@@ -110,36 +109,6 @@ test "edges that the saved edge_digits couldn't give are refused" {
   expect Baseline.load(edited(rounded_visits(), before, after)) fails :impossible(named, why)
     and named == path
     and why.contains(reason)
-}
-
-const narrow_tenth: F32 = 0.1
-const wide_end: F64 = 0.7
-data Mixed { wide: F64 where it <= narrow_tenth, narrow: F32 where it < wide_end }
-
-test "a float still loads if its where has an end of the other width" {
-  batch = [Mixed { wide: narrow_tenth, narrow: 0.7 }]
-  expect_reloaded(batch)
-}
-
-type Fraction = Decimal(18)
-type Usd = Decimal(2)
-const cap: Fraction = 0.333333333333333333
-const top: F32 = 1.0 - 0.9
-const floor: Usd = 12345678901234567.89
-data Stake { part: Fraction where it <= cap }
-data Dose { level: F32 where it <= top }
-data Fund { worth: Usd where it >= floor }
-
-fn expect_reloaded<R: Profiled>(batch: [R]) {
-  expect profile_both_ways(batch, batch).fields[0].psi == 0.0
-}
-
-test "a baseline loads if a record is on a where's limit that no float gives exactly" {
-  match each(0..3) {
-    0 => expect_reloaded([Stake { part: 0.1 }, Stake { part: cap }])
-    1 => expect_reloaded([Dose { level: 0.0 }, Dose { level: top }])
-    else => expect_reloaded([Fund { worth: floor }])
-  }
 }
 
 expect "{stability.LoadProblem.malformed("why")}" == "the text isn't a baseline: why"
