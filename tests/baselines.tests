@@ -150,6 +150,13 @@ test "two fields of one batch that share a path are refused, and the first such 
   expect profile(shared, shared).fields.size == 5
 }
 
+test "a shared path is given before a changed field" {
+  baseline = baseline_of([Map.of_pairs([(1, 5)])])
+  texts: List<(Tens, Text)> = [(Tens(10), "a"), (Tens(11), "b")]
+  expect baseline.compare([Map.of_pairs(texts)]) fails :shared_path("[1]")
+  expect baseline.compare([Map.of_pairs([texts[0]])]) fails :changed_field("[1]")
+}
+
 test "keys that print alike are one field if they're in different batches" {
   report = baseline_of([members([10])]).compare([members([11])])
   expect bins_of(report, "[1]") == "'present' 1/1"

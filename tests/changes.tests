@@ -17,6 +17,17 @@ test "a field that was added or removed is missing on the other side" {
     == ["city 2.0794 2 never seen before", "fee 2.0794 2 newly missing", "age 0.0000"]
 }
 
+data Aged { age: Int }
+data Charged { age: Int, fee: Int }
+Charged is Profiled { fee as at_least(0) }
+
+test "a field that was added has its violations counted" {
+  report = baseline_of([Aged { age: 20 }, Aged { age: 30 }])
+    .compare([Charged { age: 20, fee: 5 }, Charged { age: 30, fee: -1 }])
+  expect bins_of(report, "fee") == "other 0/1, violations 0/1, missing 2/0"
+  expect ranking_of(report) == ["fee 1.3863 1 violation; 1 never seen before", "age 0.0000"]
+}
+
 test "a field of another kind, or with another range, is refused" {
   baseline = baseline_of(before)
   expect baseline.compare([After { age: 20.0 }]) fails :changed_field("age")

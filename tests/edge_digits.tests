@@ -130,6 +130,16 @@ test "one stray record doesn't hide a large drift" {
   expect halves.fields[0].psi.to_fixed(4) == "3.5481"
 }
 
+fn mostly(usual: Int) -> List<Int> {
+  List.filled(20, 100) + List.filled(900, usual) + List.filled_by(80, at => 187 + at)
+}
+
+test "a common number that turns into a rare lower one is drift when the edges are rounded" {
+  report = rounded(mostly(186), mostly(100), 1)
+  expect bins_of(report, "") == "to 100 20/920, to 200 914/14, rest 66/66"
+  expect report.fields[0].psi.to_fixed(4) == "7.2067"
+}
+
 test "an edge takes no more digits if it has room, as in README.md" {
   reference = [18250.75, 23563.14, 25104.5, 27622.01, 31870.2, 44015.9]
   current = [23800.45, 27950.1, 28000.0, 28000.5, 35400.6, 39120.3]

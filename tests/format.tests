@@ -48,6 +48,26 @@ test "a text of version 1 loads, however it's spaced" {
     == stability.profile(sales, sales[1..], Options { max_bins: 2, rare_below: 0.5 })
 }
 
+data Signup { country: Text, referrer: Text }
+
+test "a text loads with its fields and members in any order, and saves in the usual one" {
+  reversed = `
+    {"fields":[
+      {"missing":0,"values":{"categories":{"other":0,"common":[{"count":2,"name":"Ad"}]}},
+        "line_ranges":[],"where_ranges":[],"path":"referrer"},
+      {"missing":0,"values":{"categories":{"other":0,"common":[{"count":2,"name":"NO"}]}},
+        "line_ranges":[],"where_ranges":[],"path":"country"}],
+      "rare_below":0.01,"max_bins":10,"records":2,"version":1,"format":"stability baseline"}
+    `
+  signups = [Signup { country: "no", referrer: "Ad" }, Signup { country: "NO", referrer: "Ad" }]
+  original = Baseline.of(signups, normalize: upper_country)
+  expect Baseline.load(reversed).save() == original.save()
+}
+
+fn upper_country(path: Str, raw: Str) -> Text? {
+  if path == "country" { raw.upper_ascii() } else { raw }
+}
+
 data Customer { secret: Text, email: Text, city: Text, n: Int }
 Customer is Profiled { skip secret }
 

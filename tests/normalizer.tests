@@ -1,5 +1,5 @@
 import stability { profile }
-import ./helpers { bins_of }
+import ./helpers { bins_of, profile_both_ways, ranking_of }
 
 type Plan = free | paid
 data Signup { country: Text, referrer: Text = "Ad", plan: Plan = :paid }
@@ -15,6 +15,16 @@ test "spellings are merged in the fields that the normalizer chooses" {
   report = profile(signups(["no", " NO"]), signups(["No", "NO"]), normalize: tidy)
   expect bins_of(report, "country") == "'NO' 2/2"
   expect bins_of(report, "referrer") == "'Ad' 2/2"
+}
+
+test "the normalizer goes by the path, through a baseline too" {
+  reference = [Signup { country: "no" }, Signup { country: "NO" }]
+  current = [Signup { country: "No", referrer: "ad" }, Signup { country: "no" }]
+  report = profile_both_ways(reference, current, normalize: tidy)
+  expect bins_of(report, "country") == "'NO' 2/2"
+  expect bins_of(report, "referrer") == "'Ad' 2/1, other 0/1"
+  expect ranking_of(report)
+    == ["referrer 0.5199 1 never seen before", "country 0.0000", "plan 0.0000"]
 }
 
 test "a text with no category is missing" {
