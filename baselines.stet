@@ -2,8 +2,11 @@
 
 import ./bins { BatchSize, Sizes }
 import ./categories { Tally }
+import ./category_fields
 import ./columns { Profiled, Values }
 import ./fields { Field }
+import ./normalizer
+import ./number_fields
 import ./places { Place }
 import ./ranges { Allowed }
 import ./saving { LoadProblem }
@@ -79,8 +82,8 @@ internal fn summarize(
     :numbers(scale, keys) =>
       :numbers(Numbers.of(keys.reference, scale, allowed, options.max_bins, options.edge_digits))
     :texts(raw) => {
-      category_of = fields.ask_normalizer(place.path, raw, normalize)
-      names = fields.normalized(raw, category_of)
+      category_of = normalizer.ask(place.path, raw, normalize)
+      names = normalizer.apply(raw, category_of)
       :categories(Tally.of(names.reference, records, options.rare_below))
     }
     :labels(names) | :presence(names) =>
@@ -150,14 +153,14 @@ internal fn compare_column(
 
   match values {
     :numbers(scale, keys) => match kept {
-      none => fields.against_numbers(place, Numbers { scale, allowed }, keys.current, sizes)
+      none => number_fields.against_numbers(place, Numbers { scale, allowed }, keys.current, sizes)
       some(:numbers(numbers)) if numbers.suits(scale, allowed) =>
-        fields.against_numbers(place, numbers, keys.current, sizes)
+        number_fields.against_numbers(place, numbers, keys.current, sizes)
       some(_) => none
     }
     :texts(raw) => {
-      category_of = fields.ask_normalizer(place.path, raw, normalize)
-      compare_names(kept, place, fields.normalized(raw, category_of).current, sizes)
+      category_of = normalizer.ask(place.path, raw, normalize)
+      compare_names(kept, place, normalizer.apply(raw, category_of).current, sizes)
     }
     :labels(names) | :presence(names) => compare_names(kept, place, names.current, sizes)
   }
@@ -175,8 +178,8 @@ spec fn has_changed(kept: Summary, values: Values, allowed: Allowed) -> Bool {
 
 fn compare_names(kept: read Summary?, place: Place, current: [Str], sizes: Sizes) -> Field? {
   match kept {
-    none => fields.against_categories(place, Tally.empty(), current, sizes)
-    some(:categories(tally)) => fields.against_categories(place, tally, current, sizes)
+    none => category_fields.against_categories(place, Tally.empty(), current, sizes)
+    some(:categories(tally)) => category_fields.against_categories(place, tally, current, sizes)
     some(:numbers(_)) => none
   }
 }
@@ -220,7 +223,7 @@ fn Kept.with_no_values(self, sizes: Sizes) -> Field {
   claim every bin in result.bins { bin.current == 0 or bin.kind is :missing }
 
   match @summary {
-    :numbers(numbers) => fields.against_numbers(@place, numbers, [], sizes)
-    :categories(tally) => fields.against_categories(@place, tally, [], sizes)
+    :numbers(numbers) => number_fields.against_numbers(@place, numbers, [], sizes)
+    :categories(tally) => category_fields.against_categories(@place, tally, [], sizes)
   }
 }

@@ -5,9 +5,11 @@ pub module
 import ./baselines
 import ./bins
 import ./categories
+import ./category_fields
 import ./columns
 import ./fields
 import ./number
+import ./number_fields
 import ./places
 import ./printing
 import ./quantiles
@@ -214,11 +216,12 @@ internal fn profile_column(
 
   allowed = try values.allowed_by(place.expected)
   match values {
-    :numbers(scale, keys) =>
-      fields.of_numbers(place, keys, scale, allowed, sizes, options.max_bins, options.edge_digits)
-    :texts(raw) => fields.of_texts(place, raw, sizes, options.rare_below, normalize)
+    :numbers(scale, keys) => number_fields.of_numbers(
+      place, keys, scale, allowed, sizes, options.max_bins, options.edge_digits,
+    )
+    :texts(raw) => category_fields.of_texts(place, raw, sizes, options.rare_below, normalize)
     :labels(names) | :presence(names) =>
-      fields.of_categories(place, names, sizes, options.rare_below)
+      category_fields.of_categories(place, names, sizes, options.rare_below)
   }
 }
 

@@ -30,10 +30,3 @@ test "a constant that moves is in the other bin, and is counted as beyond the re
   expect counts(field) == [(3, 1), (0, 2)]
   expect field.beyond_reference == 2
 }
-
-test "a category's share is of the whole batch, missing records included" {
-  names = Batches<Str> { reference: ["a", "a", "b"], current: ["b"] }
-  field = of_categories(Place { path: "x" }, names, Sizes { reference: 10, current: 1 }, 0.2)
-  expect field.bins.map(bin => bin.kind) == [:category("a"), :other, :missing]
-  expect counts(field) == [(2, 0), (1, 1), (7, 0)]
-}
