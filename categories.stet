@@ -99,10 +99,10 @@ pub fn category_bins(kept: Tally, current: [Str]) -> List<Bin> {
   // A common category has just one bin, and the other bin has just the records of the rest.
   claim result.all_distinct(bin => bin.kind)
   claim every name: Str { has_own_bin(result, name) == is_named(kept.common, name) }
-  claim every bin in result { bin.current == belonging(bin.kind, current, result) }
+  claim every bin in result { bin.current == count_for(bin.kind, current, result) }
   claim every reference: [Str] {
     if kept.describes(reference) {
-      every bin in result { bin.reference == belonging(bin.kind, reference, result) }
+      every bin in result { bin.reference == count_for(bin.kind, reference, result) }
     }
   }
 
@@ -148,7 +148,7 @@ pub fn category_bins(kept: Tally, current: [Str]) -> List<Bin> {
 }
 
 // How many of a batch's values belong in a category's bin or the other bin.
-pub spec fn belonging(kind: bins.BinKind, names: [Str], among: [Bin]) -> Int {
+pub spec fn count_for(kind: bins.BinKind, names: [Str], among: [Bin]) -> Int {
   if kind is :category(name) { names.count_of(name) } else { pooled(among, names) }
 }
 
@@ -189,12 +189,6 @@ proof fn the_rest_are_pooled(common: [Category], names: [Str]) {
     // The last category takes its records out of the pool, and no others.
     prove unnamed(before, names) == unnamed(common, names) + names.count_of(last.name)
   }
-}
-
-pub spec fn counts_its_name(bin: Bin, reference: [Str], current: [Str]) -> Bool {
-  bin.kind is :category(name)
-    and bin.reference == reference.count_of(name)
-    and bin.current == current.count_of(name)
 }
 
 fn is_common(count: Int, batch_size: bins.BatchSize, rare_below: Share) -> Bool {

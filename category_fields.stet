@@ -17,15 +17,10 @@ internal fn of_categories(
 
   claim result.sizes == sizes
   claim if is_unchanged(names, sizes) { result.psi == 0.0 }
+  claim every bin in result.bins { bin.kind is :category(_) | :other | :missing }
   claim every bin in result.bins {
-    match bin.kind {
-      :category(_) => categories.counts_its_name(bin, names.reference, names.current)
-      :missing => bin.reference == sizes.reference - names.reference.size
-        and bin.current == sizes.current - names.current.size
-      :other => bin.reference == categories.pooled(result.bins, names.reference)
-        and bin.current == categories.pooled(result.bins, names.current)
-      :numbers(_, _) | :constant(_) | :violations => false
-    }
+    bin.reference == names_belonging(bin.kind, names.reference, sizes.reference, result.bins)
+      and bin.current == names_belonging(bin.kind, names.current, sizes.current, result.bins)
   }
 
   claim result.bins.all_distinct(bin => bin.kind)
@@ -84,7 +79,7 @@ internal fn against_categories(place: Place, kept: Tally, current: [Str], sizes:
 
 // How many of a batch's records belong in a bin of a field of categories.
 spec fn names_belonging(kind: bins.BinKind, names: [Str], size: Int, among: [Bin]) -> Int {
-  if kind is :missing { size - names.size } else { categories.belonging(kind, names, among) }
+  if kind is :missing { size - names.size } else { categories.count_for(kind, names, among) }
 }
 
 spec fn has_a_bin_for_each(among: [Bin], names: [Str]) -> Bool {

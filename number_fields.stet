@@ -22,89 +22,33 @@ internal fn of_numbers(
 ) -> Field {
   require keys.reference.size <= sizes.reference, keys.current.size <= sizes.current
 
-  spec constant = constant_of(keys.reference.filter(key => allowed.low <= key <= allowed.high))
+  spec valid = allowed.among(keys.reference)
+  spec constant = constant_of(valid)
 
   claim result.sizes == sizes
   claim if is_unchanged(keys, sizes) { result.psi == 0.0 }
-  claim every bin in result.bins {
-    bin.reference == belonging(bin.kind, keys.reference, sizes.reference, allowed, constant)
-      and bin.current == belonging(bin.kind, keys.current, sizes.current, allowed, constant)
-  }
-
+  claim counts_reference(result, keys.reference, allowed, constant)
+  claim counts_current(result, keys.current, allowed, constant)
   claim every key in keys.reference + keys.current {
-    result.bins.count(bin => takes_number(bin.kind, key, allowed, constant)) == 1
+    bins_taking(result.bins, key, allowed, constant) == 1
   }
 
+  claim has_right_bin_count(result.bins, valid, max_bins)
   claim if edge_digits is none or scale is :duration | :moment | :timestamp | :date {
-    quantiles.splits_at_quantiles(
-      result.bins,
-      keys.reference.filter(key => allowed.low <= key <= allowed.high),
-      max_bins,
-    )
+    has_exact_edges(result.bins, valid, max_bins)
   }
 
-  // A common number could otherwise turn into a lower one, and stay in its bin.
-  claim if edge_digits is none or scale is :duration | :moment | :timestamp | :date {
-    quantiles.sets_ties_apart(
-      result.bins,
-      keys.reference.filter(key => allowed.low <= key <= allowed.high),
-      max_bins,
-    )
-  }
-
-  claim result.bins.count(bin => bin.kind is :numbers(_, _)) <= max_bins
-
-  // Rounding never costs a bin, since this count doesn't depend on `edge_digits`.
-  claim if quantiles.varies(keys.reference.filter(key => allowed.low <= key <= allowed.high)) {
-    result.bins.count(bin => bin.kind is :numbers(_, _))
-      == 1 + quantiles.exact_edge_count(
-        keys.reference.filter(key => allowed.low <= key <= allowed.high),
-        max_bins,
-      )
-  }
-
-  // With all its numbers in one bin, a field could never show that they had drifted.
-  claim if max_bins >= 2
-      and quantiles.varies(keys.reference.filter(key => allowed.low <= key <= allowed.high)) {
-    result.bins.count(bin => bin.kind is :numbers(_, _)) >= 2
-  }
-
-  // A constant has one bin of its own and no edges, and no other field has such a bin.
-  claim result.bins.count(bin => bin.kind is :constant(_)) == Int(constant is not none)
-  claim every bin in result.bins {
-    match bin.kind {
-      :constant(own) => constant == own.key and own.scale == scale
-      :numbers(_, _) => constant is none
-      :category(_) | :other | :violations | :missing => true
-    }
-  }
-
-  // If the reference's numbers are all the same, a different one never passes for no change.
-  claim every key in keys.current {
-    if constant is some(only) and key != only and allowed.low <= key <= allowed.high {
-      result.bins.any(bin => bins.has_moved(bin, sizes))
-    }
-  }
+  claim sets_constant_apart(result.bins, constant, scale)
+  claim shows_constant_moving(result, keys.current, allowed, constant)
 
   kept = Numbers.of(keys.reference, scale, allowed, max_bins, edge_digits)
   prove constant_in(kept.spread) == constant
   field = against_numbers(place, kept, keys.current, sizes)
-  prove every key in keys.reference {
-    field.bins.count(bin => takes_number(bin.kind, key, allowed, constant)) == 1
-  }
-
-  prove every key in keys.current {
-    field.bins.count(bin => takes_number(bin.kind, key, allowed, constant)) == 1
-  }
-
-  proof edges_are_quantiles(
-    field.bins,
-    kept.spread,
-    scale,
-    keys.reference.filter(key => allowed.low <= key <= allowed.high),
-    max_bins,
-    Rounding.of(scale, edge_digits),
-  )
+  prove every key in keys.reference { bins_taking(field.bins, key, allowed, constant) == 1 }
+  prove every key in keys.current { bins_taking(field.bins, key, allowed, constant) == 1 }
+  proof same_numbers_count_alike(field, keys, allowed, constant)
+  spec rounding = Rounding.of(scale, edge_digits)
+  proof bins_keep_exact_edges(field.bins, kept.spread, scale, valid, max_bins, rounding)
   field
 }
 
@@ -116,35 +60,20 @@ internal fn against_numbers(place: Place, kept: Numbers, current: [Key], sizes: 
   spec constant = constant_in(kept.spread)
 
   claim result.path == place.path and result.sizes == sizes
-  claim every bin in result.bins {
-    bin.current == belonging(bin.kind, current, sizes.current, allowed, constant)
-  }
-
-  claim every key in current {
-    result.bins.count(bin => takes_number(bin.kind, key, allowed, constant)) == 1
-  }
+  claim counts_current(result, current, allowed, constant)
+  claim every key in current { bins_taking(result.bins, key, allowed, constant) == 1 }
 
   // The reference's side is right for any numbers that would have been kept as these were.
   claim every reference: [Key] {
-    if kept.describes(reference) {
-      every bin in result.bins {
-        bin.reference == belonging(bin.kind, reference, sizes.reference, allowed, constant)
-      }
-    }
+    if kept.describes(reference) { counts_reference(result, reference, allowed, constant) }
   }
 
   claim every key: Key {
-    if kept.may_have_had(key) {
-      result.bins.count(bin => takes_number(bin.kind, key, allowed, constant)) == 1
-    }
+    if kept.may_have_had(key) { bins_taking(result.bins, key, allowed, constant) == 1 }
   }
 
   claim has_bins_for(result.bins, kept.spread, kept.scale)
-  claim every key in current {
-    if constant is some(only) and key != only and allowed.low <= key <= allowed.high {
-      result.bins.any(bin => bins.has_moved(bin, sizes))
-    }
-  }
+  claim shows_constant_moving(result, current, allowed, constant)
 
   valid = current.filter(key => kept.allowed.has(key))
   binned = valid_bins(kept.spread, valid, kept.scale)
@@ -152,26 +81,23 @@ internal fn against_numbers(place: Place, kept: Numbers, current: [Key], sizes: 
   missing = missing_bin(kept.size(), current.size, sizes)
   prove every key: Key {
     if current.has(key) or kept.may_have_had(key) {
-      binned.count(bin => takes_number(bin.kind, key, allowed, constant)) == Int(allowed.has(key))
+      bins_taking(binned, key, allowed, constant) == Int(allowed.has(key))
     }
   } by {
     prove if allowed.has(key) { valid.has(key) or is_within(kept.spread, key) }
     prove if allowed.has(key) {
-      binned.count(bin => takes_number(bin.kind, key, allowed, constant))
+      bins_taking(binned, key, allowed, constant)
         == binned.count(bin => takes_valid(bin.kind, key, constant))
     }
   }
 
   prove every key: Key {
     if current.has(key) or kept.may_have_had(key) {
-      violations.count(bin => takes_number(bin.kind, key, allowed, constant))
-        == Int(not allowed.has(key))
+      bins_taking(violations, key, allowed, constant) == Int(not allowed.has(key))
     }
   }
 
-  prove every key: Key {
-    missing.count(bin => takes_number(bin.kind, key, allowed, constant)) == 0
-  }
+  prove every key: Key { bins_taking(missing, key, allowed, constant) == 0 }
 
   Field.of(place, binned + violations + missing, sizes, count_beyond_reference(kept.spread, valid))
 }
@@ -221,26 +147,51 @@ fn valid_bins(kept: Spread?, current: [Key], scale: Scale) -> List<Bin> {
   }
 }
 
+// A constant has no quantiles to split at, and one bin for all numbers could never show it moving.
+fn constant_bins(constant: Number, in_reference: Size, current: [Key]) -> List<Bin> {
+  unmoved = current.count(key => key == constant.key)
+  own = Bin { kind: :constant(constant), reference: in_reference, current: unmoved }
+  [own] + bins.catch_all(:other, 0, current.size - unmoved)
+}
+
+fn count_beyond_reference(reference: Spread?, current: [Key]) -> Int {
+  spread = reference else return 0
+  current.count(key => key < spread.smallest or key > spread.largest)
+}
+
+// The rest of this file has the terms that the claims above are made in.
+
 // A constant has one bin of its own, and numbers that vary have a bin on each side of every edge.
 spec fn has_bins_for(among: [Bin], kept: Spread?, scale: Scale) -> Bool {
   constant = constant_in(kept)
-  among.count(bin => bin.kind is :constant(_)) == Int(constant is not none)
-    and (every bin in among {
-      match bin.kind {
-        :constant(own) => constant == own.key and own.scale == scale
-        :numbers(_, _) => constant is none
-        :category(_) | :other | :violations | :missing => true
-      }
-    })
+  sets_constant_apart(among, constant, scale)
     and if kept is some(spread) and constant is none {
-      among.count(bin => bin.kind is :numbers(_, _)) == spread.edges.size + 1
+      count_number_bins(among) == spread.edges.size + 1
         and every edge in spread.edges { quantiles.ends_a_bin(among, edge) }
     } else {
-      among.count(bin => bin.kind is :numbers(_, _)) == 0
+      count_number_bins(among) == 0
     }
 }
 
-proof fn edges_are_quantiles(
+spec fn count_number_bins(among: [Bin]) -> Int { among.count(bin => bin.kind is :numbers(_, _)) }
+
+// Rounding never costs a bin, since this count doesn't depend on `edge_digits`. With all its
+// numbers in one bin, a field could never show that they had drifted.
+spec fn has_right_bin_count(among: [Bin], reference: [Key], max_bins: BinCount) -> Bool {
+  count = count_number_bins(among)
+  count <= max_bins
+    and if quantiles.varies(reference) {
+      count == 1 + quantiles.exact_edge_count(reference, max_bins) and count >= min(max_bins, 2)
+    }
+}
+
+// Without an edge below a tie, a common number could turn into a lower one, and stay in its bin.
+spec fn has_exact_edges(among: [Bin], reference: [Key], max_bins: BinCount) -> Bool {
+  quantiles.splits_at_quantiles(among, reference, max_bins)
+    and quantiles.sets_ties_apart(among, reference, max_bins)
+}
+
+proof fn bins_keep_exact_edges(
   among: [Bin],
   kept: Spread?,
   scale: Scale,
@@ -250,17 +201,34 @@ proof fn edges_are_quantiles(
 ) {
   require reference.size <= Size.max_items()
   require has_bins_for(among, kept, scale), quantiles.describes(kept, reference)
-  require if kept is some(spread) { spread.is_at_quantiles(reference, max_bins, rounding) }
+  require if kept is some(spread) { spread.has_edges_for(reference, max_bins, rounding) }
 
-  claim if rounding is none { quantiles.splits_at_quantiles(among, reference, max_bins) }
-  claim if rounding is none { quantiles.sets_ties_apart(among, reference, max_bins) }
+  claim if rounding is none { has_exact_edges(among, reference, max_bins) }
 }
 
-// A constant has no quantiles to split at, and one bin for all numbers could never show it moving.
-fn constant_bins(constant: Number, in_reference: Size, current: [Key]) -> List<Bin> {
-  unmoved = current.count(key => key == constant.key)
-  own = Bin { kind: :constant(constant), reference: in_reference, current: unmoved }
-  [own] + bins.catch_all(:other, 0, current.size - unmoved)
+// A constant has one bin of its own and no edges, and no other field has such a bin.
+spec fn sets_constant_apart(among: [Bin], constant: Key?, scale: Scale) -> Bool {
+  among.count(bin => bin.kind is :constant(_)) == Int(constant is not none) and every bin in among {
+    match bin.kind {
+      :constant(own) => constant == own.key and own.scale == scale
+      :numbers(_, _) => constant is none
+      :category(_) | :other | :violations | :missing => true
+    }
+  }
+}
+
+// If the reference's numbers are all the same, a different one never passes for no change.
+spec fn shows_constant_moving(
+  field: Field,
+  current: [Key],
+  allowed: Allowed,
+  constant: Key?,
+) -> Bool {
+  every key in current {
+    if constant is some(only) and key != only and allowed.low <= key <= allowed.high {
+      field.bins.any(bin => bins.has_moved(bin, field.sizes))
+    }
+  }
 }
 
 // The number that all of these are, if there's at least one.
@@ -272,21 +240,51 @@ spec fn constant_in(kept: Spread?) -> Key? {
   if kept is some(spread) and spread.smallest == spread.largest { spread.smallest } else { none }
 }
 
+spec fn counts_reference(field: Field, keys: [Key], allowed: Allowed, constant: Key?) -> Bool {
+  every bin in field.bins {
+    bin.reference == numbers_belonging(bin.kind, keys, field.sizes.reference, allowed, constant)
+  }
+}
+
+spec fn counts_current(field: Field, keys: [Key], allowed: Allowed, constant: Key?) -> Bool {
+  every bin in field.bins {
+    bin.current == numbers_belonging(bin.kind, keys, field.sizes.current, allowed, constant)
+  }
+}
+
+proof fn same_numbers_count_alike(
+  field: Field,
+  keys: Batches<Key>,
+  allowed: Allowed,
+  constant: Key?,
+) {
+  require counts_reference(field, keys.reference, allowed, constant)
+  require counts_current(field, keys.current, allowed, constant)
+
+  claim if is_unchanged(keys, field.sizes) {
+    every bin in field.bins { bin.reference == bin.current }
+  }
+}
+
 // How many of a batch's records belong in a bin of a numeric field.
-spec fn belonging(
+spec fn numbers_belonging(
   kind: bins.BinKind,
   keys: [Key],
   size: Int,
   allowed: Allowed,
   constant: Key?,
 ) -> Int {
-  valid = keys.filter(key => allowed.low <= key <= allowed.high)
+  valid = allowed.among(keys)
   match kind {
     :numbers(_, _) | :constant(_) | :other => valid.count(key => takes_valid(kind, key, constant))
     :category(_) => 0
     :violations => keys.size - valid.size
     :missing => size - keys.size
   }
+}
+
+spec fn bins_taking(among: [Bin], key: Key, allowed: Allowed, constant: Key?) -> Int {
+  among.count(bin => takes_number(bin.kind, key, allowed, constant))
 }
 
 spec fn takes_number(kind: bins.BinKind, key: Key, allowed: Allowed, constant: Key?) -> Bool {
@@ -305,9 +303,4 @@ spec fn takes_valid(kind: bins.BinKind, key: Key, constant: Key?) -> Bool {
     :other => constant != key
     :category(_) | :violations | :missing => false
   }
-}
-
-fn count_beyond_reference(reference: Spread?, current: [Key]) -> Int {
-  spread = reference else return 0
-  current.count(key => key < spread.smallest or key > spread.largest)
 }

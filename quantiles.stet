@@ -29,7 +29,7 @@ pub fn Spread.of(
   rounding: Rounding? = none,
 ) -> Spread? {
   claim describes(result, old reference)
-  claim if result is some(spread) { spread.is_at_quantiles(old reference, max_bins, rounding) }
+  claim if result is some(spread) { spread.has_edges_for(old reference, max_bins, rounding) }
 
   if reference.is_empty() { return none }
   reference.sort()
@@ -133,7 +133,7 @@ pub spec fn is_within(kept: Spread?, key: Key) -> Bool {
 
 // Whether the edges make as many bins as they should and, unless they're rounded, are at the
 // quantiles of these numbers and below their ties.
-pub spec fn Spread.is_at_quantiles(
+pub spec fn Spread.has_edges_for(
   self,
   reference: [Key],
   max_bins: BinCount,

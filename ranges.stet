@@ -90,6 +90,9 @@ pub data Allowed { low: Key = i128.min_value(), high: Key = i128.max_value() }
 
 pub fn Allowed.has(self, key: Key) -> Bool { @low <= key <= @high }
 
+// Leaves out the violations. The code goes by `has`, so a slip in one shows against the other.
+pub spec fn Allowed.among(self, keys: [Key]) -> [Key] { keys.filter(key => @low <= key <= @high) }
+
 // Leaves out the keys that no number of the scale has, and returns none if that's all of them. So
 // ranges that allow the same numbers give the same answer.
 pub fn Allowed.on(self, scale: Scale) -> Allowed? {

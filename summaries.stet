@@ -34,11 +34,7 @@ pub fn Numbers.of(
   claim result.scale == scale and result.allowed == allowed and result.describes(keys)
   claim every key in keys { result.may_have_had(key) }
   claim if result.spread is some(spread) {
-    spread.is_at_quantiles(
-      keys.filter(key => allowed.low <= key <= allowed.high),
-      max_bins,
-      Rounding.of(scale, edge_digits),
-    )
+    spread.has_edges_for(allowed.among(keys), max_bins, Rounding.of(scale, edge_digits))
   }
 
   // Violations are set aside first, so that they can't move the edges either.
@@ -52,7 +48,7 @@ pub fn Numbers.of(
 pub fn Numbers.size(self) -> Int { (@spread?.size else 0) + @violations }
 
 pub spec fn Numbers.describes(self, keys: [Key]) -> Bool {
-  valid = keys.filter(key => @allowed.low <= key <= @allowed.high)
+  valid = @allowed.among(keys)
   quantiles.describes(@spread, valid) and @violations == keys.size - valid.size
 }
 
