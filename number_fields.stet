@@ -5,9 +5,10 @@ import ./bins { Bin, Sizes }
 import ./fields { Field, is_unchanged, missing_bin }
 import ./number { Key, Number, Scale }
 import ./places { Place }
-import ./quantiles { BinCount, Spread, is_within }
+import ./quantiles { BinCount }
 import ./ranges { Allowed }
 import ./rounding { DigitCount, Rounding }
+import ./spreads { Spread, is_within }
 import ./summaries { Numbers }
 
 // Each record gives at most one value, and the records that give none are the missing ones.
@@ -115,7 +116,7 @@ fn valid_bins(kept: Spread?, current: [Key], scale: Scale) -> List<Bin> {
   }
 
   claim every reference: [Key] {
-    if quantiles.describes(kept, reference) {
+    if spreads.describes(kept, reference) {
       every bin in result {
         bin.reference == reference.count(key => takes_valid(bin.kind, key, constant))
       }
@@ -129,7 +130,7 @@ fn valid_bins(kept: Spread?, current: [Key], scale: Scale) -> List<Bin> {
   } by {
     prove if kept is not none and constant is none {
       result.count(bin => takes_valid(bin.kind, key, constant))
-        == result.count(bin => quantiles.holds(bin.kind, key))
+        == result.count(bin => spreads.holds(bin.kind, key))
     }
   }
 
@@ -143,7 +144,7 @@ fn valid_bins(kept: Spread?, current: [Key], scale: Scale) -> List<Bin> {
     none => bins.catch_all(:other, 0, current.size)
     some(spread) if spread.is_constant() =>
       constant_bins(Number { scale, key: spread.smallest }, spread.size, current)
-    some(spread) => quantiles.number_bins(spread, current, scale)
+    some(spread) => spreads.number_bins(spread, current, scale)
   }
 }
 
@@ -200,7 +201,7 @@ proof fn bins_keep_exact_edges(
   rounding: Rounding?,
 ) {
   require reference.size <= Size.max_items()
-  require has_bins_for(among, kept, scale), quantiles.describes(kept, reference)
+  require has_bins_for(among, kept, scale), spreads.describes(kept, reference)
   require if kept is some(spread) { spread.has_edges_for(reference, max_bins, rounding) }
 
   claim if rounding is none { has_exact_edges(among, reference, max_bins) }
@@ -298,7 +299,7 @@ spec fn takes_number(kind: bins.BinKind, key: Key, allowed: Allowed, constant: K
 // Whether a bin holds a number that isn't a violation.
 spec fn takes_valid(kind: bins.BinKind, key: Key, constant: Key?) -> Bool {
   match kind {
-    :numbers(_, _) => quantiles.holds(kind, key)
+    :numbers(_, _) => spreads.holds(kind, key)
     :constant(own) => key == own.key
     :other => constant != key
     :category(_) | :violations | :missing => false

@@ -1,5 +1,6 @@
-// Rounds a number to a count of significant digits.
+// Rounds a field's edges to a count of significant digits.
 
+import ./intervals { is_between, is_rising, leaves_no_bin_empty }
 import ./number { Key, Number, Scale }
 
 pub type DigitCount = Int where it >= 1
@@ -15,8 +16,51 @@ pub fn Rounding.of(scale: Scale, digits: DigitCount?) -> Rounding? {
   }
 }
 
+// Each bin keeps its middle number, so rounding can't empty one.
+pub fn round_edges(take exact: List<Key>, sorted: [Key], rounding: Rounding?) -> List<Key> {
+  proved require not sorted.is_empty() and sorted.is_sorted() and is_rising(exact)
+  proved require every edge in exact { sorted.has(edge) and edge < sorted[sorted.size - 1] }
+
+  claim if rounding is none { result == old exact }
+  claim result.size == (old exact).size
+  claim is_rising(result) and leaves_no_bin_empty(result, sorted)
+
+  asked = rounding else return exact
+  middles = List.filled_by(exact.size + 1, at => middle_of_bin(exact, at, sorted))
+  rounded =
+    List.filled_by(exact.size, at => asked.apply_within(exact[at], middles[at], middles[at + 1]))
+
+  // This is why the edges still rise, and no bin is empty.
+  proof each_bin_has_its_middle(rounded, middles, sorted)
+  rounded
+}
+
+proof fn each_bin_has_its_middle(edges: [Key], middles: [Key], sorted: [Key]) {
+  require middles.size == edges.size + 1, is_rising(middles)
+  require every middle in middles { sorted.has(middle) }
+  require every at, edge in edges { middles[at] <= edge < middles[at + 1] }
+
+  claim is_rising(edges) and leaves_no_bin_empty(edges, sorted)
+
+  // These are the numbers that the bins are sure to have.
+  prove every at in 0..edges.size {
+    is_between(edges, at, middles[at]) and sorted.has(middles[at]) and sorted.has(middles[at + 1])
+  }
+}
+
+// Returns the median of the numbers in one of the edges' intervals, or the lower of the middle two.
+fn middle_of_bin(edges: [Key], at: Int, sorted: [Key]) -> Key {
+  proved require sorted.is_sorted() and any key in sorted { is_between(edges, at, key) }
+
+  claim sorted.has(result) and is_between(edges, at, result)
+
+  start = if at > 0 { sorted.partition_point(key => key <= edges[at - 1]) } else { 0 }
+  end = if at < edges.size { sorted.partition_point(key => key <= edges[at]) } else { sorted.size }
+  sorted[(start + end - 1) / 2]
+}
+
 // Rounds with as few more digits as it takes to be at least `low` and under `high`.
-pub fn Rounding.apply_within(self, key: Key, low: Key, high: Key) -> Key {
+fn Rounding.apply_within(self, key: Key, low: Key, high: Key) -> Key {
   claim if low <= key < high { low <= result < high }
 
   for digits in @digits..powers_of_ten.size {

@@ -8,9 +8,10 @@ import ./categories { Category, Share, Tally }
 import ./flaws { Flaw }
 import ./number { Key, Number, Scale }
 import ./places { Place }
-import ./quantiles { BinCount, Spread }
+import ./quantiles { BinCount }
 import ./ranges { Allowed, End, Expected, Range }
 import ./rounding { DigitCount, Rounding }
+import ./spreads { Spread }
 import ./stability { Options }
 import ./summaries { Numbers }
 

@@ -2,9 +2,10 @@
 
 import ./categories { Tally }
 import ./number { Key, Scale }
-import ./quantiles { BinCount, Spread }
+import ./quantiles { BinCount }
 import ./ranges { Allowed }
 import ./rounding { DigitCount, Rounding }
+import ./spreads { Spread }
 
 pub type Summary = numbers(Numbers) | categories(Tally)
 
@@ -49,12 +50,12 @@ pub fn Numbers.size(self) -> Int { (@spread?.size else 0) + @violations }
 
 pub spec fn Numbers.describes(self, keys: [Key]) -> Bool {
   valid = @allowed.among(keys)
-  quantiles.describes(@spread, valid) and @violations == keys.size - valid.size
+  spreads.describes(@spread, valid) and @violations == keys.size - valid.size
 }
 
 pub spec fn Numbers.may_have_had(self, key: Key) -> Bool {
   if @allowed.low <= key <= @allowed.high {
-    quantiles.is_within(@spread, key)
+    spreads.is_within(@spread, key)
   } else {
     @violations >= 1
   }

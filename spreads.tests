@@ -1,0 +1,149 @@
+fn counting_to(last: Int) -> List<Key> { List.filled_by(last, at => i128(at + 1)) }
+
+test "a value on an edge is in the lower bin, and the outer bins have no limit" {
+  found = number_bins(try Spread.of([4, 1, 3, 2], 2), [-99, 2, 2, 3, 99], :whole)
+  edge = Number { scale: :whole, key: 2 }
+  expect found == [
+    Bin { kind: :numbers(none, edge), reference: 2, current: 3 },
+    Bin { kind: :numbers(edge, none), reference: 2, current: 2 },
+  ]
+}
+
+test "a spread has the numbers' ends, their edges and how many are between those" {
+  expect Spread.of([9, 1, 3, 2, 3], 2)
+    == Spread { smallest: 1, largest: 9, edges: [3], counts: [4, 1], size: 5 }
+  expect Spread.of([7, 7], 2) == Spread { smallest: 7, largest: 7, edges: [], counts: [2], size: 2 }
+  expect Spread.of([], 2) is none
+}
+
+// Every list of up to `longest` items from `choices`.
+fn lists_of<T: Copy>(choices: [T], longest: Int) -> List<List<T>> {
+  if longest == 0 { return [[]] }
+  longer = lists_of(choices, longest - 1).flat_map(rest => choices.map(item => rest + [item]))
+  [List<T>()] + longer
+}
+
+// What a release that put no edge below a tie made of these numbers. Its texts still have to load.
+fn earlier_spread(sorted: [Key], max_bins: Int) -> Spread {
+  largest = sorted[sorted.size - 1]
+  var edges = List<Key>()
+  for step in 1..max_bins {
+    up_to_quantile = sorted[..(step * sorted.size).ceil_div(max_bins)]
+    if up_to_quantile.last_where(key => key < largest) is some(edge) { edges.push_unique(edge) }
+  }
+
+  counts = count_between(edges, sorted)
+  Spread { smallest: sorted[0], largest, edges, counts, size: sorted.size }
+}
+
+test "a spread is restored just if some numbers would give it, or once did" {
+  max_bins = each(1, 2, 3, 4, 5, 7)
+  var possible = List<Spread>()
+  for keys in lists_of(counting_to(4), 6) {
+    if keys.is_sorted() and Spread.of(keys, max_bins) is some(spread) {
+      possible.push_unique(spread)
+      possible.push_unique(earlier_spread(keys, max_bins))
+    }
+  }
+
+  var restored = 0
+  all_edges = lists_of(counting_to(4), 3)
+  for counts in lists_of([0, 1, 2, 3, 4, 5, 6], 4).filter(counts => counts.sum() <= 6) {
+    for edges in all_edges.filter(edges => edges.size + 1 == counts.size) {
+      for ends in 0..16 {
+        spread = Spread.restore(
+          1 + ends / 4,
+          1 + ends % 4,
+          edges,
+          counts,
+          counts.sum(),
+          max_bins,
+        ) catch _ {
+          continue
+        }
+
+        expect possible.has(spread)
+        restored += 1
+      }
+    }
+  }
+
+  expect restored == possible.size
+}
+
+test "each flaw in a spread is named" {
+  expect Spread.restore(1, 4, [2], [4], 4, 2) fails :wrong_bin_count
+  expect Spread.restore(1, 4, [2], [4, 0], 4, 2) fails :empty_bin
+  expect Spread.restore(1, 4, [2], [2, each(3, Int.max_value())], 4, 2) fails :wrong_total
+  expect Spread.restore(1, 4, [2, each(1, 2, 4)], [2, 1, 1], 4, 4) fails :not_rising
+  expect Spread.restore(1, 4, [2, 3], [2, 1, 1], 4, 2) fails :not_quantiles
+}
+
+test "a spread is refused if it has an edge below one tie and not below another" {
+  expect Spread.restore(2, 5, [2, 3, 4], [30, 1, 60, 9], 100, 10).size == 100
+  expect Spread.restore(1, 5, [2, 3, 4], [30, 1, 60, 9], 100, 10) fails :not_quantiles
+}
+
+fn one_digit() -> Rounding? { Rounding.of(:whole, 1) }
+
+// The edges and counts, with an edge for each number but the largest before they're rounded.
+fn rounded_bins(keys: List<Key>) -> (List<Key>, List<Int>) {
+  spread = Spread.of(keys, 10, one_digit()) else panic("there are numbers")
+  (spread.edges, spread.counts)
+}
+
+test "numbers are counted by the rounded edges, and the ends stay exact" {
+  expect Spread.of([11, 20, 21, 39], 2, one_digit())
+    == Spread { smallest: 11, largest: 39, edges: [20], counts: [2, 2], size: 4 }
+  expect Spread.of([11, 21, 22, 39], 2, one_digit())
+    == Spread { smallest: 11, largest: 39, edges: [20], counts: [1, 3], size: 4 }
+}
+
+test "edges that would round to the same number take more digits" {
+  expect rounded_bins([18, 19, 21, 35]) == ([18, 20, 21], [1, 1, 1, 1])
+}
+
+test "an edge takes more digits if a bin would lose its middle number" {
+  expect rounded_bins([11, 28, 35]) == ([11, 30], [1, 1, 1])
+  expect rounded_bins([10, 21, 38, 55]) == ([10, 21, 40], [1, 1, 1, 1])
+  expect rounded_bins([10, 28, each(29, 30)]) == ([10, 28], [1, 1, 1])
+  expect rounded_bins([i128.min_value(), 0, i128.max_value() - 1, i128.max_value()])
+    == (
+      [-170_000_000_000_000_000_000_000_000_000_000_000_000, 0, i128.max_value() - 1],
+      [1, 1, 1, 1],
+    )
+}
+
+test "a bin's middle number is the lower of two" {
+  expect Spread.of([10, 20, 21, 22, 31, 32, 33, 34], 2, one_digit())?.edges == [20]
+  expect Spread.of([10, 11, 12, 28, 30, 30, 31, 32], 2, one_digit())?.edges == [28]
+}
+
+test "numbers that are too close together for the digits keep their exact edges" {
+  expect rounded_bins([11, 12, 13]) == ([11, 12], [1, 1, 1])
+  expect rounded_bins([11, 18, 19]) == ([11, 18], [1, 1, 1])
+}
+
+test "a spread with rounded edges is restored" {
+  max_bins = each(1, 2, 3, 7)
+  for keys in lists_of<Key>([-15, 9, 11, 14, 15, 20, 26], 5) {
+    if keys.is_sorted() and Spread.of(keys, max_bins, one_digit()) is some(made) {
+      expect Spread.restore(
+        made.smallest,
+        made.largest,
+        made.edges,
+        made.counts,
+        made.size,
+        max_bins,
+        one_digit(),
+      ) == made
+    }
+  }
+}
+
+test "a spread with rounded edges is refused if it has too many or none, whatever their digits" {
+  expect Spread.restore(11, 39, [21], [2, 2], 4, 2, one_digit()).edges == [21]
+  expect Spread.restore(11, 39, [12, 20], [1, 1, 1], 3, 3, one_digit()).edges == [12, 20]
+  expect Spread.restore(11, 39, [20, 30], [1, 1, 1], 3, 2, one_digit()) fails :not_quantiles
+  expect Spread.restore(11, 39, [], [4], 4, 2, one_digit()) fails :not_quantiles
+}
