@@ -1,5 +1,4 @@
-// Finds the exact edges of a field's bins, which are at the reference's quantiles and below its
-// ties.
+// Finds a field's exact edges, which are at the reference's quantiles and below its ties.
 
 import ./bins { Bin }
 import ./intervals { is_rising }

@@ -11,6 +11,7 @@ import ./places { Place }
 import ./quantiles { BinCount }
 import ./ranges { Allowed, End, Expected, Range }
 import ./rounding { DigitCount, Rounding }
+import ./saved_edges
 import ./spreads { Spread }
 import ./stability { Options }
 import ./summaries { Numbers }
@@ -194,13 +195,17 @@ fn load_numbers(saved: SavedNumbers, place: Place, size: Size, options: Options)
 
 fn load_spread(saved: SavedSpread, scale: Scale, size: Size, options: Options) -> Spread
     fails Flaw {
+  claim if succeeds { result.size == size }
+
   var edges = List<Key>()
   for edge in saved.edges { edges.push(load_number(edge, scale)) }
 
   smallest = load_number(saved.smallest, scale)
   largest = load_number(saved.largest, scale)
-  rounding = Rounding.of(scale, options.edge_digits)
-  Spread.restore(smallest, largest, edges, saved.counts, size, options.max_bins, rounding)
+  spread = Spread.restore(smallest, largest, edges, saved.counts, size)
+  is_rounded = Rounding.of(scale, options.edge_digits) is not none
+  saved_edges.check(spread, options.max_bins, is_rounded)
+  spread
 }
 
 fn load_number(text: Str, scale: Scale) -> Key fails Flaw {

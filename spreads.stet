@@ -45,15 +45,14 @@ pub fn Spread.of(
   }
 }
 
-// Rebuilds a spread from saved parts, unless no numbers could have given them.
+// Rebuilds a spread from saved parts, unless they contradict each other. saved_edges.stet checks it
+// against the baseline's options.
 pub fn Spread.restore(
   smallest: Key,
   largest: Key,
   take edges: List<Key>,
   take counts: List<Int>,
   size: Size,
-  max_bins: BinCount,
-  rounding: Rounding? = none,
 ) -> Spread fails Flaw {
   if counts.size != edges.size + 1 { fail :wrong_bin_count }
   if counts.any(count => count < 1) { fail :empty_bin }
@@ -66,53 +65,7 @@ pub fn Spread.restore(
     if edges[at - 1] >= edges[at] { fail :not_rising }
   }
 
-  spread = Spread { smallest, largest, edges, counts, size }
-  if rounding is not none and not spread.edges.is_empty() {
-    // Rounding moves numbers between bins, so the counts needn't be those of quantiles.
-    if spread.edges.size >= max_bins { fail :not_quantiles }
-  } else if not spread.could_be_at_quantiles(max_bins) {
-    fail :not_quantiles
-  }
-
-  spread
-}
-
-// Whether some numbers that have these counts would get these edges from `quantile_edges`, or from
-// an earlier release, which put no edge below a tie unless that was on the largest number.
-fn Spread.could_be_at_quantiles(self, max_bins: BinCount) -> Bool {
-  if @is_constant() { return true }
-  if @edges.is_empty() { return max_bins == 1 and @size >= 2 }
-
-  // Each bin holds a quantile, unless the bin above holds a tie.
-  bin_count = min(max_bins, @size)
-  held = @quantiles_in_each_bin(bin_count)
-  for at in 1..held.size {
-    if held[at - 1] == 0 and held[at] < 2 { return false }
-  }
-
-  // If the smallest number isn't an edge, it shares its bin, and isn't a quantile itself. Only an
-  // earlier release let it share with a tie.
-  could_be_earlier = not held[..@edges.size - 1].has(0)
-  @smallest == @edges[0]
-    or (@counts[0] >= 2 and bin_count < @size and (held[0] < 2 or could_be_earlier))
-}
-
-// The largest number counts as the last quantile.
-fn Spread.quantiles_in_each_bin(self, bin_count: Size) -> List<Int> {
-  claim result.size == @counts.size
-
-  var held = List<Int>(), ranks = 0, steps = 0
-  for at, count in @counts {
-    invariant ranks == @counts[..at].sum() and held.size == at
-
-    prove @counts[..at + 1].sum() <= @size
-    ranks += count
-    steps_so_far = Int(i128(ranks) * bin_count / @size)
-    held.push(steps_so_far - steps)
-    steps = steps_so_far
-  }
-
-  held
+  Spread { smallest, largest, edges, counts, size }
 }
 
 pub fn Spread.is_constant(self) -> Bool { @smallest == @largest }

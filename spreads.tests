@@ -1,5 +1,3 @@
-fn counting_to(last: Int) -> List<Key> { List.filled_by(last, at => i128(at + 1)) }
-
 test "a value on an edge is in the lower bin, and the outer bins have no limit" {
   found = number_bins(try Spread.of([4, 1, 3, 2], 2), [-99, 2, 2, 3, 99], :whole)
   edge = Number { scale: :whole, key: 2 }
@@ -16,72 +14,11 @@ test "a spread has the numbers' ends, their edges and how many are between those
   expect Spread.of([], 2) is none
 }
 
-// Every list of up to `longest` items from `choices`.
-fn lists_of<T: Copy>(choices: [T], longest: Int) -> List<List<T>> {
-  if longest == 0 { return [[]] }
-  longer = lists_of(choices, longest - 1).flat_map(rest => choices.map(item => rest + [item]))
-  [List<T>()] + longer
-}
-
-// What a release that put no edge below a tie made of these numbers. Its texts still have to load.
-fn earlier_spread(sorted: [Key], max_bins: Int) -> Spread {
-  largest = sorted[sorted.size - 1]
-  var edges = List<Key>()
-  for step in 1..max_bins {
-    up_to_quantile = sorted[..(step * sorted.size).ceil_div(max_bins)]
-    if up_to_quantile.last_where(key => key < largest) is some(edge) { edges.push_unique(edge) }
-  }
-
-  counts = count_between(edges, sorted)
-  Spread { smallest: sorted[0], largest, edges, counts, size: sorted.size }
-}
-
-test "a spread is restored just if some numbers would give it, or once did" {
-  max_bins = each(1, 2, 3, 4, 5, 7)
-  var possible = List<Spread>()
-  for keys in lists_of(counting_to(4), 6) {
-    if keys.is_sorted() and Spread.of(keys, max_bins) is some(spread) {
-      possible.push_unique(spread)
-      possible.push_unique(earlier_spread(keys, max_bins))
-    }
-  }
-
-  var restored = 0
-  all_edges = lists_of(counting_to(4), 3)
-  for counts in lists_of([0, 1, 2, 3, 4, 5, 6], 4).filter(counts => counts.sum() <= 6) {
-    for edges in all_edges.filter(edges => edges.size + 1 == counts.size) {
-      for ends in 0..16 {
-        spread = Spread.restore(
-          1 + ends / 4,
-          1 + ends % 4,
-          edges,
-          counts,
-          counts.sum(),
-          max_bins,
-        ) catch _ {
-          continue
-        }
-
-        expect possible.has(spread)
-        restored += 1
-      }
-    }
-  }
-
-  expect restored == possible.size
-}
-
 test "each flaw in a spread is named" {
-  expect Spread.restore(1, 4, [2], [4], 4, 2) fails :wrong_bin_count
-  expect Spread.restore(1, 4, [2], [4, 0], 4, 2) fails :empty_bin
-  expect Spread.restore(1, 4, [2], [2, each(3, Int.max_value())], 4, 2) fails :wrong_total
-  expect Spread.restore(1, 4, [2, each(1, 2, 4)], [2, 1, 1], 4, 4) fails :not_rising
-  expect Spread.restore(1, 4, [2, 3], [2, 1, 1], 4, 2) fails :not_quantiles
-}
-
-test "a spread is refused if it has an edge below one tie and not below another" {
-  expect Spread.restore(2, 5, [2, 3, 4], [30, 1, 60, 9], 100, 10).size == 100
-  expect Spread.restore(1, 5, [2, 3, 4], [30, 1, 60, 9], 100, 10) fails :not_quantiles
+  expect Spread.restore(1, 4, [2], [4], 4) fails :wrong_bin_count
+  expect Spread.restore(1, 4, [2], [4, 0], 4) fails :empty_bin
+  expect Spread.restore(1, 4, [2], [2, each(3, Int.max_value())], 4) fails :wrong_total
+  expect Spread.restore(1, 4, [2, each(1, 2, 4)], [2, 1, 1], 4) fails :not_rising
 }
 
 fn one_digit() -> Rounding? { Rounding.of(:whole, 1) }
@@ -122,28 +59,4 @@ test "a bin's middle number is the lower of two" {
 test "numbers that are too close together for the digits keep their exact edges" {
   expect rounded_bins([11, 12, 13]) == ([11, 12], [1, 1, 1])
   expect rounded_bins([11, 18, 19]) == ([11, 18], [1, 1, 1])
-}
-
-test "a spread with rounded edges is restored" {
-  max_bins = each(1, 2, 3, 7)
-  for keys in lists_of<Key>([-15, 9, 11, 14, 15, 20, 26], 5) {
-    if keys.is_sorted() and Spread.of(keys, max_bins, one_digit()) is some(made) {
-      expect Spread.restore(
-        made.smallest,
-        made.largest,
-        made.edges,
-        made.counts,
-        made.size,
-        max_bins,
-        one_digit(),
-      ) == made
-    }
-  }
-}
-
-test "a spread with rounded edges is refused if it has too many or none, whatever their digits" {
-  expect Spread.restore(11, 39, [21], [2, 2], 4, 2, one_digit()).edges == [21]
-  expect Spread.restore(11, 39, [12, 20], [1, 1, 1], 3, 3, one_digit()).edges == [12, 20]
-  expect Spread.restore(11, 39, [20, 30], [1, 1, 1], 3, 2, one_digit()) fails :not_quantiles
-  expect Spread.restore(11, 39, [], [4], 4, 2, one_digit()) fails :not_quantiles
 }
