@@ -3,7 +3,6 @@
 import ./bins { BatchSize, Sizes }
 import ./categories { Tally }
 import ./category_fields
-import ./columns { Profiled, Values }
 import ./fields { Field }
 import ./normalizer
 import ./number_fields
@@ -12,6 +11,7 @@ import ./ranges { Allowed }
 import ./saving { LoadProblem }
 import ./stability { Options, Problem, Report }
 import ./summaries { Numbers, Summary }
+import ./walk { Profiled, Values }
 
 pub type Baseline {
   // How many records the reference had.
@@ -36,7 +36,7 @@ pub fn Baseline.of<R: Profiled>(
   if reference.is_empty() { fail :empty_reference }
 
   var kept = List<Kept>(), misfit: Text? = none
-  columns.each_column<R>(reference, [], (place, values) => {
+  walk.each_column<R>(reference, [], (place, values) => {
     match summarize(place, values, reference.size, options, normalize) {
       some(summary) => kept.push(Kept { place: place.declared(), summary })
       none => misfit = place.path
@@ -109,7 +109,7 @@ pub fn Baseline.compare<R: Profiled>(
 
   sizes = Sizes { reference: @records, current: current.size }
   var found = Comparison {}
-  columns.each_column<R>([], current, (place, values) => {
+  walk.each_column<R>([], current, (place, values) => {
     allowed = values.allowed_by(place.expected) else {
       found.misfit = place.path
       return

@@ -4,9 +4,9 @@
 import ./baselines
 import ./batches { Batches }
 import ./bins { Sizes }
-import ./columns { Values }
 import ./places { Place }
 import ./stability { Options, Report, as_written }
+import ./walk { Values }
 
 pub data Address { country: Text }
 pub data Loan { age: Int, income: F64?, is_new: Bool, address: Address, previous: Address? }

@@ -1,13 +1,13 @@
 // A `where` can't be drawn, so this puts its ranges on a column by hand.
 
-import ./columns { Profiled }
+import ./walk { Profiled }
 
 // The limits are any of the field's numbers, since what type_parts gives may be off to either side.
 fn expect_loads<N: Profiled + Shown>(batch: [N], limits: (N, N), is_open: Bool, options: Options) {
   low = End { value: "{limits.0}", is_open }
   high = End { value: "{limits.1}", is_open }
   var kept = List<Kept>()
-  columns.each_column<N>(batch, [], (place, values) => {
+  walk.each_column<N>(batch, [], (place, values) => {
     summary = baselines.summarize(place, values, batch.size, options, stability.as_written)
       else panic("it has no range in a line")
     kept.push(Kept { place: place.within([Range { low, high }]).declared(), summary })

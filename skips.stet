@@ -5,7 +5,7 @@
 // has a trait of its own, which every type meets.
 
 import type_parts { Array, Optional, Read, Refused, Slice }
-import ./columns { Profiled }
+import ./walk { Profiled }
 
 // The types that have been entered, and the skipped fields that they have.
 pub data Search { seen: Set<Text> = Set(), skipped: List<Text> = [] }

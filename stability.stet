@@ -6,7 +6,6 @@ import ./baselines
 import ./bins
 import ./categories
 import ./category_fields
-import ./columns
 import ./fields
 import ./number
 import ./number_fields
@@ -17,8 +16,9 @@ import ./ranges
 import ./rounding
 import ./saving
 import ./skips
+import ./walk
 
-pub trait Profiled = columns.Profiled
+pub trait Profiled = walk.Profiled
 
 // Every type meets this. Generic code asks for it of a Set's members or a Map's keys.
 pub trait Searchable = skips.Searchable
@@ -57,7 +57,7 @@ pub fn at_most<N: Profiled>(high: N) -> Expected { Expected(none, as_end(high)) 
 // that's a collection, or doesn't hold exactly one value, gives a text that suits no field.
 fn as_end<N: Profiled>(end: N) -> Text {
   var held = List<Text>(), has_size = false
-  columns.each_column_of(end, (place, values) => {
+  walk.each_column_of(end, (place, values) => {
     if place.is_size { has_size = true }
     held.append(match values {
       :numbers(scale, keys) => keys.reference.map(key => "{Number { scale, key }}")
@@ -192,7 +192,7 @@ fn survey<R: Profiled>(
   normalize: readonly fn(path: Str, raw: Str) -> Text?,
 ) -> Survey {
   var found = Survey {}
-  columns.each_column(reference, current, (place, values) => {
+  walk.each_column(reference, current, (place, values) => {
     match profile_column(place, values, sizes, options, normalize) {
       some(field) => found.fields.push(field)
       none => found.misfit = place.path
@@ -205,7 +205,7 @@ fn survey<R: Profiled>(
 // Returns none if the column's expected ranges don't suit it.
 internal fn profile_column(
   place: places.Place,
-  values: columns.Values,
+  values: walk.Values,
   sizes: Sizes,
   options: Options,
   normalize: readonly fn(path: Str, raw: Str) -> Text?,
@@ -225,7 +225,7 @@ internal fn profile_column(
   }
 }
 
-spec fn is_unchanged(values: columns.Values, sizes: Sizes) -> Bool {
+spec fn is_unchanged(values: walk.Values, sizes: Sizes) -> Bool {
   match values {
     :numbers(_, keys) => fields.is_unchanged(keys, sizes)
     :texts(names) | :labels(names) | :presence(names) => fields.is_unchanged(names, sizes)
@@ -233,7 +233,7 @@ spec fn is_unchanged(values: columns.Values, sizes: Sizes) -> Bool {
 }
 
 // Ranges suit only numbers, and only if their ends are of that kind and some number is in them all.
-spec fn suits(declared: [Expected], values: columns.Values) -> Bool {
+spec fn suits(declared: [Expected], values: walk.Values) -> Bool {
   declared.is_empty()
     or (values is :numbers(scale, _)
       and declared.all(expected => expected.is_on(scale))

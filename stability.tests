@@ -7,7 +7,7 @@ import time
 fn expect_exact_range<N: Profiled + Copy + Shown + Ordered>(ends: (N, N), value: N) {
   (low, high) = if ends.0 <= ends.1 { ends } else { (ends.1, ends.0) }
   var violations = List<Int?>()
-  columns.each_column([low], [low, high, value], (place, values) => {
+  walk.each_column([low], [low, high, value], (place, values) => {
     ranged = place.expecting(between(low, high))
     field =
       profile_column(ranged, values, Sizes { reference: 1, current: 3 }, Options {}, as_written)
@@ -85,7 +85,7 @@ test "a range doesn't depend on how its ends print" (
 // Returns the key that an end is taken for in a field like `sample`, or none if it's refused.
 fn key_of_end<E: Profiled, N: Profiled>(end: E, sample: N) -> i128? {
   var found = List<i128?>()
-  columns.each_column_of(sample, (_, values) => {
+  walk.each_column_of(sample, (_, values) => {
     key = values.allowed_by([at_least(end)])?.low
     expect values.allowed_by([at_most(end)])?.high == key
     found.push(key)
