@@ -24,7 +24,7 @@ pub type Baseline {
     every i in 0..j { @kept[i].place.path < @kept[j].place.path }
   }
 
-// One field of the reference. Its place has just its path and its ranges.
+// One field of the reference.
 internal data Kept { place: Place, summary: Summary }
 
 // Makes a baseline from a reference batch. The options and the normalizer are as for `profile`.
@@ -36,9 +36,10 @@ pub fn Baseline.of<R: Profiled>(
   if reference.is_empty() { fail :empty_reference }
 
   var kept = List<Kept>(), misfit: Text? = none
-  walk.each_column<R>(reference, [], (place, values) => {
+  walk.each_column<R>(reference, [], (trail, values) => {
+    place = trail.place
     match summarize(place, values, reference.size, options, normalize) {
-      some(summary) => kept.push(Kept { place: place.declared(), summary })
+      some(summary) => kept.push(Kept { place, summary })
       none => misfit = place.path
     }
   })
@@ -86,8 +87,7 @@ internal fn summarize(
       names = normalizer.apply(raw, category_of)
       :categories(Tally.of(names.reference, records, options.rare_below))
     }
-    :labels(names) | :presence(names) =>
-      :categories(Tally.of(names.reference, records, options.rare_below))
+    :labels(names) => :categories(Tally.of(names.reference, records, options.rare_below))
   }
 }
 
@@ -109,7 +109,8 @@ pub fn Baseline.compare<R: Profiled>(
 
   sizes = Sizes { reference: @records, current: current.size }
   var found = Comparison {}
-  walk.each_column<R>([], current, (place, values) => {
+  walk.each_column<R>([], current, (trail, values) => {
+    place = trail.place
     allowed = values.allowed_by(place.expected) else {
       found.misfit = place.path
       return
@@ -162,7 +163,7 @@ internal fn compare_column(
       category_of = normalizer.ask(place.path, raw, normalize)
       compare_names(kept, place, normalizer.apply(raw, category_of).current, sizes)
     }
-    :labels(names) | :presence(names) => compare_names(kept, place, names.current, sizes)
+    :labels(names) => compare_names(kept, place, names.current, sizes)
   }
 }
 

@@ -46,7 +46,6 @@ pub fn summary_is_enough(
     :numbers(scale, keys) =>
       (:numbers(scale, reference_of(keys)), :numbers(scale, current_of(keys)))
     :labels(names) => (:labels(reference_of(names)), :labels(current_of(names)))
-    :presence(names) => (:presence(reference_of(names)), :presence(current_of(names)))
     :texts(_) => return proof_only(true)
   }
 

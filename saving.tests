@@ -7,10 +7,10 @@ fn expect_loads<N: Profiled + Shown>(batch: [N], limits: (N, N), is_open: Bool, 
   low = End { value: "{limits.0}", is_open }
   high = End { value: "{limits.1}", is_open }
   var kept = List<Kept>()
-  walk.each_column<N>(batch, [], (place, values) => {
-    summary = baselines.summarize(place, values, batch.size, options, stability.as_written)
+  walk.each_column<N>(batch, [], (trail, values) => {
+    summary = baselines.summarize(trail.place, values, batch.size, options, stability.as_written)
       else panic("it has no range in a line")
-    kept.push(Kept { place: place.within([Range { low, high }]).declared(), summary })
+    kept.push(Kept { place: trail.within([Range { low, high }]).place, summary })
   })
 
   made = Baseline.assemble(batch.size, options, kept)

@@ -57,12 +57,12 @@ pub fn at_most<N: Profiled>(high: N) -> Expected { Expected(none, as_end(high)) 
 // that's a collection, or doesn't hold exactly one value, gives a text that suits no field.
 fn as_end<N: Profiled>(end: N) -> Text {
   var held = List<Text>(), has_size = false
-  walk.each_column_of(end, (place, values) => {
-    if place.is_size { has_size = true }
+  walk.each_column_of(end, (trail, values) => {
+    if trail.role is :size { has_size = true }
+    if trail.role is not :held { return }
     held.append(match values {
       :numbers(scale, keys) => keys.reference.map(key => "{Number { scale, key }}")
       :texts(names) | :labels(names) => names.reference.map(name => Text(name))
-      :presence(_) => []
     })
   })
 
@@ -192,10 +192,10 @@ fn survey<R: Profiled>(
   normalize: readonly fn(path: Str, raw: Str) -> Text?,
 ) -> Survey {
   var found = Survey {}
-  walk.each_column(reference, current, (place, values) => {
-    match profile_column(place, values, sizes, options, normalize) {
+  walk.each_column(reference, current, (trail, values) => {
+    match profile_column(trail.place, values, sizes, options, normalize) {
       some(field) => found.fields.push(field)
-      none => found.misfit = place.path
+      none => found.misfit = trail.place.path
     }
   })
 
@@ -220,15 +220,14 @@ internal fn profile_column(
       place, keys, scale, allowed, sizes, options.max_bins, options.edge_digits,
     )
     :texts(raw) => category_fields.of_texts(place, raw, sizes, options.rare_below, normalize)
-    :labels(names) | :presence(names) =>
-      category_fields.of_categories(place, names, sizes, options.rare_below)
+    :labels(names) => category_fields.of_categories(place, names, sizes, options.rare_below)
   }
 }
 
 spec fn is_unchanged(values: walk.Values, sizes: Sizes) -> Bool {
   match values {
     :numbers(_, keys) => fields.is_unchanged(keys, sizes)
-    :texts(names) | :labels(names) | :presence(names) => fields.is_unchanged(names, sizes)
+    :texts(names) | :labels(names) => fields.is_unchanged(names, sizes)
   }
 }
 

@@ -7,8 +7,8 @@ import time
 fn expect_exact_range<N: Profiled + Copy + Shown + Ordered>(ends: (N, N), value: N) {
   (low, high) = if ends.0 <= ends.1 { ends } else { (ends.1, ends.0) }
   var violations = List<Int?>()
-  walk.each_column([low], [low, high, value], (place, values) => {
-    ranged = place.expecting(between(low, high))
+  walk.each_column([low], [low, high, value], (trail, values) => {
+    ranged = trail.expecting(between(low, high)).place
     field =
       profile_column(ranged, values, Sizes { reference: 1, current: 3 }, Options {}, as_written)
     violations.push(field?.violations())

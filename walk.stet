@@ -6,18 +6,16 @@
 import type_parts { Array, Optional, Read, Slice }
 import ./batches { Batches }
 import ./number { Numeric, Scale }
-import ./places { Place }
 import ./ranges
 import ./skips { Search, Searchable }
+import ./trails { Trail }
 
 pub type Values =
   | numbers(Scale, Batches<number.Key>)
   // Raw text, for the caller's normalizer to map to categories.
   | texts(Batches<Str>)
-  // Categories that the type itself names, such as a variant's cases.
+  // Categories that the type itself names, such as a variant's cases or "present".
   | labels(Batches<Str>)
-  // A mark for each record in which an optional record, tuple or array is there.
-  | presence(Batches<Str>)
 
 // Returns the numbers that aren't violations, or none if the ranges don't suit the column.
 internal fn Values.allowed_by(self, declared: [ranges.Expected]) -> ranges.Allowed? {
@@ -37,98 +35,96 @@ pub trait Profiled: Searchable reads {
   // One more type that `facts.nests` passes through. Only an array needs it, for ArrayLink below.
   type Link: Profiled = Bool
 
-  internal columns(values: Batches<read Self>, place: Place, visit: fn(Place, Values))
+  internal columns(values: Batches<read Self>, trail: Trail, visit: fn(Trail, Values))
 
   // Searches a type's parts with the rights that its line gives this trait.
   internal search_by_line(edit _found: Search) {}
 }
 
-internal fn each_column<R: Profiled>(reference: [R], current: [R], visit: fn(Place, Values)) {
+internal fn each_column<R: Profiled>(reference: [R], current: [R], visit: fn(Trail, Values)) {
   var records = Batches<read R> {}
   for record in reference { records.reference.push(record) }
   for record in current { records.current.push(record) }
-  R.columns(records, Place {}, visit)
+  R.columns(records, Trail {}, visit)
 }
 
 // The value is the reference batch, and the current one is empty.
-internal fn each_column_of<T: Profiled>(value: T, visit: fn(Place, Values)) {
+internal fn each_column_of<T: Profiled>(value: T, visit: fn(Trail, Values)) {
   var alone = Batches<read T> {}
   alone.reference.push(value)
-  T.columns(alone, Place {}, visit)
+  T.columns(alone, Trail {}, visit)
 }
 
 Text is Profiled {
-  fn columns(values: Batches<read Self>, place: Place, visit: fn(Place, Values)) {
-    visit(place, :texts(values.map(text => text[..])))
+  fn columns(values: Batches<read Self>, trail: Trail, visit: fn(Trail, Values)) {
+    visit(trail, :texts(values.map(text => text[..])))
   }
 }
 
 Str is Profiled {
-  fn columns(values: Batches<read Self>, place: Place, visit: fn(Place, Values)) {
-    visit(place, :texts(values.map(text => text[..])))
+  fn columns(values: Batches<read Self>, trail: Trail, visit: fn(Trail, Values)) {
+    visit(trail, :texts(values.map(text => text[..])))
   }
 }
 
 Bool is Profiled {
-  fn columns(values: Batches<read Self>, place: Place, visit: fn(Place, Values)) {
-    visit(place, :labels(values.map(is_true => if is_true { "true" } else { "false" })))
+  fn columns(values: Batches<read Self>, trail: Trail, visit: fn(Trail, Values)) {
+    visit(trail, :labels(values.map(is_true => if is_true { "true" } else { "false" })))
   }
 }
 
 Char is Profiled {
-  fn columns(values: Batches<read Self>, place: Place, visit: fn(Place, Values)) {
+  fn columns(values: Batches<read Self>, trail: Trail, visit: fn(Trail, Values)) {
     printed = values.map(character => "{character}")
-    visit(place, :labels(printed.map(text => text[..])))
+    visit(trail, :labels(printed.map(text => text[..])))
   }
 }
 
 Optional<T: Profiled> is Profiled {
-  fn columns(values: Batches<read Self>, place: Place, visit: fn(Place, Values)) {
+  fn columns(values: Batches<read Self>, trail: Trail, visit: fn(Trail, Values)) {
     present = values.filter_map<read T>(value => if value is some(inner) { inner } else { none })
-    T.columns(present, Place { ..place, is_optional: true }, visit)
+    T.columns(present, Trail { ..trail, is_optional: true }, visit)
   }
 }
 
 // A record, a tuple or an array has no column of its own to be missing from, so an optional one is
-// given this. The ranges around it are for the values inside.
-fn presence_column<T>(values: Batches<T>, place: Place, visit: fn(Place, Values)) {
-  if place.is_optional {
-    visit(Place { path: place.path }, :presence(values.map(_ => "present")))
-  }
+// given this.
+fn presence_column<T>(values: Batches<T>, trail: Trail, visit: fn(Trail, Values)) {
+  if trail.is_optional { visit(trail.presence(), :labels(values.map(_ => "present"))) }
 }
 
 Read<T: Profiled> is Profiled {
-  fn columns(values: Batches<read Self>, place: Place, visit: fn(Place, Values)) {
-    T.columns(values.map<read T>(value => value), place, visit)
+  fn columns(values: Batches<read Self>, trail: Trail, visit: fn(Trail, Values)) {
+    T.columns(values.map<read T>(value => value), trail, visit)
   }
 }
 
 List<T: Profiled> is Profiled {
-  fn columns(values: Batches<read Self>, place: Place, visit: fn(Place, Values)) {
-    list_columns(values.map(list => list[..]), place, visit)
+  fn columns(values: Batches<read Self>, trail: Trail, visit: fn(Trail, Values)) {
+    list_columns(values.map(list => list[..]), trail, visit)
   }
 }
 
 Slice<T: Profiled> is Profiled {
-  fn columns(values: Batches<read Self>, place: Place, visit: fn(Place, Values)) {
-    list_columns(values.map(list => list[..]), place, visit)
+  fn columns(values: Batches<read Self>, trail: Trail, visit: fn(Trail, Values)) {
+    list_columns(values.map(list => list[..]), trail, visit)
   }
 }
 
 // Pooling a list's items would put one record in several bins, so each position is a field.
-fn list_columns<T: Profiled>(lists: Batches<[T]>, place: Place, visit: fn(Place, Values)) {
+fn list_columns<T: Profiled>(lists: Batches<[T]>, trail: Trail, visit: fn(Trail, Values)) {
   sizes = lists.map(list => list.size)
-  size_column(sizes, place, visit)
+  size_column(sizes, trail, visit)
 
   var longer = copy lists
   for at in 0..max(sizes.reference.max() else 0, sizes.current.max() else 0) {
     longer.retain(list => list.size > at)
-    T.columns(longer.map<read T>(list => list[at]), place.item("{at}"), visit)
+    T.columns(longer.map<read T>(list => list[at]), trail.item("{at}"), visit)
   }
 }
 
-fn size_column(sizes: Batches<Int>, place: Place, visit: fn(Place, Values)) {
-  visit(place.size(), :numbers(:whole, sizes.map(size => i128(size))))
+fn size_column(sizes: Batches<Int>, trail: Trail, visit: fn(Trail, Values)) {
+  visit(trail.size(), :numbers(:whole, sizes.map(size => i128(size))))
 }
 
 // An array has no `facts`. This record links it to its items, so it nests just if the array does.
@@ -139,20 +135,20 @@ fn nests<R: record of Profiled>() -> Bool { R.facts.nests }
 Array<T: Profiled, n> is Profiled {
   Link = ArrayLink<T, n>
 
-  fn columns(values: Batches<read Self>, place: Place, visit: fn(Place, Values)) {
+  fn columns(values: Batches<read Self>, trail: Trail, visit: fn(Trail, Values)) {
     is_left_out = nests<ArrayLink<T, n>>() and values.is_empty()
-    if not is_left_out { presence_column(values, place, visit) }
+    if not is_left_out { presence_column(values, trail, visit) }
 
     for at in 0..n {
-      T.columns(values.map<read T>(array => array[at]), place.item("{at}"), visit)
+      T.columns(values.map<read T>(array => array[at]), trail.item("{at}"), visit)
     }
   }
 }
 
 // Each key is a field, which is missing in the maps that lack it.
 Map<K: Key + Copy + Shown + Searchable, V: Profiled> is Profiled {
-  fn columns(values: Batches<read Self>, place: Place, visit: fn(Place, Values)) {
-    size_column(values.map(map => map.size), place, visit)
+  fn columns(values: Batches<read Self>, trail: Trail, visit: fn(Trail, Values)) {
+    size_column(values.map(map => map.size), trail, visit)
 
     var by_key = Map<K, Batches<read V>>()
     for map in values.reference {
@@ -163,14 +159,14 @@ Map<K: Key + Copy + Shown + Searchable, V: Profiled> is Profiled {
       for key, value in map { by_key.get_or_insert(key, Batches {}).current.push(value) }
     }
 
-    for key, held in by_key { V.columns(held, keyed(place, key), visit) }
+    for key, held in by_key { V.columns(held, keyed(trail, key), visit) }
   }
 }
 
 // Each member is a field, which is either present or missing.
 Set<K: Key + Copy + Shown + Searchable> is Profiled {
-  fn columns(values: Batches<read Self>, place: Place, visit: fn(Place, Values)) {
-    size_column(values.map(set => set.size), place, visit)
+  fn columns(values: Batches<read Self>, trail: Trail, visit: fn(Trail, Values)) {
+    size_column(values.map(set => set.size), trail, visit)
 
     var by_member = Map<K, Batches<Str>>()
     for set in values.reference {
@@ -185,38 +181,38 @@ Set<K: Key + Copy + Shown + Searchable> is Profiled {
       }
     }
 
-    for member, marks in by_member { visit(keyed(place, member), :labels(marks)) }
+    for member, marks in by_member { visit(keyed(trail, member), :labels(marks)) }
   }
 }
 
-fn keyed<K: Shown + Searchable>(place: Place, key: K) -> Place {
+fn keyed<K: Shown + Searchable>(trail: Trail, key: K) -> Trail {
   skips.refusal<K>
-  place.item("{key}")
+  trail.item("{key}")
 }
 
 // The first of these blocks that fits a type is the one that's used.
 
 every Numeric is Profiled {
-  fn columns(values: Batches<read Self>, place: Place, visit: fn(Place, Values)) {
-    visit(place, :numbers(Self.scale, values.filter_map(value => value.key())))
+  fn columns(values: Batches<read Self>, trail: Trail, visit: fn(Trail, Values)) {
+    visit(trail, :numbers(Self.scale, values.filter_map(value => value.key())))
   }
 }
 
 every Decimal is Profiled {
-  fn columns(values: Batches<read Self>, place: Place, visit: fn(Place, Values)) {
-    visit(place, :numbers(:decimal(Self.places), values.map(value => i128(value.units))))
+  fn columns(values: Batches<read Self>, trail: Trail, visit: fn(Trail, Values)) {
+    visit(trail, :numbers(:decimal(Self.places), values.map(value => i128(value.units))))
   }
 }
 
 every record of Profiled is Profiled {
-  fn columns(values: Batches<read Self>, place: Place, visit: fn(Place, Values)) {
+  fn columns(values: Batches<read Self>, trail: Trail, visit: fn(Trail, Values)) {
     // A type that contains itself is followed only as deep as the data goes.
     if Self.facts.nests and values.is_empty() { return }
 
-    presence_column(values, place, visit)
+    presence_column(values, trail, visit)
     for part<F> in Self {
       enforced = ranges.in_rules(Self.facts.rules, part.name)
-      inner = place.part(part.name, part.index).within(enforced).expecting(part.note)
+      inner = trail.part(part.name, part.index).within(enforced).expecting(part.note)
       F.columns(values.map<read F>(record => record[part]), inner, visit)
     }
   }
@@ -229,12 +225,12 @@ every record of Profiled is Profiled {
 
 // The case is a category, and each value that a case holds is a field that the other cases lack.
 every variant of Profiled is Profiled {
-  fn columns(values: Batches<read Self>, place: Place, visit: fn(Place, Values)) {
+  fn columns(values: Batches<read Self>, trail: Trail, visit: fn(Trail, Values)) {
     if Self.facts.nests and values.is_empty() { return }
 
-    visit(place, :labels(values.map(value => case_name(value))))
+    visit(trail, :labels(values.map(value => case_name(value))))
     for case in Self {
-      in_case = place.field(case.name).expecting(case.note)
+      in_case = trail.field(case.name).expecting(case.note)
 
       // A case that holds nothing has no column, so a range on it would be dropped and not refused.
       if case.size == 0 and case.note is not none { visit(in_case, :labels(Batches {})) }
@@ -264,10 +260,10 @@ every variant of Profiled is Profiled {
 
 // A refined or distinct type, a Box or a Frozen is profiled as what it holds.
 every wrapper of Profiled is Profiled {
-  fn columns(values: Batches<read Self>, place: Place, visit: fn(Place, Values)) {
+  fn columns(values: Batches<read Self>, trail: Trail, visit: fn(Trail, Values)) {
     if Self.facts.nests and values.is_empty() { return }
 
-    inner = place.within(ranges.in_rules(Self.facts.rules, ""))
+    inner = trail.within(ranges.in_rules(Self.facts.rules, ""))
     for part<F> in Self {
       F.columns(values.map<read F>(wrapper => wrapper[part]), inner, visit)
     }
@@ -281,18 +277,18 @@ every wrapper of Profiled is Profiled {
 // A type that hides its fields, such as a Deque, is profiled as what a format would write for it.
 
 every FromText is Profiled {
-  fn columns(values: Batches<read Self>, place: Place, visit: fn(Place, Values)) {
+  fn columns(values: Batches<read Self>, trail: Trail, visit: fn(Trail, Values)) {
     printed = values.map(value => "{value}")
-    visit(place, :texts(printed.map(text => text[..])))
+    visit(trail, :texts(printed.map(text => text[..])))
   }
 }
 
 every StandIn of Profiled is Profiled {
-  fn columns(values: Batches<read Self>, place: Place, visit: fn(Place, Values)) {
+  fn columns(values: Batches<read Self>, trail: Trail, visit: fn(Trail, Values)) {
     // There's no `facts.nests` here, so a type that contains itself is known by coming up again.
-    var inner = place
+    var inner = trail
     if values.is_empty() {
-      if place.absent_types.has(Self.facts.full_name) { return }
+      if trail.absent_types.has(Self.facts.full_name) { return }
       inner.absent_types.push(Self.facts.full_name)
     }
 
