@@ -3,6 +3,7 @@
 import ./bins { BatchSize, Sizes }
 import ./categories { Tally }
 import ./category_fields
+import ./ends
 import ./fields { Field }
 import ./normalizer
 import ./number_fields
@@ -78,7 +79,7 @@ internal fn summarize(
   options: Options,
   normalize: readonly fn(path: Str, raw: Str) -> Text?,
 ) -> Summary? {
-  allowed = try values.allowed_by(place.expected)
+  allowed = try ends.allowed_in(values, place.expected)
   match values {
     :numbers(scale, keys) =>
       :numbers(Numbers.of(keys.reference, scale, allowed, options.max_bins, options.edge_digits))
@@ -111,7 +112,7 @@ pub fn Baseline.compare<R: Profiled>(
   var found = Comparison {}
   walk.each_column<R>([], current, (trail, values) => {
     place = trail.place
-    allowed = values.allowed_by(place.expected) else {
+    allowed = ends.allowed_in(values, place.expected) else {
       found.misfit = place.path
       return
     }

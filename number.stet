@@ -67,97 +67,10 @@ pub fn Scale.limits(self) -> (Key, Key) {
   }
 }
 
-// Returns the key of a number that's written out. It may round one that the scale doesn't have, or
-// return none for it, so ask `has` too where that matters.
-pub fn Scale.read(self, text: Str) -> Key? {
-  match self {
-    :whole => read_decimal(text, 0)
-    :decimal(places) => read_decimal(text, places)
-    :float32 | :float64 if text == "Infinity" => float_key(F64.infinity())
-    :float32 | :float64 if text == "-Infinity" => float_key(-F64.infinity())
-    :float32 => float_key(try text.to_f32())
-    :float64 => float_key(try text.to_float())
-    :duration => (try time.parse_duration(text)).key()
-    // Parsing would round this down to a Moment that it isn't.
-    :moment if read_timestamp(text) is some(nanos) and nanos % 1000 != 0 => none
-    :moment => (try time.parse_moment(text)).key()
-    :timestamp => read_timestamp(text)
-    :date => (try time.Date.parse(text)).key()
-  }
-}
-
-// Whether a text spells one of the scale's numbers. Any number does for a float, which is rounded.
-pub fn Scale.has(self, text: Str) -> Bool {
-  key = @read(text) else return false
+// Whether a key is from the scale's lowest number to its highest.
+pub fn Scale.spans(self, key: Key) -> Bool {
   (lowest, highest) = @limits()
-  lowest <= key <= highest and match self {
-    :whole | :decimal(_) => text.cut('e').0.find_in(numerals) is not none
-    :duration => count_nanos(text) == key.abs() * 1000
-    :moment => is_exact_time(text, 6)
-    :timestamp => is_exact_time(text, 9)
-    :float32 | :float64 | :date => true
-  }
-}
-
-const numerals = ascii_set("0123456789")
-const figures = ascii_set("0123456789.")
-
-// Parsing drops a second's further places, and takes a leap second for the one after it.
-fn is_exact_time(text: Str, places: Int) -> Bool {
-  fraction = text.cut('.').1 else ""
-  fraction[..fraction.skip(0, numerals)].trim_end_chars("0").size <= places
-    and not text.contains(":60")
-}
-
-// Adds up the terms of a text that parses as a Duration, such as `1h 2.5ms`, without its sign.
-// Returns none if one of them isn't a whole number of nanoseconds.
-fn count_nanos(text: Str) -> i128? {
-  var nanos: i128 = 0, start = text.find_in(figures) else text.size
-  while start < text.size {
-    end = text.skip(start, figures)
-    next = end + (text[end..].find_in(figures) else text.size - end)
-    nanos += try nanos_of_term(text[start..end], text[end..next])
-    start = next
-  }
-
-  nanos
-}
-
-fn nanos_of_term(amount: Str, unit: Str) -> i128? {
-  if amount == "0" { return 0 }  // It needs no unit.
-
-  // ISO 8601's units are the same in capitals, and a T comes between its days and its hours.
-  thousand = try time.parse_duration("1000{unit.trim().trim_suffix("T").lower_ascii()}")
-  per_unit = i128(thousand.micros())
-
-  (whole, fraction) = amount.cut('.')
-  one = i128(10.pow(18))
-  part = (try read_decimal("0.{fraction else ""}", 18)) * per_unit
-  if part % one != 0 { none } else { (try read_decimal("0{whole}", 0)) * per_unit + part / one }
-}
-
-// Like `read`, but takes only the text that a number prints as, so that nothing is rounded.
-pub fn Scale.read_exactly(self, text: Str) -> Key? {
-  key = try @read(text)
-  (lowest, highest) = @limits()
-  if lowest <= key <= highest and "{Number { scale: self, key }}" == text { key } else { none }
-}
-
-fn read_timestamp(text: Str) -> Key? {
-  stamp = time.Timestamp.parse(text) catch _ { return none }
-  stamp.key()
-}
-
-// A range's end may be a very small or large float, which prints as in `2.5e-7`.
-fn read_decimal(text: Str, places: Places) -> Key? {
-  (digits, after_e) = text.cut('e')
-  exponent = try i16.of(try (after_e else "0").to_int())
-  shift = places + Int(exponent)
-
-  (whole, after_point) = digits.cut('.')
-  fraction = (after_point else "").trim_end_chars("0")
-  if whole.is_empty() or fraction.size > shift { return none }
-  i128.parse("{whole}{fraction.pad_end(shift, '0')}") catch _ { none }
+  lowest <= key <= highest
 }
 
 // Both zeros get the same key, since no edge may fall between them. A NaN has no place in the

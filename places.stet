@@ -1,6 +1,7 @@
 // Where in a record a field is, and what the types around it declare about it.
 
-import ./ranges { Expected, Range }
+import ./ends { Expected }
+import ./ranges { Range }
 
 pub data Place {
   path: Text = "",

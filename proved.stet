@@ -4,6 +4,7 @@
 import ./baselines
 import ./batches { Batches }
 import ./bins { Sizes }
+import ./ends
 import ./places { Place }
 import ./stability { Options, Report, as_written }
 import ./walk { Values }
@@ -52,7 +53,7 @@ pub fn summary_is_enough(
   direct = stability.profile_column(place, both, sizes, options, as_written)
   summary = baselines.summarize(place, reference, sizes.reference, options, as_written)
     else return proof_only(direct is none)
-  allowed = current.allowed_by(place.expected) else return proof_only(false)
+  allowed = ends.allowed_in(current, place.expected) else return proof_only(false)
   compared = baselines.compare_column(summary, place, current, allowed, sizes, as_written)
   proof_only(identical(compared, direct))
 }

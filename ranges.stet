@@ -37,54 +37,6 @@ pub fn in_rules(rules: [type_parts.Rule], part: Str) -> List<Range> {
 
 fn end_of(end: type_parts.End) -> End { End { value: end.words, is_open: end.is_open } }
 
-// The range that a field's numbers should be in, for a type that has to be able to hold others too.
-// Its ends are kept as text, so that `between(0, 100)` suits an Int, a float or a Decimal alike.
-pub type Expected { internal low: Text?, internal high: Text? }
-
-internal fn Expected.new(take low: Text?, take high: Text?) -> Expected { Expected { low, high } }
-
-internal fn Expected.range(self) -> Range {
-  Range { low: @low.map(value => End { value }), high: @high.map(value => End { value }) }
-}
-
-// Whether each end is a value on the scale. Loading doesn't ask, since an earlier release took ends
-// such as 1500ns, and counted by what they're rounded to.
-internal fn Expected.is_on(self, scale: Scale) -> Bool {
-  [@low, @high].all(end => if end is some(text) { scale.has(text) } else { true })
-}
-
-// Returns none if an end can't be read on the scale, or if the ends are the wrong way around.
-internal fn Expected.keys(self, scale: Scale) -> Allowed? {
-  var allowed = Allowed {}
-  if @low is some(text) { allowed.low = try scale.read(text) }
-  if @high is some(text) { allowed.high = try scale.read(text) }
-  if allowed.low > allowed.high { none } else { allowed }
-}
-
-// Returns the keys that are in all of the ranges, or none if there aren't any. A range that doesn't
-// suit the scale has none.
-internal fn allowed_by(declared: [Expected], scale: Scale) -> Allowed? {
-  claim every key: Key {
-    (result is some(allowed) and allowed.has(key)) == all_allow(declared, scale, key)
-  }
-
-  claim if result is some(allowed) { allowed.low <= allowed.high }
-
-  var allowed = Allowed {}
-  for expected in declared {
-    own = try expected.keys(scale)
-    allowed = Allowed { low: max(allowed.low, own.low), high: min(allowed.high, own.high) }
-  }
-
-  if allowed.low > allowed.high { none } else { allowed }
-}
-
-spec fn all_allow(declared: [Expected], scale: Scale, key: Key) -> Bool {
-  every expected in declared {
-    expected.keys(scale) is some(own) and own.low <= key <= own.high
-  }
-}
-
 // The keys that aren't violations.
 pub data Allowed { low: Key = i128.min_value(), high: Key = i128.max_value() }
 

@@ -2,6 +2,7 @@
 
 import ./intervals { is_between, is_rising, leaves_no_bin_empty }
 import ./number { Key, Number, Scale }
+import ./parsing
 
 pub type DigitCount = Int where it >= 1
 
@@ -85,7 +86,7 @@ fn Rounding.apply(self, key: Key) -> Key? {
 
   // A number that's too large to read as a float is nearest to the largest one.
   largest = if @scale is :float32 { F64(F32.max_value()) } else { F64.max_value() }
-  @scale.read("{rounded}e{exponent}") else number.float_key(largest.copysign(value))
+  parsing.loosely(@scale, "{rounded}e{exponent}") else number.float_key(largest.copysign(value))
 }
 
 // Goes to the nearest, and takes a half away from zero. Returns none if that doesn't fit.

@@ -1,5 +1,5 @@
 fn rounded(scale: Scale, text: Str, digits: DigitCount) -> Text? {
-  key = scale.read(text) else panic("{text} isn't of that kind")
+  key = parsing.loosely(scale, text) else panic("{text} isn't of that kind")
   "{Number { scale, key: try Rounding { scale, digits }.apply(key) }}"
 }
 
@@ -82,10 +82,10 @@ fn expect_as_on_paper(scale: Scale, key: Key) {
   for digits in 1..=40 {
     rounding = Rounding { scale, digits }
     found = rounding.apply(key)
-    on_paper = scale.read(round_on_paper(printed, digits))
+    on_paper = parsing.loosely(scale, round_on_paper(printed, digits))
     if on_paper is none and scale is :float32 | :float64 {
       largest = if scale is :float32 { "{F32.max_value()}" } else { "{F64.max_value()}" }
-      expect found == scale.read(if key < 0 { "-{largest}" } else { largest })
+      expect found == parsing.loosely(scale, if key < 0 { "-{largest}" } else { largest })
     } else {
       expect found == on_paper
     }

@@ -5,11 +5,13 @@ import type_parts
 import ./baselines { Baseline, Kept }
 import ./bins { BatchSize }
 import ./categories { Category, Share, Tally }
+import ./ends { Expected, LineEnd }
 import ./flaws { Flaw }
 import ./number { Key, Number, Scale }
+import ./parsing
 import ./places { Place }
 import ./quantiles { BinCount }
-import ./ranges { Allowed, End, Expected, Range }
+import ./ranges { Allowed, End, Range }
 import ./rounding { DigitCount, Rounding }
 import ./saved_edges
 import ./spreads { Spread }
@@ -72,7 +74,10 @@ fn save_field(field: Kept, records: BatchSize) -> SavedField {
       low: range.low,
       high: range.high,
     }),
-    line_ranges: field.place.expected.map(range => LineRange { low: range.low, high: range.high }),
+    line_ranges: field.place.expected.map(range => LineRange {
+      low: range.low.written(),
+      high: range.high.written(),
+    }),
     values: match field.summary {
       :numbers(numbers) => :numbers(SavedNumbers {
         kind: numbers.scale,
@@ -157,7 +162,9 @@ fn load_field(field: SavedField, records: BatchSize, options: Options) -> Kept f
       low: range.low,
       high: range.high,
     }),
-    expected: field.line_ranges.map(range => Expected(range.low, range.high)),
+    expected: field.line_ranges.map(
+      range => Expected(LineEnd.from_written(range.low), LineEnd.from_written(range.high))
+    ),
   }
 
   size = Size.of(records - field.missing) else fail :wrong_total
@@ -177,7 +184,7 @@ fn load_numbers(saved: SavedNumbers, place: Place, size: Size, options: Options)
   claim if succeeds { result.size() == size }
 
   scale = saved.kind
-  allowed = ranges.allowed_by(place.expected, scale) else fail :unsuitable_range
+  allowed = ends.allowed_when_saved(scale, place.expected) else fail :unsuitable_range
   if saved.violations >= 1 and allowed.on(scale) == Allowed {}.on(scale) {
     fail :no_limit_to_violate
   }
@@ -209,5 +216,5 @@ fn load_spread(saved: SavedSpread, scale: Scale, size: Size, options: Options) -
 }
 
 fn load_number(text: Str, scale: Scale) -> Key fails Flaw {
-  scale.read_exactly(text) else fail :wrong_kind
+  parsing.as_printed(scale, text) else fail :wrong_kind
 }

@@ -6,6 +6,7 @@ import ./baselines
 import ./bins
 import ./categories
 import ./category_fields
+import ./ends { LineEnd }
 import ./fields
 import ./number
 import ./number_fields
@@ -30,7 +31,7 @@ pub type Bin = bins.Bin
 pub type BinKind = bins.BinKind
 pub type Number = number.Number
 pub type Range = ranges.Range
-pub type Expected = ranges.Expected
+pub type Expected = ends.Expected
 pub type End = ranges.End
 pub type Sizes = bins.Sizes
 pub type BatchSize = bins.BatchSize
@@ -49,25 +50,12 @@ pub data Options {
 
 // These declare a field's range in its record's line, as in `age as stability.between(18, 120)`.
 // Each includes its ends, and a number outside it is a violation.
-pub fn between<N: Profiled>(low: N, high: N) -> Expected { Expected(as_end(low), as_end(high)) }
-pub fn at_least<N: Profiled>(low: N) -> Expected { Expected(as_end(low), none) }
-pub fn at_most<N: Profiled>(high: N) -> Expected { Expected(none, as_end(high)) }
-
-// An end is taken apart as a field's values are, since its type may print as some other number. One
-// that's a collection, or doesn't hold exactly one value, gives a text that suits no field.
-fn as_end<N: Profiled>(end: N) -> Text {
-  var held = List<Text>(), has_size = false
-  walk.each_column_of(end, (trail, values) => {
-    if trail.role is :size { has_size = true }
-    if trail.role is not :held { return }
-    held.append(match values {
-      :numbers(scale, keys) => keys.reference.map(key => "{Number { scale, key }}")
-      :texts(names) | :labels(names) => names.reference.map(name => Text(name))
-    })
-  })
-
-  if has_size { "" } else { held.join(", ") }
+pub fn between<N: Profiled>(low: N, high: N) -> Expected {
+  Expected(LineEnd.of(low), LineEnd.of(high))
 }
+
+pub fn at_least<N: Profiled>(low: N) -> Expected { Expected(LineEnd.of(low), :unlimited) }
+pub fn at_most<N: Profiled>(high: N) -> Expected { Expected(:unlimited, LineEnd.of(high)) }
 
 pub type Problem =
   // An empty batch has no shares to compare.
@@ -210,11 +198,11 @@ internal fn profile_column(
   options: Options,
   normalize: readonly fn(path: Str, raw: Str) -> Text?,
 ) -> Field? {
-  claim (result is not none) == suits(place.expected, values)
+  claim (result is not none) == ends.suits(place.expected, values)
   claim if result is some(field) { field.path == place.path and field.sizes == sizes }
   claim if result is some(field) and is_unchanged(values, sizes) { field.psi == 0.0 }
 
-  allowed = try values.allowed_by(place.expected)
+  allowed = try ends.allowed_in(values, place.expected)
   match values {
     :numbers(scale, keys) => number_fields.of_numbers(
       place, keys, scale, allowed, sizes, options.max_bins, options.edge_digits,
@@ -229,14 +217,6 @@ spec fn is_unchanged(values: walk.Values, sizes: Sizes) -> Bool {
     :numbers(_, keys) => fields.is_unchanged(keys, sizes)
     :texts(names) | :labels(names) => fields.is_unchanged(names, sizes)
   }
-}
-
-// Ranges suit only numbers, and only if their ends are of that kind and some number is in them all.
-spec fn suits(declared: [Expected], values: walk.Values) -> Bool {
-  declared.is_empty()
-    or (values is :numbers(scale, _)
-      and declared.all(expected => expected.is_on(scale))
-      and ranges.allowed_by(declared, scale) is not none)
 }
 
 // The default normalizer, which makes each text its own category.

@@ -1,7 +1,8 @@
 // Where the walk has got to in a type. A field keeps just the place.
 
+import ./ends { Expected }
 import ./places { Place }
-import ./ranges { Expected, Range }
+import ./ranges { Range }
 
 pub data Trail {
   place: Place = Place {},

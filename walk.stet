@@ -5,6 +5,7 @@
 
 import type_parts { Array, Optional, Read, Slice }
 import ./batches { Batches }
+import ./ends
 import ./number { Numeric, Scale }
 import ./ranges
 import ./skips { Search, Searchable }
@@ -17,20 +18,11 @@ pub type Values =
   // Categories that the type itself names, such as a variant's cases or "present".
   | labels(Batches<Str>)
 
-// Returns the numbers that aren't violations, or none if the ranges don't suit the column.
-internal fn Values.allowed_by(self, declared: [ranges.Expected]) -> ranges.Allowed? {
-  if self is :numbers(scale, _) and declared.all(expected => expected.is_on(scale)) {
-    return ranges.allowed_by(declared, scale)
-  }
-
-  if declared.is_empty() { ranges.Allowed {} } else { none }
-}
-
 // A type whose fields can be profiled. A `data` record or a variant needs no line for it.
 pub trait Profiled: Searchable reads {
   else "A record's line for Profiled can lend its private fields with `may read`, or `skip` one."
 
-  note ranges.Expected
+  note ends.Expected
 
   // One more type that `facts.nests` passes through. Only an array needs it, for ArrayLink below.
   type Link: Profiled = Bool

@@ -1,7 +1,8 @@
 // A range in a line has to be a constant. These tests put one on a column by hand, so that its ends
 // can be drawn.
 
-import time
+import ./bins { Sizes }
+import ./stability { Options, as_written, at_least, at_most, between, profile_column }
 
 // Checks that a range from one of `ends` to the other holds just the values between them.
 fn expect_exact_range<N: Profiled + Copy + Shown + Ordered>(ends: (N, N), value: N) {
@@ -86,8 +87,8 @@ test "a range doesn't depend on how its ends print" (
 fn key_of_end<E: Profiled, N: Profiled>(end: E, sample: N) -> i128? {
   var found = List<i128?>()
   walk.each_column_of(sample, (_, values) => {
-    key = values.allowed_by([at_least(end)])?.low
-    expect values.allowed_by([at_most(end)])?.high == key
+    key = allowed_in(values, [at_least(end)])?.low
+    expect allowed_in(values, [at_most(end)])?.high == key
     found.push(key)
   })
 
@@ -163,4 +164,11 @@ test "a collection is never an end" (numbers: List<Int?>, set: Set<Int>, map: Ma
 test "zero needs no unit, and a Duration's parts may add up to a microsecond" {
   expect key_of_end(each("0", "-0"), 1s) == 0
   expect key_of_end("0.5us500ns", 1s) == 1
+}
+
+test "a time is only read as a Moment if it's a whole number of microseconds" (nanos: Int) {
+  micros: Key? = if nanos % 1000 == 0 { i128(nanos / 1000) } else { none }
+  text = "{time.Timestamp.from_nanos(nanos)}"
+  expect read_end(:moment, text) == micros
+  expect read_saved_end(:moment, text) == micros
 }
