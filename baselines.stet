@@ -2,17 +2,15 @@
 
 import ./bins { BatchSize, Sizes }
 import ./categories { Tally }
-import ./category_fields
-import ./ends
+import ./category_fields { against_categories }
+import ./columns { Column }
 import ./fields { Field }
-import ./normalizer
-import ./number_fields
+import ./number_fields { against_numbers }
 import ./places { Place }
-import ./ranges { Allowed }
 import ./saving { LoadProblem }
 import ./stability { Options, Problem, Report }
 import ./summaries { Numbers, Summary }
-import ./walk { Profiled, Values }
+import ./walk { Profiled }
 
 pub type Baseline {
   // How many records the reference had.
@@ -36,16 +34,11 @@ pub fn Baseline.of<R: Profiled>(
 ) -> Baseline fails Problem {
   if reference.is_empty() { fail :empty_reference }
 
-  var kept = List<Kept>(), misfit: Text? = none
-  walk.each_column<R>(reference, [], (trail, values) => {
-    place = trail.place
-    match summarize(place, values, reference.size, options, normalize) {
-      some(summary) => kept.push(Kept { place, summary })
-      none => misfit = place.path
-    }
+  var kept = List<Kept>()
+  columns.each_column<R>(reference, [], normalize, (place, column) => {
+    kept.push(Kept { place, summary: summarize(column, reference.size, options) })
   })
 
-  if misfit is some(path) { fail :unsuitable_range(path) }
   Baseline.assemble(reference.size, options, kept) catch shared { fail :shared_path(shared.path) }
 }
 
@@ -71,24 +64,11 @@ fn first_repeated(sorted: [Str]) -> Text? {
   none
 }
 
-// Returns none if the column's expected ranges don't suit it.
-internal fn summarize(
-  place: Place,
-  values: Values,
-  records: BatchSize,
-  options: Options,
-  normalize: readonly fn(path: Str, raw: Str) -> Text?,
-) -> Summary? {
-  allowed = try ends.allowed_in(values, place.expected)
-  match values {
-    :numbers(scale, keys) =>
+internal fn summarize(column: Column, records: BatchSize, options: Options) -> Summary {
+  match column {
+    :numbers(scale, allowed, keys) =>
       :numbers(Numbers.of(keys.reference, scale, allowed, options.max_bins, options.edge_digits))
-    :texts(raw) => {
-      category_of = normalizer.ask(place.path, raw, normalize)
-      names = normalizer.apply(raw, category_of)
-      :categories(Tally.of(names.reference, records, options.rare_below))
-    }
-    :labels(names) => :categories(Tally.of(names.reference, records, options.rare_below))
+    :categories(names) => :categories(Tally.of(names.reference, records, options.rare_below))
   }
 }
 
@@ -110,14 +90,8 @@ pub fn Baseline.compare<R: Profiled>(
 
   sizes = Sizes { reference: @records, current: current.size }
   var found = Comparison {}
-  walk.each_column<R>([], current, (trail, values) => {
-    place = trail.place
-    allowed = ends.allowed_in(values, place.expected) else {
-      found.misfit = place.path
-      return
-    }
-
-    match compare_column(@summary_at(place.path), place, values, allowed, sizes, normalize) {
+  columns.each_column<R>([], current, normalize, (place, column) => {
+    match compare_column(@summary_at(place.path), place, column, sizes) {
       some(field) => found.fields.push(field)
       none => found.changed.push(place.path)
     }
@@ -126,9 +100,8 @@ pub fn Baseline.compare<R: Profiled>(
   @finish(found, sizes)
 }
 
-// The current batch's fields, the paths of those that have changed, and the path of one whose range
-// doesn't suit it.
-data Comparison { fields: List<Field> = [], changed: List<Text> = [], misfit: Text? = none }
+// The current batch's fields, and the paths of those that have changed.
+data Comparison { fields: List<Field> = [], changed: List<Text> = [] }
 
 fn Baseline.summary_at(self, path: Str) -> read Summary? {
   claim (result is none) == every field in @kept { field.place.path != path }
@@ -145,49 +118,39 @@ fn Baseline.summary_at(self, path: Str) -> read Summary? {
 internal fn compare_column(
   kept: read Summary?,
   place: Place,
-  values: Values,
-  allowed: Allowed,
+  column: Column,
   sizes: Sizes,
-  normalize: readonly fn(path: Str, raw: Str) -> Text?,
 ) -> Field? {
-  claim (result is none) == (kept is some(summary) and has_changed(summary, values, allowed))
+  claim (result is none) == (kept is some(summary) and has_changed(summary, column))
   claim if result is some(field) { field.path == place.path and field.sizes == sizes }
 
-  match values {
-    :numbers(scale, keys) => match kept {
-      none => number_fields.against_numbers(place, Numbers { scale, allowed }, keys.current, sizes)
+  match column {
+    :numbers(scale, allowed, keys) => match kept {
+      none => against_numbers(place, Numbers { scale, allowed }, keys.current, sizes)
       some(:numbers(numbers)) if numbers.suits(scale, allowed) =>
-        number_fields.against_numbers(place, numbers, keys.current, sizes)
+        against_numbers(place, numbers, keys.current, sizes)
       some(_) => none
     }
-    :texts(raw) => {
-      category_of = normalizer.ask(place.path, raw, normalize)
-      compare_names(kept, place, normalizer.apply(raw, category_of).current, sizes)
+    :categories(names) => match kept {
+      none => against_categories(place, Tally.empty(), names.current, sizes)
+      some(:categories(tally)) => against_categories(place, tally, names.current, sizes)
+      some(:numbers(_)) => none
     }
-    :labels(names) => compare_names(kept, place, names.current, sizes)
   }
 }
 
 // Whether a field is now another kind of value, or its ranges allow different numbers.
-spec fn has_changed(kept: Summary, values: Values, allowed: Allowed) -> Bool {
+spec fn has_changed(kept: Summary, column: Column) -> Bool {
   match kept {
-    :categories(_) => values is :numbers(_, _)
-    :numbers(numbers) => not (values is :numbers(scale, _)
+    :categories(_) => column is :numbers(_, _, _)
+    :numbers(numbers) => not (column is :numbers(scale, allowed, _)
       and scale == numbers.scale
       and summaries.allow_the_same(numbers.allowed, allowed, scale))
   }
 }
 
-fn compare_names(kept: read Summary?, place: Place, current: [Str], sizes: Sizes) -> Field? {
-  match kept {
-    none => category_fields.against_categories(place, Tally.empty(), current, sizes)
-    some(:categories(tally)) => category_fields.against_categories(place, tally, current, sizes)
-    some(:numbers(_)) => none
-  }
-}
-
 fn Baseline.finish(self, take found: Comparison, sizes: Sizes) -> Report fails Problem {
-  claim if (old found).misfit is not none or not (old found).changed.is_empty() { fails }
+  claim if not (old found).changed.is_empty() { fails }
   claim if succeeds {
     every field in (old found).fields { result.fields.has(field) }
   }
@@ -195,8 +158,6 @@ fn Baseline.finish(self, take found: Comparison, sizes: Sizes) -> Report fails P
   claim if succeeds {
     every kept in @kept { result.fields.any(field => field.path == kept.place.path) }
   }
-
-  if found.misfit is some(path) { fail :unsuitable_range(path) }
 
   paths = found.fields.map(field => field.path[..]) + found.changed.map(path => path[..])
   if first_repeated(paths.sorted()) is some(path) { fail :shared_path(path) }
@@ -225,7 +186,7 @@ fn Kept.with_no_values(self, sizes: Sizes) -> Field {
   claim every bin in result.bins { bin.current == 0 or bin.kind is :missing }
 
   match @summary {
-    :numbers(numbers) => number_fields.against_numbers(@place, numbers, [], sizes)
-    :categories(tally) => category_fields.against_categories(@place, tally, [], sizes)
+    :numbers(numbers) => against_numbers(@place, numbers, [], sizes)
+    :categories(tally) => against_categories(@place, tally, [], sizes)
   }
 }

@@ -4,7 +4,6 @@ import ./batches { Batches }
 import ./bins { Bin, Sizes }
 import ./categories { Share, Tally }
 import ./fields { Field, is_unchanged, missing_bin }
-import ./normalizer
 import ./places { Place }
 
 internal fn of_categories(
@@ -98,20 +97,4 @@ spec fn takes_name(kind: bins.BinKind, name: Str, among: [Bin]) -> Bool {
     :other => not categories.has_own_bin(among, name)
     :numbers(_, _) | :constant(_) | :missing | :violations => false
   }
-}
-
-internal fn of_texts(
-  place: Place,
-  raw: Batches<Str>,
-  sizes: Sizes,
-  rare_below: Share,
-  normalize: readonly fn(path: Str, raw: Str) -> Text?,
-) -> Field {
-  require raw.reference.size <= sizes.reference, raw.current.size <= sizes.current
-
-  claim result.sizes == sizes
-  claim if is_unchanged(raw, sizes) { result.psi == 0.0 }
-
-  category_of = normalizer.ask(place.path, raw, normalize)
-  of_categories(place, normalizer.apply(raw, category_of), sizes, rare_below)
 }

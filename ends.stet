@@ -31,7 +31,7 @@ pub type LineEnd =
 // An end is taken apart as a field's values are, since its type may print as some other number.
 pub fn LineEnd.of<N: Profiled>(end: N) -> LineEnd {
   var held = List<Text>(), is_collection = false
-  walk.each_column_of(end, (trail, values) => match trail.role {
+  walk.through_value(end, (trail, values) => match trail.role {
     :held => held.append(written_out(values))
     :size => is_collection = true
     :presence => {}
@@ -58,6 +58,9 @@ pub fn LineEnd.from_written(written: Text?) -> LineEnd {
 // Returns the numbers that aren't violations, or none if the ranges don't suit the column.
 pub fn allowed_in(values: Values, declared: [Expected]) -> Allowed? {
   claim (result is not none) == suits(declared, values)
+
+  // This is the usual case, and keeps a proof about a whole report from looking any further.
+  claim if declared.is_empty() { result == Allowed {} }
 
   if values is :numbers(scale, _) { return overlap(declared, scale, :line) }
   if declared.is_empty() { Allowed {} } else { none }

@@ -2,16 +2,21 @@
 // can be drawn.
 
 import ./bins { Sizes }
-import ./stability { Options, as_written, at_least, at_most, between, profile_column }
+import ./columns { Column }
+import ./normalizer { Answers }
+import ./stability { Options, at_least, at_most, between, profile_column }
 
 // Checks that a range from one of `ends` to the other holds just the values between them.
 fn expect_exact_range<N: Profiled + Copy + Shown + Ordered>(ends: (N, N), value: N) {
   (low, high) = if ends.0 <= ends.1 { ends } else { (ends.1, ends.0) }
   var violations = List<Int?>()
-  walk.each_column([low], [low, high, value], (trail, values) => {
+  walk.through_batches([low], [low, high, value], (trail, values) => {
     ranged = trail.expecting(between(low, high)).place
-    field =
-      profile_column(ranged, values, Sizes { reference: 1, current: 3 }, Options {}, as_written)
+    field = allowed_in(values, ranged.expected).map(allowed => {
+      column = Column.of(values, allowed, Answers())
+      profile_column(ranged, column, Sizes { reference: 1, current: 3 }, Options {})
+    })
+
     violations.push(field?.violations())
   })
 
@@ -86,7 +91,7 @@ test "a range doesn't depend on how its ends print" (
 // Returns the key that an end is taken for in a field like `sample`, or none if it's refused.
 fn key_of_end<E: Profiled, N: Profiled>(end: E, sample: N) -> i128? {
   var found = List<i128?>()
-  walk.each_column_of(sample, (_, values) => {
+  walk.through_value(sample, (_, values) => {
     key = allowed_in(values, [at_least(end)])?.low
     expect allowed_in(values, [at_most(end)])?.high == key
     found.push(key)

@@ -2,14 +2,17 @@
 
 import ./batches { Batches }
 
+// Each raw text's category, or none if it counts as missing.
+pub type Answers = Map<Str, Text?>
+
 // Asking once for each text saves work, and keeps equal texts in one category even if the
 // normalizer's answers vary.
 pub fn ask(
   path: Str,
   raw: Batches<Str>,
   normalize: readonly fn(path: Str, raw: Str) -> Text?,
-) -> Map<Str, Text?> {
-  var category_of = Map<Str, Text?>()
+) -> Answers {
+  var category_of = Answers()
   for text in raw.reference {
     _ = category_of.get_or_insert_by(text, () => normalize(path, text))
   }
@@ -22,7 +25,7 @@ pub fn ask(
 }
 
 // Leaves out the texts that have no category. The rest borrow their names from `category_of`.
-pub fn apply(raw: Batches<Str>, category_of: Map<Str, Text?>) -> Batches<Str> {
+pub fn apply(raw: Batches<Str>, category_of: Answers) -> Batches<Str> {
   claim if is_permutation(raw.reference, raw.current) {
     is_permutation(result.reference, result.current)
   }

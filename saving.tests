@@ -1,5 +1,6 @@
 // A `where` can't be drawn, so this puts its ranges on a column by hand.
 
+import ./columns
 import ./walk { Profiled }
 
 // The limits are any of the field's numbers, since what type_parts gives may be off to either side.
@@ -7,10 +8,9 @@ fn expect_loads<N: Profiled + Shown>(batch: [N], limits: (N, N), is_open: Bool, 
   low = End { value: "{limits.0}", is_open }
   high = End { value: "{limits.1}", is_open }
   var kept = List<Kept>()
-  walk.each_column<N>(batch, [], (trail, values) => {
-    summary = baselines.summarize(trail.place, values, batch.size, options, stability.as_written)
-      else panic("it has no range in a line")
-    kept.push(Kept { place: trail.within([Range { low, high }]).place, summary })
+  columns.each_column<N>(batch, [], stability.as_written, (place, column) => {
+    summary = baselines.summarize(column, batch.size, options)
+    kept.push(Kept { place: Place { ..place, enforced: [Range { low, high }] }, summary })
   })
 
   made = Baseline.assemble(batch.size, options, kept)

@@ -6,6 +6,7 @@ import ./baselines
 import ./bins
 import ./categories
 import ./category_fields
+import ./columns { Column }
 import ./ends { LineEnd }
 import ./fields
 import ./number
@@ -129,10 +130,10 @@ pub fn profile<R: Profiled>(
     fails :empty_current
   } else {
     // Only an unsuitable range is refused, and otherwise the report has each field that was found.
-    last survey returned surveyed and match surveyed.misfit {
-      some(path) => fails :unsuitable_range(path)
-      none => succeeds and is_permutation(result.fields, surveyed.fields)
-    }
+    (last survey returned found and succeeds and is_permutation(result.fields, found))
+      or any survey failed problem {
+        problem is :unsuitable_range(path) and fails :unsuitable_range(path)
+      }
   }
 
   claim if succeeds {
@@ -149,9 +150,7 @@ pub fn profile<R: Profiled>(
   if current.is_empty() { fail :empty_current }
 
   sizes = Sizes { reference: reference.size, current: current.size }
-  found = survey(reference, current, sizes, options, normalize)
-  if found.misfit is some(path) { fail :unsuitable_range(path) }
-  report_of(take found.fields, sizes)
+  report_of(survey(reference, current, sizes, options, normalize), sizes)
 }
 
 internal fn report_of(take found: List<Field>, sizes: Sizes) -> Report {
@@ -167,55 +166,36 @@ internal fn report_of(take found: List<Field>, sizes: Sizes) -> Report {
   Report { fields: found, sizes }
 }
 
-// The fields that have been profiled, and the path of one whose range doesn't suit it.
-data Survey { fields: List<Field> = [], misfit: Text? = none }
-
-// This has no claims, since callers would have to prove them for their own records, and the prover
-// can't follow the walk through a type that contains itself.
+// This has no claims, for the same reason as `each_column`.
 fn survey<R: Profiled>(
   reference: [R],
   current: [R],
   sizes: Sizes,
   options: Options,
   normalize: readonly fn(path: Str, raw: Str) -> Text?,
-) -> Survey {
-  var found = Survey {}
-  walk.each_column(reference, current, (trail, values) => {
-    match profile_column(trail.place, values, sizes, options, normalize) {
-      some(field) => found.fields.push(field)
-      none => found.misfit = trail.place.path
-    }
+) -> List<Field> fails Problem {
+  var found = List<Field>()
+  columns.each_column(reference, current, normalize, (place, column) => {
+    found.push(profile_column(place, column, sizes, options))
   })
 
   found
 }
 
-// Returns none if the column's expected ranges don't suit it.
 internal fn profile_column(
   place: places.Place,
-  values: walk.Values,
+  column: Column,
   sizes: Sizes,
   options: Options,
-  normalize: readonly fn(path: Str, raw: Str) -> Text?,
-) -> Field? {
-  claim (result is not none) == ends.suits(place.expected, values)
-  claim if result is some(field) { field.path == place.path and field.sizes == sizes }
-  claim if result is some(field) and is_unchanged(values, sizes) { field.psi == 0.0 }
+) -> Field {
+  claim result.path == place.path and result.sizes == sizes
+  claim if sizes.reference == sizes.current and column.is_alike() { result.psi == 0.0 }
 
-  allowed = try ends.allowed_in(values, place.expected)
-  match values {
-    :numbers(scale, keys) => number_fields.of_numbers(
+  match column {
+    :numbers(scale, allowed, keys) => number_fields.of_numbers(
       place, keys, scale, allowed, sizes, options.max_bins, options.edge_digits,
     )
-    :texts(raw) => category_fields.of_texts(place, raw, sizes, options.rare_below, normalize)
-    :labels(names) => category_fields.of_categories(place, names, sizes, options.rare_below)
-  }
-}
-
-spec fn is_unchanged(values: walk.Values, sizes: Sizes) -> Bool {
-  match values {
-    :numbers(_, keys) => fields.is_unchanged(keys, sizes)
-    :texts(names) | :labels(names) => fields.is_unchanged(names, sizes)
+    :categories(names) => category_fields.of_categories(place, names, sizes, options.rare_below)
   }
 }
 

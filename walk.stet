@@ -27,13 +27,17 @@ pub trait Profiled: Searchable reads {
   // One more type that `facts.nests` passes through. Only an array needs it, for ArrayLink below.
   type Link: Profiled = Bool
 
-  internal columns(values: Batches<read Self>, trail: Trail, visit: fn(Trail, Values))
+  internal columns(values: Batches<read Self>, trail: Trail, visit: fn(Trail, take Values))
 
   // Searches a type's parts with the rights that its line gives this trait.
   internal search_by_line(edit _found: Search) {}
 }
 
-internal fn each_column<R: Profiled>(reference: [R], current: [R], visit: fn(Trail, Values)) {
+internal fn through_batches<R: Profiled>(
+  reference: [R],
+  current: [R],
+  visit: fn(Trail, take Values),
+) {
   var records = Batches<read R> {}
   for record in reference { records.reference.push(record) }
   for record in current { records.current.push(record) }
@@ -41,39 +45,39 @@ internal fn each_column<R: Profiled>(reference: [R], current: [R], visit: fn(Tra
 }
 
 // The value is the reference batch, and the current one is empty.
-internal fn each_column_of<T: Profiled>(value: T, visit: fn(Trail, Values)) {
+internal fn through_value<T: Profiled>(value: T, visit: fn(Trail, take Values)) {
   var alone = Batches<read T> {}
   alone.reference.push(value)
   T.columns(alone, Trail {}, visit)
 }
 
 Text is Profiled {
-  fn columns(values: Batches<read Self>, trail: Trail, visit: fn(Trail, Values)) {
+  fn columns(values: Batches<read Self>, trail: Trail, visit: fn(Trail, take Values)) {
     visit(trail, :texts(values.map(text => text[..])))
   }
 }
 
 Str is Profiled {
-  fn columns(values: Batches<read Self>, trail: Trail, visit: fn(Trail, Values)) {
+  fn columns(values: Batches<read Self>, trail: Trail, visit: fn(Trail, take Values)) {
     visit(trail, :texts(values.map(text => text[..])))
   }
 }
 
 Bool is Profiled {
-  fn columns(values: Batches<read Self>, trail: Trail, visit: fn(Trail, Values)) {
+  fn columns(values: Batches<read Self>, trail: Trail, visit: fn(Trail, take Values)) {
     visit(trail, :labels(values.map(is_true => if is_true { "true" } else { "false" })))
   }
 }
 
 Char is Profiled {
-  fn columns(values: Batches<read Self>, trail: Trail, visit: fn(Trail, Values)) {
+  fn columns(values: Batches<read Self>, trail: Trail, visit: fn(Trail, take Values)) {
     printed = values.map(character => "{character}")
     visit(trail, :labels(printed.map(text => text[..])))
   }
 }
 
 Optional<T: Profiled> is Profiled {
-  fn columns(values: Batches<read Self>, trail: Trail, visit: fn(Trail, Values)) {
+  fn columns(values: Batches<read Self>, trail: Trail, visit: fn(Trail, take Values)) {
     present = values.filter_map<read T>(value => if value is some(inner) { inner } else { none })
     T.columns(present, Trail { ..trail, is_optional: true }, visit)
   }
@@ -81,30 +85,30 @@ Optional<T: Profiled> is Profiled {
 
 // A record, a tuple or an array has no column of its own to be missing from, so an optional one is
 // given this.
-fn presence_column<T>(values: Batches<T>, trail: Trail, visit: fn(Trail, Values)) {
+fn presence_column<T>(values: Batches<T>, trail: Trail, visit: fn(Trail, take Values)) {
   if trail.is_optional { visit(trail.presence(), :labels(values.map(_ => "present"))) }
 }
 
 Read<T: Profiled> is Profiled {
-  fn columns(values: Batches<read Self>, trail: Trail, visit: fn(Trail, Values)) {
+  fn columns(values: Batches<read Self>, trail: Trail, visit: fn(Trail, take Values)) {
     T.columns(values.map<read T>(value => value), trail, visit)
   }
 }
 
 List<T: Profiled> is Profiled {
-  fn columns(values: Batches<read Self>, trail: Trail, visit: fn(Trail, Values)) {
+  fn columns(values: Batches<read Self>, trail: Trail, visit: fn(Trail, take Values)) {
     list_columns(values.map(list => list[..]), trail, visit)
   }
 }
 
 Slice<T: Profiled> is Profiled {
-  fn columns(values: Batches<read Self>, trail: Trail, visit: fn(Trail, Values)) {
+  fn columns(values: Batches<read Self>, trail: Trail, visit: fn(Trail, take Values)) {
     list_columns(values.map(list => list[..]), trail, visit)
   }
 }
 
 // Pooling a list's items would put one record in several bins, so each position is a field.
-fn list_columns<T: Profiled>(lists: Batches<[T]>, trail: Trail, visit: fn(Trail, Values)) {
+fn list_columns<T: Profiled>(lists: Batches<[T]>, trail: Trail, visit: fn(Trail, take Values)) {
   sizes = lists.map(list => list.size)
   size_column(sizes, trail, visit)
 
@@ -115,7 +119,7 @@ fn list_columns<T: Profiled>(lists: Batches<[T]>, trail: Trail, visit: fn(Trail,
   }
 }
 
-fn size_column(sizes: Batches<Int>, trail: Trail, visit: fn(Trail, Values)) {
+fn size_column(sizes: Batches<Int>, trail: Trail, visit: fn(Trail, take Values)) {
   visit(trail.size(), :numbers(:whole, sizes.map(size => i128(size))))
 }
 
@@ -127,7 +131,7 @@ fn nests<R: record of Profiled>() -> Bool { R.facts.nests }
 Array<T: Profiled, n> is Profiled {
   Link = ArrayLink<T, n>
 
-  fn columns(values: Batches<read Self>, trail: Trail, visit: fn(Trail, Values)) {
+  fn columns(values: Batches<read Self>, trail: Trail, visit: fn(Trail, take Values)) {
     is_left_out = nests<ArrayLink<T, n>>() and values.is_empty()
     if not is_left_out { presence_column(values, trail, visit) }
 
@@ -139,7 +143,7 @@ Array<T: Profiled, n> is Profiled {
 
 // Each key is a field, which is missing in the maps that lack it.
 Map<K: Key + Copy + Shown + Searchable, V: Profiled> is Profiled {
-  fn columns(values: Batches<read Self>, trail: Trail, visit: fn(Trail, Values)) {
+  fn columns(values: Batches<read Self>, trail: Trail, visit: fn(Trail, take Values)) {
     size_column(values.map(map => map.size), trail, visit)
 
     var by_key = Map<K, Batches<read V>>()
@@ -157,7 +161,7 @@ Map<K: Key + Copy + Shown + Searchable, V: Profiled> is Profiled {
 
 // Each member is a field, which is either present or missing.
 Set<K: Key + Copy + Shown + Searchable> is Profiled {
-  fn columns(values: Batches<read Self>, trail: Trail, visit: fn(Trail, Values)) {
+  fn columns(values: Batches<read Self>, trail: Trail, visit: fn(Trail, take Values)) {
     size_column(values.map(set => set.size), trail, visit)
 
     var by_member = Map<K, Batches<Str>>()
@@ -185,19 +189,19 @@ fn keyed<K: Shown + Searchable>(trail: Trail, key: K) -> Trail {
 // The first of these blocks that fits a type is the one that's used.
 
 every Numeric is Profiled {
-  fn columns(values: Batches<read Self>, trail: Trail, visit: fn(Trail, Values)) {
+  fn columns(values: Batches<read Self>, trail: Trail, visit: fn(Trail, take Values)) {
     visit(trail, :numbers(Self.scale, values.filter_map(value => value.key())))
   }
 }
 
 every Decimal is Profiled {
-  fn columns(values: Batches<read Self>, trail: Trail, visit: fn(Trail, Values)) {
+  fn columns(values: Batches<read Self>, trail: Trail, visit: fn(Trail, take Values)) {
     visit(trail, :numbers(:decimal(Self.places), values.map(value => i128(value.units))))
   }
 }
 
 every record of Profiled is Profiled {
-  fn columns(values: Batches<read Self>, trail: Trail, visit: fn(Trail, Values)) {
+  fn columns(values: Batches<read Self>, trail: Trail, visit: fn(Trail, take Values)) {
     // A type that contains itself is followed only as deep as the data goes.
     if Self.facts.nests and values.is_empty() { return }
 
@@ -217,7 +221,7 @@ every record of Profiled is Profiled {
 
 // The case is a category, and each value that a case holds is a field that the other cases lack.
 every variant of Profiled is Profiled {
-  fn columns(values: Batches<read Self>, trail: Trail, visit: fn(Trail, Values)) {
+  fn columns(values: Batches<read Self>, trail: Trail, visit: fn(Trail, take Values)) {
     if Self.facts.nests and values.is_empty() { return }
 
     visit(trail, :labels(values.map(value => case_name(value))))
@@ -252,7 +256,7 @@ every variant of Profiled is Profiled {
 
 // A refined or distinct type, a Box or a Frozen is profiled as what it holds.
 every wrapper of Profiled is Profiled {
-  fn columns(values: Batches<read Self>, trail: Trail, visit: fn(Trail, Values)) {
+  fn columns(values: Batches<read Self>, trail: Trail, visit: fn(Trail, take Values)) {
     if Self.facts.nests and values.is_empty() { return }
 
     inner = trail.within(ranges.in_rules(Self.facts.rules, ""))
@@ -269,14 +273,14 @@ every wrapper of Profiled is Profiled {
 // A type that hides its fields, such as a Deque, is profiled as what a format would write for it.
 
 every FromText is Profiled {
-  fn columns(values: Batches<read Self>, trail: Trail, visit: fn(Trail, Values)) {
+  fn columns(values: Batches<read Self>, trail: Trail, visit: fn(Trail, take Values)) {
     printed = values.map(value => "{value}")
     visit(trail, :texts(printed.map(text => text[..])))
   }
 }
 
 every StandIn of Profiled is Profiled {
-  fn columns(values: Batches<read Self>, trail: Trail, visit: fn(Trail, Values)) {
+  fn columns(values: Batches<read Self>, trail: Trail, visit: fn(Trail, take Values)) {
     // There's no `facts.nests` here, so a type that contains itself is known by coming up again.
     var inner = trail
     if values.is_empty() {
