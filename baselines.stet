@@ -7,8 +7,9 @@ import ./columns { Column }
 import ./fields { Field }
 import ./number_fields { against_numbers }
 import ./places { Place }
+import ./reports { Report }
 import ./saving { LoadProblem }
-import ./stability { Options, Problem, Report }
+import ./stability { Options, Problem }
 import ./summaries { Numbers, Summary }
 import ./walk { Profiled }
 
@@ -177,7 +178,7 @@ fn Baseline.finish(self, take found: Comparison, sizes: Sizes) -> Report fails P
     (found.fields + gone).any(field => field.path == kept.place.path)
   }
 
-  stability.report_of(take found.fields + gone, sizes)
+  Report.of(take found.fields + gone, sizes)
 }
 
 // A field that the current batch lacks is missing in all of its records.

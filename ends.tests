@@ -4,7 +4,8 @@
 import ./bins { Sizes }
 import ./columns { Column }
 import ./normalizer { Answers }
-import ./stability { Options, at_least, at_most, between, profile_column }
+import ./reports { profile_column }
+import ./stability { Options, at_least, at_most, between }
 
 // Checks that a range from one of `ends` to the other holds just the values between them.
 fn expect_exact_range<N: Profiled + Copy + Shown + Ordered>(ends: (N, N), value: N) {

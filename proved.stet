@@ -8,6 +8,7 @@ import ./columns { Column }
 import ./ends
 import ./normalizer { Answers }
 import ./places { Place }
+import ./reports
 import ./stability { Options, Report, at_least }
 import ./walk { Profiled, Values }
 
@@ -77,7 +78,7 @@ pub fn summary_is_enough(
   }
 
   allowed = found else return proof_only(true)
-  direct = stability.profile_column(place, Column.of(both, allowed, answers), sizes, options)
+  direct = reports.profile_column(place, Column.of(both, allowed, answers), sizes, options)
   summary = baselines.summarize(Column.of(reference, allowed, answers), sizes.reference, options)
   compared = baselines.compare_column(summary, place, Column.of(current, allowed, answers), sizes)
   proof_only(identical(compared, some(direct)))
