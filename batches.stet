@@ -8,10 +8,6 @@ pub fn Batches.map<T, U>(self, convert: fn(T) -> U) -> Batches<U> {
   Batches { reference: @reference.map(convert), current: @current.map(convert) }
 }
 
-pub fn Batches.filter<T: Copy>(self, keep: fn(T) -> Bool) -> Batches<T> {
-  Batches { reference: @reference.filter(keep), current: @current.filter(keep) }
-}
-
 pub fn Batches.filter_map<T, U>(self, convert: fn(T) -> U?) -> Batches<U> {
   Batches { reference: @reference.filter_map(convert), current: @current.filter_map(convert) }
 }

@@ -17,8 +17,14 @@ pub trait Searchable reads {
   internal search(edit _found: Search) {}
 }
 
-// Code that names this doesn't build if K has a skipped field anywhere inside it.
-pub const refusal<K: Searchable>: () = refuse_skipped<K>()
+// Prints a key for a path. A call doesn't build if K has a skipped field anywhere inside it.
+pub fn printed_key<K: Shown + Searchable>(key: K) -> Text {
+  // Naming the constant makes the compiler work it out for K, which is what runs the search.
+  checked_at_build_time<K>
+  "{key}"
+}
+
+const checked_at_build_time<K: Searchable>: () = refuse_skipped<K>()
 
 fn refuse_skipped<K: Searchable>() fails Refused {
   var found = Search {}

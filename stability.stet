@@ -38,7 +38,8 @@ pub type DigitCount = rounding.DigitCount
 pub type Share = categories.Share
 
 pub data Options {
-  // How many quantile bins a numeric field gets, before tied edges are merged.
+  // The most bins of numbers that a field gets. Their edges are the reference's quantiles. Those
+  // that tie on a number are merged, and that number also gets an edge below it.
   max_bins: BinCount = 10,
   // A category is pooled into the other bin if its share of the reference batch is less than this.
   rare_below: Share = 0.01,

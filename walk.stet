@@ -8,7 +8,7 @@ import ./batches { Batches }
 import ./ends
 import ./number { Numeric, Scale }
 import ./ranges
-import ./skips { Search, Searchable }
+import ./skips { Search, Searchable, printed_key }
 import ./trails { Trail }
 
 pub type Values =
@@ -155,7 +155,7 @@ Map<K: Key + Copy + Shown + Searchable, V: Profiled> is Profiled {
       for key, value in map { by_key.get_or_insert(key, Batches {}).current.push(value) }
     }
 
-    for key, held in by_key { V.columns(held, keyed(trail, key), visit) }
+    for key, held in by_key { V.columns(held, trail.item(printed_key(key)), visit) }
   }
 }
 
@@ -177,13 +177,8 @@ Set<K: Key + Copy + Shown + Searchable> is Profiled {
       }
     }
 
-    for member, marks in by_member { visit(keyed(trail, member), :labels(marks)) }
+    for member, marks in by_member { visit(trail.item(printed_key(member)), :labels(marks)) }
   }
-}
-
-fn keyed<K: Shown + Searchable>(trail: Trail, key: K) -> Trail {
-  skips.refusal<K>
-  trail.item("{key}")
 }
 
 // The first of these blocks that fits a type is the one that's used.
