@@ -51,10 +51,8 @@ pub fn Trail.presence(self) -> Trail {
   Trail { place: Place { path: @place.path }, role: :presence }
 }
 
-pub fn Trail.within(take self, enforced: [Range]) -> Trail {
-  var inner = self
-  inner.place.enforced.extend(enforced)
-  inner
+pub fn Trail.within(self, enforced: [Range]) -> Trail {
+  Trail { ..self, place: Place { ..@place, enforced: @place.enforced + enforced } }
 }
 
 // A type that contains itself repeats its notes at each level, so a repeated one is left out.
