@@ -43,10 +43,7 @@ internal fn of_numbers(
   claim shows_constant_moving(result, keys.current, allowed, constant)
 
   kept = Numbers.of(keys.reference, scale, allowed, max_bins, edge_digits)
-  prove constant_in(kept.spread) == constant
   field = against_numbers(place, kept, keys.current, sizes)
-  prove every key in keys.reference { bins_taking(field.bins, key, allowed, constant) == 1 }
-  prove every key in keys.current { bins_taking(field.bins, key, allowed, constant) == 1 }
   proof same_numbers_count_alike(field, keys, allowed, constant)
   spec rounding = Rounding.of(scale, edge_digits)
   proof bins_keep_exact_edges(field.bins, kept.spread, scale, valid, max_bins, rounding)

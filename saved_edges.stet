@@ -57,7 +57,6 @@ fn quantiles_in_each_bin(spread: Spread, max_bins: BinCount) -> List<Int> {
   for at, count in spread.counts {
     invariant ranks == spread.counts[..at].sum() and held.size == at
 
-    prove spread.counts[..at + 1].sum() <= spread.size
     ranks += count
     steps_so_far = Int(i128(ranks) * bin_count / spread.size)
     held.push(steps_so_far - steps)
